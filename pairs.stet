@@ -1,0 +1,48 @@
+// The words that the solver and the checker share, and what it means for a pairing to be the best.
+
+// Two items that may go together. Which one comes first makes no difference.
+pub data Pair<Item> { first: Item, second: Item, weight: Int }
+
+// With `most_pairs`, weight only decides among the pairings that have as many pairs as possible.
+pub type Goal = most_weight | most_pairs
+
+// Whether `pairs` is a pairing, and no other pairing is better.
+pub spec fn is_best<Item: Key>(allowed: [Pair<Item>], goal: Goal, pairs: [Pair<Item>]) -> Bool {
+  is_pairing(allowed, pairs) and every rival: List<Pair<Item>> {
+    if is_pairing(allowed, rival) { not is_better(goal, rival, pairs) }
+  }
+}
+
+pub spec fn is_pairing<Item: Key>(allowed: [Pair<Item>], pairs: [Pair<Item>]) -> Bool {
+  uses_no_item_twice(pairs) and every pair in pairs {
+    any other in allowed { is_same_pair(pair, other) }
+  }
+}
+
+pub spec fn uses_no_item_twice<Item: Key>(pairs: [Pair<Item>]) -> Bool {
+  every i, pair in pairs {
+    pair.first != pair.second and every j in 0..i {
+      not has_item(pairs[j], pair.first) and not has_item(pairs[j], pair.second)
+    }
+  }
+}
+
+pub spec fn is_better<Item: Key>(goal: Goal, a: [Pair<Item>], b: [Pair<Item>]) -> Bool {
+  if goal == :most_pairs and a.size != b.size {
+    a.size > b.size
+  } else {
+    weight_of(a) > weight_of(b)
+  }
+}
+
+pub spec fn weight_of<Item: Key>(pairs: [Pair<Item>]) -> Int { pairs.sum(pair => pair.weight) }
+
+pub spec fn has_item<Item: Key>(pair: Pair<Item>, item: Item) -> Bool {
+  pair.first == item or pair.second == item
+}
+
+pub spec fn is_same_pair<Item: Key>(a: Pair<Item>, b: Pair<Item>) -> Bool {
+  a.weight == b.weight
+    and ((a.first == b.first and a.second == b.second)
+      or (a.first == b.second and a.second == b.first))
+}
