@@ -1,13 +1,52 @@
-// Verifies a pairing against a certificate. It imports nothing from the solver.
-import ./pairs { Pair, has_item, is_pairing, is_same_pair, uses_no_item_twice }
+// Verifies a pairing against a certificate. It imports nothing from the solver, and trusts nothing
+// about the certificate. Sums are in 128 bits, so a forger gains nothing from huge numbers.
+import ./certificate { Certificate, ItemValue, OddSet }
+import ./pairs { Goal, Pair, has_item, is_pairing, is_same_pair, uses_no_item_twice }
 
-// Why a pairing or its certificate was rejected. Each number is an index into the named list.
+// Why a pairing or its certificate was rejected. Each number is an index into the list named there.
 pub type Rejection =
-  | item_used_twice(Size)   // pairs
-  | pair_not_allowed(Size)  // pairs
+  | item_used_twice(Size)      // pairs
+  | pair_not_allowed(Size)     // pairs
+  | repeated_item(Size)        // certificate.items
+  | negative_item_value(Size)  // certificate.items
+  | bad_odd_set(Size)          // certificate.odd_sets
+  | wrong_bonus
+  | item_has_no_value(Size)  // allowed
+  | pair_not_covered(Size)   // allowed
+  | bound_not_reached
+
+Rejection is Shown {
+  fn text(self) -> Text {
+    match self {
+      :item_used_twice(index) => "chosen pair {index} has an item that's already used"
+      :pair_not_allowed(index) => "chosen pair {index} isn't among the allowed pairs"
+      :repeated_item(index) => "item {index} of the certificate repeats an earlier one"
+      :negative_item_value(index) => "item {index} of the certificate has a negative value"
+      :bad_odd_set(index) => "odd set {index} is out of range, isn't odd or has a negative value"
+      :wrong_bonus => "the certificate's pair bonus doesn't suit the goal"
+      :item_has_no_value(index) => "allowed pair {index} has an item that the certificate lacks"
+      :pair_not_covered(index) => "the certificate's values don't cover allowed pair {index}"
+      :bound_not_reached => "the pairing scores less than the certificate's bound"
+    }
+  }
+}
+
+// Succeeds only if `pairs` is a best pairing for the goal.
+pub fn verify<Item: Key + Copy + Owned>(
+  allowed: [Pair<Item>],
+  goal: Goal,
+  pairs: [Pair<Item>],
+  certificate: Certificate<Item>,
+) fails Rejection {
+  check_pairing(allowed, pairs)
+  check_values(certificate)
+  check_bonus(allowed, goal, certificate)
+  check_covered(allowed, certificate, positions_of(certificate.items))
+  check_bound(pairs, certificate)
+}
 
 // Checks that `pairs` has only allowed pairs, either way round, and uses no item twice.
-pub fn check_pairing<Item: Key + Copy + Owned>(allowed: [Pair<Item>], pairs: [Pair<Item>])
+fn check_pairing<Item: Key + Copy + Owned>(allowed: [Pair<Item>], pairs: [Pair<Item>])
     fails Rejection {
   claim succeeds == is_pairing(allowed, pairs)
 
@@ -43,6 +82,99 @@ fn index_by_item<Item: Key + Copy + Owned>(pairs: [Pair<Item>]) -> Map<Item, Siz
   }
 
   pair_of
+}
+
+fn check_values<Item: Key>(certificate: Certificate<Item>) fails Rejection {
+  for index, entry in certificate.items {
+    if entry.value < 0 { fail :negative_item_value(index) }
+  }
+
+  for index, set in certificate.odd_sets {
+    is_in_range = set.start < set.end <= certificate.items.size
+    if not is_in_range or (set.end - set.start) % 2 == 0 or set.value < 0 {
+      fail :bad_odd_set(index)
+    }
+  }
+}
+
+fn check_bonus<Item: Key>(allowed: [Pair<Item>], goal: Goal, certificate: Certificate<Item>)
+    fails Rejection {
+  bonus = certificate.pair_bonus
+  is_right = match goal {
+    :most_weight => bonus == 0
+    :most_pairs => allowed.all(pair => i128(pair.weight).abs() * certificate.items.size < bonus)
+  }
+
+  if not is_right { fail :wrong_bonus }
+}
+
+fn positions_of<Item: Key + Copy + Owned>(items: [ItemValue<Item>]) -> Map<Item, Size>
+    fails Rejection {
+  var positions = Map<Item, Size>()
+  for position, entry in items {
+    if positions.put(entry.item, position) is not none { fail :repeated_item(position) }
+  }
+
+  positions
+}
+
+fn check_covered<Item: Key + Owned>(
+  allowed: [Pair<Item>],
+  certificate: Certificate<Item>,
+  positions: Map<Item, Size>,
+) fails Rejection {
+  nests = nests_of(certificate.odd_sets)
+  for index, pair in allowed {
+    a = positions.get(pair.first) else fail :item_has_no_value(index)
+    b = positions.get(pair.second) else fail :item_has_no_value(index)
+    score = i128(pair.weight) + certificate.pair_bonus
+    shortfall = 2 * score - certificate.items[a].value - certificate.items[b].value
+    if shortfall <= 0 { continue }
+
+    around = innermost(certificate.odd_sets, nests, min(a, b), max(a, b) + 1)
+    if total_of(nests, around) < shortfall { fail :pair_not_covered(index) }
+  }
+}
+
+fn check_bound<Item: Key>(pairs: [Pair<Item>], certificate: Certificate<Item>) fails Rejection {
+  var left: i128 = 0
+  for pair in pairs { left += 2 * (i128(pair.weight) + certificate.pair_bonus) }
+  for entry in certificate.items { left -= entry.value }
+  for set in certificate.odd_sets {
+    if left < 0 { fail :bound_not_reached }  // Stopping here keeps `left` from overflowing.
+    left -= i128(set.value) * ((set.end - set.start) / 2)
+  }
+
+  if left < 0 { fail :bound_not_reached }
+}
+
+// An odd set's parent is the smallest set around it, and its total adds the values of all the sets
+// around it to its own. They save adding up every set for every pair. If the sets are out of order
+// or overlap, a total may miss some, which can only get the certificate rejected.
+type Nest { parent: Size?, total: i128 }
+
+fn nests_of(sets: [OddSet]) -> List<Nest> {
+  var nests = List<Nest>()
+  for index, set in sets {
+    parent = innermost(sets[..index], nests, set.start, set.end)
+    nests.push(Nest { parent, total: total_of(nests, parent) + set.value })
+  }
+
+  nests
+}
+
+// Finds the smallest set that holds the items from `start` up to `end`.
+fn innermost(sets: [OddSet], nests: [Nest], start: Int, end: Int) -> Size? {
+  var index = try Size.of(sets.partition_point(set => set.start <= start) - 1)
+  while not (sets[index].start <= start and end <= sets[index].end) {
+    index = try nests[index].parent
+  }
+
+  index
+}
+
+fn total_of(nests: [Nest], set: Size?) -> i128 {
+  if set is some(index) { nests[index].total } else { 0 }
 }
 
 spec fn is_index_of<Item: Key + Owned>(pair_of: Map<Item, Size>, pairs: [Pair<Item>]) -> Bool {

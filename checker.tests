@@ -16,3 +16,78 @@ test "a pair has to be allowed, with the weight that it claims" {
   expect check_pairing(path(), [pair(1, 2, 5), pair(0, 3, 2)]) fails :pair_not_allowed(1)
   expect check_pairing(path(), [pair(1, 2, 6)]) fails :pair_not_allowed(0)
 }
+
+// A certificate for the items 0, 1, 2 and so on.
+fn certificate(values: [Int], odd_sets: [OddSet] = [], pair_bonus: Int = 0) -> Certificate<Int> {
+  items = List.filled_by(values.size, item => ItemValue<Int> { item, value: values[item] })
+  Certificate { items, odd_sets, pair_bonus }
+}
+
+fn set(start: Size, end: Size, value: Int) -> OddSet { OddSet { start, end, value } }
+
+fn triangle() -> List<Pair<Int>> { [pair(0, 1, 3), pair(1, 2, 3), pair(2, 0, 3)] }
+
+test "values on items certify the heaviest pairing of a path, and no other" {
+  values = certificate([0, 5, 5, 0])
+  verify(path(), :most_weight, [pair(1, 2, 5)], values)
+  expect verify(
+    path(),
+    :most_weight,
+    [pair(0, 1, 2), pair(2, 3, 2)],
+    values,
+  ) fails :bound_not_reached
+}
+
+test "a triangle needs an odd set" {
+  chosen = [pair(0, 1, 3)]
+  verify(triangle(), :most_weight, chosen, certificate([0, 0, 0], [set(0, 3, 6)]))
+  expect verify(triangle(), :most_weight, chosen, certificate([3, 3, 3])) fails :bound_not_reached
+  expect verify(triangle(), :most_weight, chosen, certificate([2, 2, 2])) fails :pair_not_covered(0)
+}
+
+test "nested sets add up, but only for the pairs inside them" {
+  allowed = triangle() + [pair(2, 3, 1), pair(3, 4, 1), pair(4, 0, 1)]
+  chosen = [pair(0, 1, 3), pair(3, 4, 1)]
+  values = certificate([0, 0, 0, 0, 0], [set(0, 5, 2), set(0, 3, 4)])
+  verify(allowed, :most_weight, chosen, values)
+  expect verify(allowed + [pair(2, 3, 2)], :most_weight, chosen, values) fails :pair_not_covered(6)
+}
+
+test "the most pairs need a bonus that outweighs the weights" {
+  two = [pair(0, 1, 2), pair(2, 3, 2)]
+  verify(path(), :most_pairs, two, certificate([20, 26, 26, 20], pair_bonus: 21))
+  expect verify(path(), :most_pairs, [pair(1, 2, 5)], certificate([0, 5, 5, 0])) fails :wrong_bonus
+  expect verify(
+    path(),
+    :most_weight,
+    two,
+    certificate([20, 26, 26, 20], pair_bonus: 21),
+  ) fails :wrong_bonus
+}
+
+test "a negative value can't buy a lower bound" {
+  expect verify(triangle(), :most_weight, [], certificate([
+    3, 3, 3, -9,
+  ])) fails :negative_item_value(3)
+  values = certificate([3, 3, 3, 0, 0, 0], [set(3, 6, -9)])
+  expect verify(triangle(), :most_weight, [], values) fails :bad_odd_set(0)
+}
+
+test "a set has to be odd and in range" {
+  bad = each(set(0, 2, 6), set(1, 1, 6), set(2, 1, 6), set(1, 4, 6))
+  expect verify(triangle(), :most_weight, [], certificate([0, 0, 0], [bad])) fails :bad_odd_set(0)
+}
+
+test "a certificate lists each item once" {
+  var values = certificate([0, 5, 5])
+  expect verify(path(), :most_weight, [pair(1, 2, 5)], values) fails :item_has_no_value(2)
+  values.items.push(values.items[0])
+  expect verify(path(), :most_weight, [pair(1, 2, 5)], values) fails :repeated_item(3)
+}
+
+test "values that would add up to 0 in 64 bits don't certify an empty pairing" {
+  huge = Int.max_value()
+  expect verify(triangle(), :most_weight, [], certificate([huge, huge, 2])) fails :bound_not_reached
+  values = certificate([0, 0, 0], [set(0, 3, huge), set(0, 3, huge), set(0, 3, 2)])
+  expect verify(triangle(), :most_weight, [], values) fails :bound_not_reached
+}
