@@ -1,7 +1,15 @@
 // Verifies a pairing against a certificate. It imports nothing from the solver, and trusts nothing
 // about the certificate. Sums are in 128 bits, so a forger gains nothing from huge numbers.
+part proofs/soundness
+
 import ./certificate { Certificate, ItemValue, OddSet }
-import ./pairs { Goal, Pair, has_item, is_pairing, is_same_pair, uses_no_item_twice }
+import ./pairs {
+  Goal, Pair, has_item, is_best, is_better, is_pairing, is_same_pair, uses_no_item_twice, weight_of,
+}
+import ./proofs/duality {
+  Link, are_apart, are_valid, bound_of, bound_of_sets, half_fit_inside, is_covered,
+  score_is_bounded, value_around,
+}
 
 // Why a pairing or its certificate was rejected. Each number is an index into the list named there.
 pub type Rejection =
@@ -38,11 +46,22 @@ pub fn verify<Item: Key + Copy + Owned>(
   pairs: [Pair<Item>],
   certificate: Certificate<Item>,
 ) fails Rejection {
+  // No certificate gets an inferior pairing accepted, or makes the checker crash or hang.
+  claim if succeeds { is_best(allowed, goal, pairs) }
+  claim never panics
+  claim terminates
+
   check_pairing(allowed, pairs)
   check_values(certificate)
   check_bonus(allowed, goal, certificate)
-  check_covered(allowed, certificate, positions_of(certificate.items))
+  positions = positions_of(certificate.items)
+  check_covered(allowed, certificate, positions)
   check_bound(pairs, certificate)
+  prove every rival: List<Pair<Item>> {
+    if is_pairing(allowed, rival) { not is_better(goal, rival, pairs) }
+  } by {
+    rival_is_no_better(allowed, goal, certificate, positions, pairs, rival)
+  }
 }
 
 // Checks that `pairs` has only allowed pairs, either way round, and uses no item twice.
@@ -85,6 +104,8 @@ fn index_by_item<Item: Key + Copy + Owned>(pairs: [Pair<Item>]) -> Map<Item, Siz
 }
 
 fn check_values<Item: Key>(certificate: Certificate<Item>) fails Rejection {
+  claim if succeeds { are_valid(values_of(certificate), certificate.odd_sets) }
+
   for index, entry in certificate.items {
     if entry.value < 0 { fail :negative_item_value(index) }
   }
@@ -99,6 +120,8 @@ fn check_values<Item: Key>(certificate: Certificate<Item>) fails Rejection {
 
 fn check_bonus<Item: Key>(allowed: [Pair<Item>], goal: Goal, certificate: Certificate<Item>)
     fails Rejection {
+  claim succeeds == is_right_bonus(allowed, goal, certificate)
+
   bonus = certificate.pair_bonus
   is_right = match goal {
     :most_weight => bonus == 0
@@ -110,8 +133,12 @@ fn check_bonus<Item: Key>(allowed: [Pair<Item>], goal: Goal, certificate: Certif
 
 fn positions_of<Item: Key + Copy + Owned>(items: [ItemValue<Item>]) -> Map<Item, Size>
     fails Rejection {
+  claim if succeeds { are_positions(result, items) }
+
   var positions = Map<Item, Size>()
   for position, entry in items {
+    invariant are_positions(positions, items)
+
     if positions.put(entry.item, position) is not none { fail :repeated_item(position) }
   }
 
@@ -123,24 +150,54 @@ fn check_covered<Item: Key + Owned>(
   certificate: Certificate<Item>,
   positions: Map<Item, Size>,
 ) fails Rejection {
+  proved require are_positions(positions, certificate.items)
+  proved require are_valid(values_of(certificate), certificate.odd_sets)
+  claim if succeeds {
+    every pair in allowed { covers(certificate, positions, pair) }
+  }
+
   nests = nests_of(certificate.odd_sets)
   for index, pair in allowed {
+    invariant every i in 0..index { covers(certificate, positions, allowed[i]) }
+
     a = positions.get(pair.first) else fail :item_has_no_value(index)
     b = positions.get(pair.second) else fail :item_has_no_value(index)
     score = i128(pair.weight) + certificate.pair_bonus
     shortfall = 2 * score - certificate.items[a].value - certificate.items[b].value
+    proof total_is_around(certificate.odd_sets, none, min(a, b), max(a, b) + 1)
     if shortfall <= 0 { continue }
 
     around = innermost(certificate.odd_sets, nests, min(a, b), max(a, b) + 1)
+    proof total_is_around(certificate.odd_sets, around, min(a, b), max(a, b) + 1)
     if total_of(nests, around) < shortfall { fail :pair_not_covered(index) }
   }
 }
 
 fn check_bound<Item: Key>(pairs: [Pair<Item>], certificate: Certificate<Item>) fails Rejection {
+  proved require are_valid(values_of(certificate), certificate.odd_sets)
+  claim if succeeds {
+    2 * score_of(pairs, certificate.pair_bonus)
+      >= bound_of(values_of(certificate), certificate.odd_sets)
+  }
+
   var left: i128 = 0
-  for pair in pairs { left += 2 * (i128(pair.weight) + certificate.pair_bonus) }
-  for entry in certificate.items { left -= entry.value }
-  for set in certificate.odd_sets {
+  for done, pair in pairs {
+    invariant left == 2 * score_of(pairs[..done], certificate.pair_bonus)
+
+    left += 2 * (i128(pair.weight) + certificate.pair_bonus)
+  }
+
+  spec target = left
+  for done, entry in certificate.items {
+    invariant left == target - values_of(certificate)[..done].sum()
+    invariant target - done * Int.max_value() <= left <= target
+
+    left -= entry.value
+  }
+
+  for done, set in certificate.odd_sets {
+    invariant left == target - bound_of(values_of(certificate), certificate.odd_sets[..done])
+
     if left < 0 { fail :bound_not_reached }  // Stopping here keeps `left` from overflowing.
     left -= i128(set.value) * ((set.end - set.start) / 2)
   }
@@ -154,9 +211,15 @@ fn check_bound<Item: Key>(pairs: [Pair<Item>], certificate: Certificate<Item>) f
 type Nest { parent: Size?, total: i128 }
 
 fn nests_of(sets: [OddSet]) -> List<Nest> {
+  proved require every set in sets { set.value >= 0 }
+  claim result.size == sets.size and are_nests(result, sets)
+
   var nests = List<Nest>()
   for index, set in sets {
+    invariant nests.size == index and are_nests(nests, sets)
+
     parent = innermost(sets[..index], nests, set.start, set.end)
+    proof total_is_around(sets[..index], parent, set.start, set.end)
     nests.push(Nest { parent, total: total_of(nests, parent) + set.value })
   }
 
@@ -165,8 +228,20 @@ fn nests_of(sets: [OddSet]) -> List<Nest> {
 
 // Finds the smallest set that holds the items from `start` up to `end`.
 fn innermost(sets: [OddSet], nests: [Nest], start: Int, end: Int) -> Size? {
+  proved require nests.size == sets.size
+  proved require every i, nest in nests {
+    if nest.parent is some(parent) { parent < i }
+  }
+
+  claim if result is some(i) {
+    i < sets.size and sets[i].start <= start and end <= sets[i].end
+  }
+
   var index = try Size.of(sets.partition_point(set => set.start <= start) - 1)
   while not (sets[index].start <= start and end <= sets[index].end) {
+    invariant index < sets.size
+    decreases index
+
     index = try nests[index].parent
   }
 

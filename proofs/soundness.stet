@@ -1,0 +1,149 @@
+// What each of the checker's steps establishes, and why together they leave no better pairing.
+part of checker
+
+spec fn values_of<Item: Key>(certificate: Certificate<Item>) -> [Int] {
+  certificate.items.map(entry => entry.value)
+}
+
+spec fn is_right_bonus<Item: Key>(
+  allowed: [Pair<Item>],
+  goal: Goal,
+  certificate: Certificate<Item>,
+) -> Bool {
+  match goal {
+    :most_weight => certificate.pair_bonus == 0
+    :most_pairs => every pair in allowed {
+      max(pair.weight, -pair.weight) * certificate.items.size < certificate.pair_bonus
+    }
+  }
+}
+
+spec fn are_positions<Item: Key + Owned>(
+  positions: Map<Item, Size>,
+  items: [ItemValue<Item>],
+) -> Bool {
+  every item, at in positions { at < items.size and items[at].item == item }
+}
+
+spec fn link_of<Item: Key + Owned>(
+  pair: Pair<Item>,
+  positions: Map<Item, Size>,
+  bonus: Int,
+) -> Link {
+  a = positions.get(pair.first) else 0
+  b = positions.get(pair.second) else 0
+  Link { low: min(a, b), high: max(a, b), score: pair.weight + bonus }
+}
+
+spec fn covers<Item: Key + Owned>(
+  certificate: Certificate<Item>,
+  positions: Map<Item, Size>,
+  pair: Pair<Item>,
+) -> Bool {
+  positions.has(pair.first)
+    and positions.has(pair.second)
+    and is_covered(
+      values_of(certificate),
+      certificate.odd_sets,
+      link_of(pair, positions, certificate.pair_bonus),
+    )
+}
+
+spec fn score_of<Item: Key>(pairs: [Pair<Item>], bonus: Int) -> Int {
+  weight_of(pairs) + bonus * pairs.size
+}
+
+// A total never counts more than the sets that are really around its own.
+spec fn are_nests(nests: [Nest], sets: [OddSet]) -> Bool {
+  nests.size <= sets.size and every i, nest in nests {
+    (if nest.parent is some(parent) { parent < i })
+      and 0 <= nest.total <= (i + 1) * Int.max_value()
+      and nest.total <= value_around(sets[..i + 1], sets[i].start, sets[i].end)
+  }
+}
+
+// The sets around a set are also around whatever it holds.
+proof fn total_is_around(sets: [OddSet], found: Size?, start: Int, end: Int) {
+  require every set in sets { set.value >= 0 }
+  require if found is some(i) {
+    i < sets.size and sets[i].start <= start and end <= sets[i].end
+  }
+
+  claim value_around(sets, start, end) >= 0
+  claim if found is some(i) {
+    value_around(sets[..i + 1], sets[i].start, sets[i].end) <= value_around(sets, start, end)
+  }
+
+  if found is some(i) {
+    prove value_around(sets[..i + 1], sets[i].start, sets[i].end)
+      <= value_around(sets[..i + 1], start, end)
+    prove value_around(sets[i + 1..], start, end) >= 0
+  }
+}
+
+proof fn pairing_is_bounded<Item: Key + Owned>(
+  allowed: [Pair<Item>],
+  certificate: Certificate<Item>,
+  positions: Map<Item, Size>,
+  pairs: [Pair<Item>],
+) {
+  require is_pairing(allowed, pairs), are_positions(positions, certificate.items)
+  require are_valid(values_of(certificate), certificate.odd_sets)
+  require every pair in allowed { covers(certificate, positions, pair) }
+  claim 2 * pairs.size <= certificate.items.size
+  claim 2 * score_of(pairs, certificate.pair_bonus)
+    <= bound_of(values_of(certificate), certificate.odd_sets)
+
+  count = certificate.items.size
+  links = pairs.map(pair => link_of(pair, positions, certificate.pair_bonus))
+  prove every pair in pairs { covers(certificate, positions, pair) }
+  prove are_apart(links, count)
+  half_fit_inside(links, count, 0, count)
+  score_is_bounded(values_of(certificate), certificate.odd_sets, links)
+  prove links.sum(link => link.score) == score_of(pairs, certificate.pair_bonus)
+}
+
+// A pairing has at most half as many pairs as items, so its weight is within half a bonus of 0.
+proof fn weight_is_under_half_a_bonus<Item: Key>(
+  allowed: [Pair<Item>],
+  certificate: Certificate<Item>,
+  pairs: [Pair<Item>],
+) {
+  require is_pairing(allowed, pairs), is_right_bonus(allowed, :most_pairs, certificate)
+  require 2 * pairs.size <= certificate.items.size, allowed.size > 0
+  claim -certificate.pair_bonus < 2 * weight_of(pairs) < certificate.pair_bonus
+
+  if pairs.size > 0 {
+    count = certificate.items.size
+    limit = (certificate.pair_bonus - 1) / count
+    prove every pair in allowed { -limit <= pair.weight <= limit }
+    sum_bounds(pairs, pair => pair.weight, -limit, limit)
+    prove 2 * limit * pairs.size <= limit * count
+  }
+}
+
+proof fn rival_is_no_better<Item: Key + Owned>(
+  allowed: [Pair<Item>],
+  goal: Goal,
+  certificate: Certificate<Item>,
+  positions: Map<Item, Size>,
+  pairs: [Pair<Item>],
+  rival: [Pair<Item>],
+) {
+  require is_pairing(allowed, pairs), is_pairing(allowed, rival)
+  require are_positions(positions, certificate.items), is_right_bonus(allowed, goal, certificate)
+  require are_valid(values_of(certificate), certificate.odd_sets)
+  require every pair in allowed { covers(certificate, positions, pair) }
+  require 2 * score_of(pairs, certificate.pair_bonus)
+    >= bound_of(values_of(certificate), certificate.odd_sets)
+  claim not is_better(goal, rival, pairs)
+
+  pairing_is_bounded(allowed, certificate, positions, pairs)
+  pairing_is_bounded(allowed, certificate, positions, rival)
+  if goal == :most_pairs and rival.size > pairs.size {
+    prove any pair in allowed { is_same_pair(rival[0], pair) }
+    weight_is_under_half_a_bonus(allowed, certificate, pairs)
+    weight_is_under_half_a_bonus(allowed, certificate, rival)
+    prove certificate.pair_bonus * rival.size >= certificate.pair_bonus * (pairs.size + 1)
+  }
+}
