@@ -1,0 +1,190 @@
+// Edmonds' primal-dual blossom algorithm, for a matching with the greatest total score.
+//
+// Every unmatched vertex is the root of an alternating tree, whose nodes are even or odd by their
+// distance from it. As a clock runs, the duals of even vertices fall and those of odd ones rise.
+// An alarm rings when an edge becomes tight, or an odd blossom's dual reaches 0. The clock stops
+// when the roots' duals reach 0, and then the duals prove that the matching is the best. All duals
+// are doubled, which keeps every alarm's time whole.
+//
+// An augmentation takes down only the two trees that it joins, so on a sparse graph most steps are
+// local. An alarm may ring too early or for nothing, but never too late.
+//
+// Why it's cubic: there are at most n / 2 augmentations, and between two of them
+// - an even vertex stays even, so `scan` reads each vertex's edges at most once;
+// - for the same reason, `watch` has to reread a vertex's edges at most once;
+// - a new blossom is even and so isn't expanded, which leaves O(n) calls of `grow`, `shrink` and
+//   `expand`, at O(n) each apart from those reads;
+// - an alarm takes constant time, and only those steps can make one necessary or early.
+part trees, answer
+
+import ../certificate { OddSet }
+import ./alarms { Alarms }
+import ./blossoms { Blossoms, Node, Petal }
+import ./graph { Graph, Link, Vertex }
+
+// An idle node is matched, and isn't in any tree.
+table Label | vertex_rate: Int | blossom_rate: Int {
+  even      | -1               | 2
+  odd       | 1                | -2
+  idle      | 0                | 0
+}
+
+// A value that changes steadily with the clock.
+type Dual { at_zero: Int = 0, rate: Int = 0 }
+
+fn Dual.at(self, time: Int) -> Int { @at_zero + @rate * time }
+
+fn Dual.set_rate(edit self, rate: Int, now: Int) {
+  self = Dual { at_zero: @at(now) - rate * now, rate }
+}
+
+// An edge to an even vertex. It's tight when the clock reads `reach` plus the dual of its other
+// end.
+type Approach { link: Link, reach: Int }
+
+type VertexState {
+  label: Label = :idle,  // This is the label of its top-level node.
+  dual: Dual,
+  // No even neighbor is nearer than this. If its tree has been taken down, they may all be further.
+  nearest: Approach? = none,
+}
+
+// Only a top-level node has a label or a mate. The mates inside a blossom are worked out when it's
+// opened, so an augmentation never has to look inside one. Both links lead out of the node.
+type NodeState {
+  label: Label = :idle,
+  mate: Link? = none,
+  parent: Link? = none,  // This is for an odd node. An even one's parent is its mate.
+  root: Vertex = 0,
+  dual: Dual = Dual {},  // This is for a blossom.
+  is_marked: Bool = false,
+}
+
+type Search {
+  graph: read Graph,
+  blossoms: Blossoms,
+  vertices: List<VertexState>,
+  nodes: List<NodeState>,
+  // For each root, the nodes that have joined its tree. Some may since have left.
+  trees: List<List<Node>>,
+  // The ids are the nodes, followed by the edges. A vertex's alarm is for its nearest even
+  // neighbor, a blossom's is for its dual, and an edge's is for when both of its ends are even.
+  alarms: Alarms,
+}
+
+pub fn find_optimum(graph: Graph) -> Optimum {
+  var search = Search.new(graph)
+  for root in 0..graph.vertex_count { search.join_as_even(root, root) }
+  while search.alarms.next() is some(id) {
+    if search.blossoms.is_vertex(id) {
+      search.on_vertex_alarm(id)
+    } else if id < search.nodes.size {
+      search.on_blossom_alarm(id)
+    } else {
+      search.on_edge_alarm(id - search.nodes.size)
+    }
+  }
+
+  search.into_optimum()
+}
+
+// Every vertex starts with the highest score as its dual, which covers every edge.
+fn Search.new(graph: Graph) -> Search {
+  var highest = 0
+  for edge in graph.edges { highest = max(highest, edge.score) }
+
+  blossoms = Blossoms.new(graph.vertex_count)
+  node_count = blossoms.node_count()
+  Search {
+    graph,
+    blossoms,
+    vertices: List.filled(graph.vertex_count, VertexState {
+      label: :even,
+      dual: Dual { at_zero: highest, rate: -1 },
+    }),
+    nodes: List.filled(node_count, NodeState {}),
+    trees: List.filled(graph.vertex_count, List<Node>()),
+    alarms: Alarms.new(node_count + graph.edges.size, highest),
+  }
+}
+
+fn Search.on_vertex_alarm(edit self, vertex: Vertex) {
+  if @vertices[vertex].label != :idle { return }
+  nearest = @nearest_even(vertex) else return
+  time = nearest.reach + @vertices[vertex].dual.at_zero
+  if time == @alarms.now { @grow(nearest.link) } else { @alarms.ring_by(vertex, time) }
+}
+
+fn Search.on_blossom_alarm(edit self, blossom: Node) {
+  if @nodes[blossom].label != :odd { return }
+  time = @nodes[blossom].dual.at_zero / 2
+  if time == @alarms.now { @expand(blossom) } else { @alarms.ring_by(blossom, time) }
+}
+
+fn Search.on_edge_alarm(edit self, index: Size) {
+  edge = @graph.edges[index]
+  if @vertices[edge.low].label != :even or @vertices[edge.high].label != :even { return }
+  (low, high) = (@blossoms.top(edge.low), @blossoms.top(edge.high))
+  if low == high { return }
+
+  link = Link { from: edge.low, to: edge.high, edge: index }
+  time = (@reach(edge.low, edge.score) + @vertices[edge.high].dual.at_zero) / 2
+  if time != @alarms.now {
+    @alarms.ring_by(@nodes.size + index, time)
+  } else if @nodes[low].root == @nodes[high].root {
+    @shrink(link)
+  } else {
+    @augment(link)
+  }
+}
+
+// Sets the alarms for the edges of a vertex that has just become even.
+fn Search.scan(edit self, vertex: Vertex) {
+  top = @blossoms.top(vertex)
+  graph = @graph
+  for neighbor in graph.neighbors_of(vertex) {
+    reach = @reach(vertex, neighbor.score)
+    edit other = @vertices[neighbor.vertex]
+    if other.nearest is not some(nearest) or reach < nearest.reach {
+      link = Link { from: neighbor.vertex, to: vertex, edge: neighbor.edge }
+      other.nearest = Approach { link, reach }
+      if other.label == :idle { @alarms.ring_by(neighbor.vertex, reach + other.dual.at_zero) }
+    }
+
+    if other.label == :even and @blossoms.top(neighbor.vertex) != top {
+      @alarms.ring_by(@nodes.size + neighbor.edge, (reach + other.dual.at_zero) / 2)
+    }
+  }
+}
+
+// Sets the alarm of a vertex that has just become idle.
+fn Search.watch(edit self, vertex: Vertex) {
+  nearest = @nearest_even(vertex) else return
+  @alarms.ring_by(vertex, nearest.reach + @vertices[vertex].dual.at_zero)
+}
+
+// Rereads the vertex's edges only if the neighbor that it remembers is out of date.
+fn Search.nearest_even(edit self, vertex: Vertex) -> Approach? {
+  known = try @vertices[vertex].nearest
+  score = @graph.edges[known.link.edge].score
+  if @vertices[known.link.to].label == :even and @reach(known.link.to, score) == known.reach {
+    return known
+  }
+
+  var best: Approach? = none
+  for neighbor in @graph.neighbors_of(vertex) {
+    if @vertices[neighbor.vertex].label != :even { continue }
+    reach = @reach(neighbor.vertex, neighbor.score)
+    if best is not some(nearest) or reach < nearest.reach {
+      best = Approach {
+        link: Link { from: vertex, to: neighbor.vertex, edge: neighbor.edge },
+        reach,
+      }
+    }
+  }
+
+  @vertices[vertex].nearest = best
+  best
+}
+
+fn Search.reach(self, even: Vertex, score: Int) -> Int { @vertices[even].dual.at_zero - 2 * score }

@@ -1,0 +1,181 @@
+// The four steps that change the alternating trees: grow, shrink, expand and augment.
+part of search
+
+// Adds an idle node and its mate to a tree. The link leads from that node to an even one.
+fn Search.grow(edit self, link: Link) {
+  node = @blossoms.top(link.from)
+  root = @nodes[@blossoms.top(link.to)].root
+  mate = @nodes[node].mate else panic("an idle node is matched")
+  _ = @label_vertices(node, :odd)
+  @join_as_odd(node, root, link)
+  @join_as_even(@blossoms.top(mate.to), root)
+}
+
+// Makes a blossom of the cycle that a link between two even nodes of one tree closes.
+fn Search.shrink(edit self, link: Link) {
+  base = @common_ancestor(@blossoms.top(link.from), @blossoms.top(link.to))
+
+  // The cycle goes down from the base, across the link, and up again.
+  var petals = List<Petal>()
+  for petal in reverse @path_up(@blossoms.top(link.from), base) {
+    petals.push(Petal { child: @blossoms.top(petal.link.to), link: petal.link.reversed() })
+  }
+
+  petals.push(Petal { child: @blossoms.top(link.from), link })
+  petals.append(@path_up(@blossoms.top(link.to), base))
+
+  (mate, root) = (@nodes[base].mate, @nodes[base].root)
+  var newly_even = List<Vertex>()
+  for petal in petals {
+    if @nodes[petal.child].label == :odd { newly_even.append(@label_vertices(petal.child, :even)) }
+    @label_node(petal.child, :idle)
+  }
+
+  blossom = @blossoms.shrink(petals)
+  @nodes[blossom] = NodeState { mate }
+  @join(blossom, :even, root)
+  for vertex in newly_even { @scan(vertex) }
+}
+
+// Breaks up an odd blossom whose dual is 0. The children on the even way round, from its parent to
+// its mate, stay in the tree. The rest become idle.
+fn Search.expand(edit self, blossom: Node) {
+  root = @nodes[blossom].root
+  var parent = @nodes[blossom].parent else panic("an odd node has a parent")
+  @label_node(blossom, :idle)
+  petals = @open(blossom)
+
+  // An odd place is matched to the one after it, and an even place to the one before.
+  var place = @blossoms.place_in(petals, parent.from)
+  is_forward = place % 2 == 1
+  while place != 0 {
+    @join_as_odd(petals[place].child, root, parent)
+    if is_forward {
+      @join_as_even(petals[place + 1].child, root)
+      (parent, place) = (petals[place + 1].link.reversed(), (place + 2) % petals.size)
+    } else {
+      @join_as_even(petals[place - 1].child, root)
+      (parent, place) = (petals[place - 2].link, place - 2)
+    }
+  }
+
+  @join_as_odd(petals[0].child, root, parent)
+  for petal in petals {
+    if @nodes[petal.child].label != :idle { continue }
+    for vertex in @label_vertices(petal.child, :idle) { @watch(vertex) }
+  }
+}
+
+// Matches the roots of two trees, along the path through a link between them. Then takes both down.
+fn Search.augment(edit self, link: Link) {
+  var newly_idle = List<Vertex>()
+  for side in [link, link.reversed()] {
+    root = @nodes[@blossoms.top(side.from)].root
+    @flip_path(side)
+    for node in replace(edit @trees[root], []) {
+      if @nodes[node].label == :idle or @nodes[node].root != root { continue }
+      @label_node(node, :idle)
+      newly_idle.append(@label_vertices(node, :idle))
+    }
+  }
+
+  for vertex in newly_idle { @watch(vertex) }
+}
+
+// Matches an even node by a link, and swaps the matched and unmatched edges from there to its root.
+fn Search.flip_path(edit self, first: Link) {
+  var link = first
+  while replace(edit @nodes[@blossoms.top(link.from)].mate, link) is some(old_mate) {
+    edit odd = @nodes[@blossoms.top(old_mate.to)]
+    parent = odd.parent else panic("an odd node has a parent")
+    odd.mate = parent
+    link = parent.reversed()
+  }
+}
+
+// Replaces a blossom with its children, and matches them. The first of them gets the blossom's
+// mate, or holds the root if it has none.
+fn Search.open(edit self, blossom: Node) -> List<Petal> {
+  (mate, root) = (@nodes[blossom].mate, @nodes[blossom].root)
+  petals = @blossoms.expand(blossom, mate?.from else root)
+  @nodes[petals[0].child].mate = mate
+  @nodes[petals[0].child].root = root
+  for place in 1..petals.size by 2 {
+    @nodes[petals[place].child].mate = petals[place].link
+    @nodes[petals[place + 1].child].mate = petals[place].link.reversed()
+  }
+
+  petals
+}
+
+// Climbs from both nodes in turn, so that the work is in proportion to the cycle and not the tree.
+fn Search.common_ancestor(edit self, first: Node, second: Node) -> Node {
+  var climber: Node? = first, waiting: Node? = second, marked = List<Node>()
+  loop {
+    if climber is some(node) {
+      if @nodes[node].is_marked {
+        for other in marked { @nodes[other].is_marked = false }
+        return node
+      }
+
+      @nodes[node].is_marked = true
+      marked.push(node)
+      climber = @link_up(node).map(link => @blossoms.top(link.to))
+    } else if waiting is none {
+      panic("the nodes are in one tree")
+    }
+
+    swap(edit climber, edit waiting)
+  }
+}
+
+// The nodes from `start` up to just below an ancestor, each with the link to its parent.
+fn Search.path_up(self, start: Node, ancestor: Node) -> List<Petal> {
+  var path = List<Petal>(), child = start
+  while child != ancestor {
+    link = @link_up(child) else panic("a node below another has a parent")
+    path.push(Petal { child, link })
+    child = @blossoms.top(link.to)
+  }
+
+  path
+}
+
+fn Search.link_up(self, node: Node) -> Link? {
+  if @nodes[node].label == :odd { @nodes[node].parent } else { @nodes[node].mate }
+}
+
+fn Search.join_as_even(edit self, node: Node, root: Vertex) {
+  @join(node, :even, root)
+  for vertex in @label_vertices(node, :even) { @scan(vertex) }
+}
+
+// The node's vertices have to be odd already, as they are when a blossom around it was.
+fn Search.join_as_odd(edit self, node: Node, root: Vertex, parent: Link) {
+  @join(node, :odd, root)
+  @nodes[node].parent = parent
+  if not @blossoms.is_vertex(node) { @alarms.ring_by(node, @nodes[node].dual.at_zero / 2) }
+}
+
+fn Search.join(edit self, node: Node, label: Label, root: Vertex) {
+  @label_node(node, label)
+  @nodes[node].root = root
+  @trees[root].push(node)
+}
+
+fn Search.label_node(edit self, node: Node, label: Label) {
+  @nodes[node].label = label
+  if not @blossoms.is_vertex(node) { @nodes[node].dual.set_rate(label.blossom_rate, @alarms.now) }
+}
+
+// Labels a node's vertices, and returns them.
+fn Search.label_vertices(edit self, node: Node, label: Label) -> List<Vertex> {
+  var vertices = List<Vertex>()
+  @blossoms.add_vertices(node, edit vertices)
+  for vertex in vertices {
+    @vertices[vertex].label = label
+    @vertices[vertex].dual.set_rate(label.vertex_rate, @alarms.now)
+  }
+
+  vertices
+}
