@@ -40,7 +40,7 @@ Rejection is Shown {
 }
 
 // Succeeds only if `pairs` is a best pairing for the goal.
-pub fn verify<Item: Key + Copy + Owned>(
+pub fn verify<Item: Key + Copy>(
   allowed: [Pair<Item>],
   goal: Goal,
   pairs: [Pair<Item>],
@@ -65,8 +65,7 @@ pub fn verify<Item: Key + Copy + Owned>(
 }
 
 // Checks that `pairs` has only allowed pairs, either way round, and uses no item twice.
-fn check_pairing<Item: Key + Copy + Owned>(allowed: [Pair<Item>], pairs: [Pair<Item>])
-    fails Rejection {
+fn check_pairing<Item: Key + Copy>(allowed: [Pair<Item>], pairs: [Pair<Item>]) fails Rejection {
   claim succeeds == is_pairing(allowed, pairs)
 
   pair_of = index_by_item(pairs)
@@ -87,7 +86,7 @@ fn check_pairing<Item: Key + Copy + Owned>(allowed: [Pair<Item>], pairs: [Pair<I
 }
 
 // Returns the index of the one pair that each item is in.
-fn index_by_item<Item: Key + Copy + Owned>(pairs: [Pair<Item>]) -> Map<Item, Size> fails Rejection {
+fn index_by_item<Item: Key + Copy>(pairs: [Pair<Item>]) -> Map<Item, Size> fails Rejection {
   claim succeeds == uses_no_item_twice(pairs)
   claim if succeeds { is_index_of(result, pairs) }
 
@@ -131,8 +130,7 @@ fn check_bonus<Item: Key>(allowed: [Pair<Item>], goal: Goal, certificate: Certif
   if not is_right { fail :wrong_bonus }
 }
 
-fn positions_of<Item: Key + Copy + Owned>(items: [ItemValue<Item>]) -> Map<Item, Size>
-    fails Rejection {
+fn positions_of<Item: Key + Copy>(items: [ItemValue<Item>]) -> Map<Item, Size> fails Rejection {
   claim if succeeds { are_positions(result, items) }
 
   var positions = Map<Item, Size>()
@@ -145,7 +143,7 @@ fn positions_of<Item: Key + Copy + Owned>(items: [ItemValue<Item>]) -> Map<Item,
   positions
 }
 
-fn check_covered<Item: Key + Owned>(
+fn check_covered<Item: Key>(
   allowed: [Pair<Item>],
   certificate: Certificate<Item>,
   positions: Map<Item, Size>,
@@ -252,7 +250,7 @@ fn total_of(nests: [Nest], set: Size?) -> i128 {
   if set is some(index) { nests[index].total } else { 0 }
 }
 
-spec fn is_index_of<Item: Key + Owned>(pair_of: Map<Item, Size>, pairs: [Pair<Item>]) -> Bool {
+spec fn is_index_of<Item: Key>(pair_of: Map<Item, Size>, pairs: [Pair<Item>]) -> Bool {
   (every i, pair in pairs {
     pair_of.get(pair.first) == i and pair_of.get(pair.second) == i
   }) and every item, i in pair_of { i < pairs.size and has_item(pairs[i], item) }

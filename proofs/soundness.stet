@@ -18,24 +18,17 @@ spec fn is_right_bonus<Item: Key>(
   }
 }
 
-spec fn are_positions<Item: Key + Owned>(
-  positions: Map<Item, Size>,
-  items: [ItemValue<Item>],
-) -> Bool {
+spec fn are_positions<Item: Key>(positions: Map<Item, Size>, items: [ItemValue<Item>]) -> Bool {
   every item, at in positions { at < items.size and items[at].item == item }
 }
 
-spec fn link_of<Item: Key + Owned>(
-  pair: Pair<Item>,
-  positions: Map<Item, Size>,
-  bonus: Int,
-) -> Link {
+spec fn link_of<Item: Key>(pair: Pair<Item>, positions: Map<Item, Size>, bonus: Int) -> Link {
   a = positions.get(pair.first) else 0
   b = positions.get(pair.second) else 0
   Link { low: min(a, b), high: max(a, b), score: pair.weight + bonus }
 }
 
-spec fn covers<Item: Key + Owned>(
+spec fn covers<Item: Key>(
   certificate: Certificate<Item>,
   positions: Map<Item, Size>,
   pair: Pair<Item>,
@@ -81,7 +74,7 @@ proof fn total_is_around(sets: [OddSet], found: Size?, start: Int, end: Int) {
   }
 }
 
-proof fn pairing_is_bounded<Item: Key + Owned>(
+proof fn pairing_is_bounded<Item: Key>(
   allowed: [Pair<Item>],
   certificate: Certificate<Item>,
   positions: Map<Item, Size>,
@@ -122,7 +115,7 @@ proof fn weight_is_under_half_a_bonus<Item: Key>(
   }
 }
 
-proof fn rival_is_no_better<Item: Key + Owned>(
+proof fn rival_is_no_better<Item: Key>(
   allowed: [Pair<Item>],
   goal: Goal,
   certificate: Certificate<Item>,

@@ -1,0 +1,67 @@
+fn pair<Item>(take first: Item, take second: Item, weight: Int) -> Pair<Item> {
+  Pair { first, second, weight }
+}
+
+fn path() -> List<Pair<Int>> { [pair(0, 1, 2), pair(1, 2, 5), pair(2, 3, 2)] }
+
+test "the heaviest pairing needn't have the most pairs" {
+  heaviest = solve([0, 1, 2, 3], path())
+  expect heaviest.pairs == [pair(1, 2, 5)] and heaviest.unpaired == [0, 3]
+  expect heaviest.total_weight == 5
+
+  fullest = solve([0, 1, 2, 3], path(), :most_pairs)
+  expect fullest.pairs == [pair(0, 1, 2), pair(2, 3, 2)] and fullest.unpaired == []
+  expect fullest.total_weight == 4
+}
+
+test "with nothing to pair, every item is left over" {
+  goal = each(Goal.all)
+  expect solve<Int>([], [], goal).pairs == []
+  expect solve([7, 5], [], goal).unpaired == [7, 5]
+}
+
+test "a pair that adds no weight is chosen only for the most pairs" {
+  allowed = [pair(0, 1, each(0, -4))]
+  expect solve([0, 1], allowed, :most_weight).pairs == []
+  expect solve([0, 1], allowed, :most_pairs).pairs == allowed
+}
+
+test "if two items are allowed twice, the heavier pair counts" {
+  allowed = [pair(0, 1, 3), pair(1, 0, 8), pair(0, 1, 5)]
+  expect solve([0, 1], allowed, each(Goal.all)).pairs == [pair(1, 0, 8)]
+}
+
+data Player { club: Text, number: Int }
+
+test "items can be records, which have no order" {
+  players = List.filled_by(3, number => Player { club: "Otters", number })
+  solution = solve(players, [pair(players[0], players[1], 1), pair(players[2], players[1], 2)])
+  expect solution.unpaired == [players[0]]
+}
+
+test "items can be borrowed text" {
+  names = "ann bo cy".words().list()
+  expect solve(names, [pair(names[0], names[1], 1)]).unpaired == ["cy"]
+}
+
+test "mistakes in the input are refused" {
+  expect solve([0, 1, 2, 1, 3], path()) fails :repeated_item(3)
+  expect solve([0, 1, 2], path()) fails :unknown_item(2)
+  expect solve([1, 2, 3], path()) fails :unknown_item(0)
+  expect solve([0, 1, 2, 3], path() + [pair(2, 2, 1)]) fails :paired_with_itself(3)
+}
+
+test "weights are exact up to the limit, and refused beyond it" {
+  goal = each(Goal.all)
+  limit = weight_limit(3)
+  expect limit == (1 << 58) - 1
+  allowed = [pair(0, 1, limit - 1), pair(1, 2, limit), pair(2, 0, -limit)]
+  expect solve([0, 1, 2], allowed, goal).total_weight == limit
+
+  weight = each(limit + 1, -limit - 1, Int.max_value(), Int.min_value())
+  expect solve(
+    [0, 1, 2],
+    allowed[..] + [pair(0, 1, weight)],
+    goal,
+  ) fails Refusal.weight_out_of_range(3, limit)
+}
