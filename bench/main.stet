@@ -1,0 +1,30 @@
+// Times one large input. Its arguments are a shape, a number of items and a spread of weights.
+import pairings { Goal }
+import ./shapes { Shape }
+
+fn main() -> u8 {
+  [name, count_text, spread_text] = Env.args() else return usage()
+  shape = Shape.from_name(name.utf8_lossy()) else return usage()
+  count = count_text.to_int() else return usage()
+  spread = spread_text.to_int() else return usage()
+  if count < 2 or spread < 1 { return usage() }
+
+  items = List.filled_by(count, item => item)
+  allowed = shapes.allowed_pairs(shape, count, spread)
+  for goal in Goal.all {
+    start = Clock.monotonic()
+    solution = pairings.solve(items, allowed, goal)
+    solved = Clock.monotonic()
+    pairings.verify(allowed, goal, solution.pairs, solution.certificate)
+    Console.print(
+      "{goal}: {solution.pairs.size} pairs of {allowed.size}, {solution.certificate.odd_sets.size} odd sets, solved in {solved - start}, verified in {Clock.monotonic() - solved}"
+    )
+  }
+
+  0
+}
+
+fn usage() -> u8 {
+  Log.line("usage: bench SHAPE ITEMS SPREAD, where SHAPE is one of {Shape.all}")
+  2
+}
