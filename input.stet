@@ -23,7 +23,32 @@ Refusal is Shown {
 
 // The largest weight that's safe, ignoring its sign. With the bonus for the most pairs, a score can
 // be `item_count + 1` times the weight, plus 1.
-pub fn weight_limit(item_count: Size) -> Int { (max_score - 1) / (item_count + 1) }
+pub fn weight_limit(item_count: Size) -> Int {
+  claim every weight: Int { (-result <= weight <= result) == is_safe(weight, item_count) }
+
+  (max_score - 1) / (item_count + 1)
+}
+
+// The items all differ, and each allowed pair has two of them and a weight within the limit.
+pub spec fn is_acceptable<Item: Key>(items: [Item], allowed: [Pair<Item>]) -> Bool {
+  are_distinct(items) and every pair in allowed {
+    joins_two_of(items, pair) and is_safe(pair.weight, items.size)
+  }
+}
+
+spec fn are_distinct<Item: Key>(items: [Item]) -> Bool {
+  every i, item in items {
+    every j in 0..i { items[j] != item }
+  }
+}
+
+spec fn joins_two_of<Item: Key>(items: [Item], pair: Pair<Item>) -> Bool {
+  items.has(pair.first) and items.has(pair.second) and pair.first != pair.second
+}
+
+spec fn is_safe(weight: Int, item_count: Int) -> Bool {
+  max(weight, -weight) * (item_count + 1) < 1 << 60
+}
 
 // A vertex is an index into the items, and an edge's source is an index into the allowed pairs. An
 // edge's score is its weight plus the bonus.
@@ -31,14 +56,14 @@ pub data Input { graph: Graph, pair_bonus: Int }
 
 pub fn read_input<Item: Key + Copy>(items: [Item], allowed: [Pair<Item>], goal: Goal) -> Input
     fails Refusal {
-  var vertex_of = Map<Item, Size>()
-  for vertex, item in items {
-    if vertex_of.put(item, vertex) is not none { fail :repeated_item(vertex) }
-  }
+  claim succeeds == is_acceptable(items, allowed)
 
+  vertex_of = number_items(items)
   pair_bonus = bonus_for(allowed, goal, items.size)
   var edges = List<Edge>()
   for source, pair in allowed {
+    invariant every i in 0..source { joins_two_of(items, allowed[i]) }
+
     a = vertex_of.get(pair.first) else fail :unknown_item(source)
     b = vertex_of.get(pair.second) else fail :unknown_item(source)
     if a == b { fail :paired_with_itself(source) }
@@ -53,7 +78,28 @@ pub fn read_input<Item: Key + Copy>(items: [Item], allowed: [Pair<Item>], goal: 
   Input { graph: Graph.new(items.size, edges), pair_bonus }
 }
 
+fn number_items<Item: Key + Copy>(items: [Item]) -> Map<Item, Size> fails Refusal {
+  claim succeeds == are_distinct(items)
+  claim if succeeds { is_numbering(result, items) }
+
+  var vertex_of = Map<Item, Size>()
+  for vertex, item in items {
+    invariant are_distinct(items[..vertex]) and is_numbering(vertex_of, items[..vertex])
+
+    if vertex_of.put(item, vertex) is not none { fail :repeated_item(vertex) }
+  }
+
+  vertex_of
+}
+
+spec fn is_numbering<Item: Key>(vertex_of: Map<Item, Size>, items: [Item]) -> Bool {
+  (every vertex, item in items { vertex_of.get(item) == vertex })
+    and every item, vertex in vertex_of { vertex < items.size and items[vertex] == item }
+}
+
 fn bonus_for<Item: Key>(allowed: [Pair<Item>], goal: Goal, item_count: Size) -> Int fails Refusal {
+  claim succeeds == every pair in allowed { is_safe(pair.weight, item_count) }
+
   limit = weight_limit(item_count)
   var largest = 0
   for index, pair in allowed {

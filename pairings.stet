@@ -7,7 +7,7 @@ pub module
 import ./certificate as layout
 import ./checker
 import ./input
-import ./pairs as words { is_best, weight_of }
+import ./pairs as words { is_best, is_paired, weight_of }
 import ./solver/search
 
 pub type Pair<Item> = words.Pair<Item>
@@ -35,9 +35,14 @@ pub fn solve<Item: Key + Copy>(
   allowed: [Pair<Item>],
   goal: Goal = :most_weight,
 ) -> Solution<Item> fails Refusal {
+  claim succeeds == input.is_acceptable(items, allowed)
+
   // The solver's steps aren't proved. This holds because every answer goes through the checker.
   claim if succeeds { is_best(allowed, goal, result.pairs) }
   claim if succeeds { result.total_weight == weight_of(result.pairs) }
+  claim if succeeds {
+    result.unpaired == items.filter(item => not is_paired(result.pairs, item))
+  }
 
   problem = input.read_input(items, allowed, goal)
   optimum = search.find_optimum(problem.graph)
@@ -79,8 +84,12 @@ pub fn verify<Item: Key + Copy>(
 pub fn weight_limit(item_count: Size) -> Int { input.weight_limit(item_count) }
 
 fn unpaired_of<Item: Key + Copy>(items: [Item], pairs: [Pair<Item>]) -> List<Item> {
+  claim result == items.filter(item => not is_paired(pairs, item))
+
   var paired = Set<Item>()
-  for pair in pairs {
+  for done, pair in pairs {
+    invariant every item: Item { paired.has(item) == is_paired(pairs[..done], item) }
+
     paired.add(pair.first)
     paired.add(pair.second)
   }

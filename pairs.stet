@@ -37,6 +37,10 @@ pub spec fn is_better<Item: Key>(goal: Goal, a: [Pair<Item>], b: [Pair<Item>]) -
 
 pub spec fn weight_of<Item: Key>(pairs: [Pair<Item>]) -> Int { pairs.sum(pair => pair.weight) }
 
+pub spec fn is_paired<Item: Key>(pairs: [Pair<Item>], item: Item) -> Bool {
+  any pair in pairs { has_item(pair, item) }
+}
+
 pub spec fn has_item<Item: Key>(pair: Pair<Item>, item: Item) -> Bool {
   pair.first == item or pair.second == item
 }
