@@ -1,0 +1,16 @@
+// A generic function is proved only for the types that it's given, so this file gives it some.
+import ./pairings { Goal, Pair, Solution }
+
+pub data Record { name: Text, number: Int }
+
+pub fn solve_ints(items: [Int], allowed: [Pair<Int>], goal: Goal) -> Solution<Int> {
+  pairings.solve(items, allowed, goal)
+}
+
+pub fn solve_texts(items: [Text], allowed: [Pair<Text>], goal: Goal) -> Solution<Text> {
+  pairings.solve(items, allowed, goal)
+}
+
+pub fn solve_records(items: [Record], allowed: [Pair<Record>], goal: Goal) -> Solution<Record> {
+  pairings.solve(items, allowed, goal)
+}
