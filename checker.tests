@@ -81,6 +81,7 @@ test "a set has to be odd and in range" {
 test "a certificate lists each item once" {
   var values = certificate([0, 5, 5])
   expect verify(path(), :most_weight, [pair(1, 2, 5)], values) fails :item_has_no_value(2)
+  expect verify([pair(3, 0, 1)], :most_weight, [], values) fails :item_has_no_value(0)
   values.items.push(values.items[0])
   expect verify(path(), :most_weight, [pair(1, 2, 5)], values) fails :repeated_item(3)
 }

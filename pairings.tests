@@ -65,3 +65,15 @@ test "weights are exact up to the limit, and refused beyond it" {
     goal,
   ) fails Refusal.weight_out_of_range(3, limit)
 }
+
+// Users may have published a draw, so a change to the solver shouldn't alter one unnoticed.
+test "the choice among equally good pairings follows the order of the items" {
+  square = [pair(0, 1, 1), pair(1, 2, 1), pair(2, 3, 1), pair(3, 0, 1)]
+  expect solve([0, 1, 2, 3], square).pairs == [pair(0, 1, 1), pair(2, 3, 1)]
+  expect solve([0, 3, 2, 1], square).pairs == [pair(3, 0, 1), pair(1, 2, 1)]
+}
+
+test "a refused weight is reported with its limit" {
+  refusal = Refusal.weight_out_of_range(3, 99)
+  expect "{refusal}" == "allowed pair 3 risks overflow, since its weight isn't between -99 and 99"
+}
