@@ -1,3 +1,103 @@
 # pairings
 
-Pairs up items for the greatest total weight or the most pairs, with a certificate that the result is optimal.
+Picks the best set of pairs from any collection, with no need to divide it into two sides. It uses
+Edmonds' weighted blossom algorithm, in at worst cubic time. Each answer comes with a certificate,
+with which a separate checker confirms that no pairing is better.
+
+Add it to a Stet program with `stet add PATH/TO/THIS/FOLDER local/pairings`.
+
+```stet
+import local/pairings { Pair }
+
+fn main() {
+  players: List<Text> = ["Ada", "Ben", "Cyd", "Dov"]
+  allowed: List<Pair<Text>> = [
+    Pair { first: "Ada", second: "Ben", weight: 2 },
+    Pair { first: "Ben", second: "Cyd", weight: 5 },
+    Pair { first: "Cyd", second: "Dov", weight: 2 },
+  ]
+
+  heaviest = pairings.solve(players, allowed, :most_weight)
+  Console.print("{heaviest.total_weight}, without {heaviest.unpaired.join(" and ")}")
+
+  fullest = pairings.solve(players, allowed, :most_pairs)
+  for pair in fullest.pairs { Console.print("{pair.first} with {pair.second}") }
+
+  // This fails unless the pairs are a best pairing.
+  pairings.verify(allowed, :most_pairs, fullest.pairs, fullest.certificate)
+}
+```
+```text
+5, without Ada and Dov
+Ada with Ben
+Cyd with Dov
+```
+demo/main.stet is a longer example, which draws a round of a tournament.
+
+## Calls
+
+| Call | What it does |
+|-|-|
+| `solve(items, allowed, goal)` | Returns the `pairs`, the `unpaired` items, the `total_weight` and a `certificate`. It fails with a `Refusal` if the input is bad. |
+| `verify(allowed, goal, pairs, certificate)` | Succeeds only if `pairs` is a best pairing. Otherwise it fails with a `Rejection` that says why. |
+| `weight_limit(item_count)` | Returns the largest weight that `solve` accepts, ignoring its sign. |
+
+- **Items** can be of any type that a Map's keys can: integers, text, tuples, records or variants.
+- **The goal** is `:most_weight`, which is the default, or `:most_pairs`, where weight breaks ties.
+- **Weights** may be negative, so negate costs to minimize them. `:most_weight` never chooses a pair
+  whose weight is 0 or less.
+- **A pair** means the same either way round. If it's listed twice, the heavier one counts.
+- **It refuses** a repeated item, a pair with an unknown item or the same item twice, and a weight
+  that risks overflow. With n items, |weight| × (n + 1) has to be less than 2^60, which allows about
+  10^12 for a million items.
+- **Among equally good pairings,** the choice is repeatable. It depends on the order of the items,
+  but not on the order of the allowed pairs.
+
+## The certificate
+
+| Field | What it has |
+|-|-|
+| `items` | Each `item` with its `value`, ordered so that every odd set's members are together. |
+| `odd_sets` | Each set's `value`, and its members as the range `start..end` of `items`. Sets are nested or disjoint, and sorted by `start` with outer ones first. |
+| `pair_bonus` | What's added to a pair's weight to give its score. It's 0 for `:most_weight`. For `:most_pairs` it's more than n × any \|weight\|, so that an extra pair always wins. |
+
+Values are doubled, to keep them whole. Besides the pairing and the bonus, the checker tests that:
+1. No value is negative.
+2. For each allowed pair, the values of its items and of the sets that hold both add up to at least
+   twice its score.
+3. Twice the chosen pairs' score reaches the sum of the items' values, plus k times the value of each
+   set of 2k + 1 items.
+
+The first two make that sum a bound on every pairing, and the third says that this one meets it.
+
+## Speed
+
+These are times for `solve`, including its check, on one core. bench/ has the inputs.
+
+| Input | Items | Allowed pairs | Time | Memory |
+|-|-:|-:|-:|-:|
+| Triangle mesh | 1,000,001 | 1.5 million | 0.5 to 4 s | 600 MB |
+| Random sparse graph | 1,000,001 | 3 million | 5 to 14 s | 860 MB |
+| Every pair, random weights | 2,001 | 2 million | under 1 s | 290 MB |
+| Every pair, the hardest weights tried | 2,001 | 2 million | 14 s | 350 MB |
+
+`verify` took at most 1.5 s on these. A certificate that's made to be slow can cost it the number of
+odd sets times the number of pairs and sets, so limit the size of one from a stranger.
+
+## What's proved
+
+- If `verify` succeeds, the pairs are allowed, no item is used twice, and no other pairing is better,
+  whatever the certificate holds. It never panics or overflows, and it always ends.
+- `solve` refuses exactly the inputs listed above.
+- Its `total_weight` is the exact sum of its pairs' weights, and `unpaired` has exactly the other items.
+
+The proofs are checked for items that are Ints, Texts and one type of record (proved.stet).
+
+**Checked on every call:** `solve` passes its answer to `verify` before it returns it, so it can't
+return an invalid or inferior pairing. The blossom algorithm itself isn't proved, and a bug or an
+overflow in it would be a panic.
+
+**Only tested:** that `solve` always reaches an answer that `verify` accepts, also with weights at
+the limit, and that ties are settled repeatably. The tests compare it with trying every pairing on up
+to 9 items, and solve inputs of up to 100,001. The cubic bound is argued in solver/search.stet and
+was timed, but isn't proved.
