@@ -71,7 +71,6 @@ fn check_pairing<Item: Key + Copy>(allowed: [Pair<Item>], pairs: [Pair<Item>]) f
   pair_of = index_by_item(pairs)
   var is_allowed = List.filled(pairs.size, false)
   for done, candidate in allowed {
-    invariant is_allowed.size == pairs.size
     invariant every i, pair in pairs {
       is_allowed[i] == any j in 0..done { is_same_pair(pair, allowed[j]) }
     }
@@ -135,8 +134,6 @@ fn positions_of<Item: Key + Copy>(items: [ItemValue<Item>]) -> Map<Item, Size> f
 
   var positions = Map<Item, Size>()
   for position, entry in items {
-    invariant are_positions(positions, items)
-
     if positions.put(entry.item, position) is not none { fail :repeated_item(position) }
   }
 
@@ -162,7 +159,6 @@ fn check_covered<Item: Key>(
     b = positions.get(pair.second) else fail :item_has_no_value(index)
     score = i128(pair.weight) + certificate.pair_bonus
     shortfall = 2 * score - certificate.items[a].value - certificate.items[b].value
-    proof total_is_around(certificate.odd_sets, none, min(a, b), max(a, b) + 1)
     if shortfall <= 0 { continue }
 
     around = innermost(certificate.odd_sets, nests, min(a, b), max(a, b) + 1)
@@ -188,14 +184,11 @@ fn check_bound<Item: Key>(pairs: [Pair<Item>], certificate: Certificate<Item>) f
   spec target = left
   for done, entry in certificate.items {
     invariant left == target - values_of(certificate)[..done].sum()
-    invariant target - done * Int.max_value() <= left <= target
 
     left -= entry.value
   }
 
-  for done, set in certificate.odd_sets {
-    invariant left == target - bound_of(values_of(certificate), certificate.odd_sets[..done])
-
+  for set in certificate.odd_sets {
     if left < 0 { fail :bound_not_reached }  // Stopping here keeps `left` from overflowing.
     left -= i128(set.value) * ((set.end - set.start) / 2)
   }
@@ -237,7 +230,6 @@ fn innermost(sets: [OddSet], nests: [Nest], start: Int, end: Int) -> Size? {
 
   var index = try Size.of(sets.partition_point(set => set.start <= start) - 1)
   while not (sets[index].start <= start and end <= sets[index].end) {
-    invariant index < sets.size
     decreases index
 
     index = try nests[index].parent

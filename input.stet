@@ -62,8 +62,6 @@ pub fn read_input<Item: Key + Copy>(items: [Item], allowed: [Pair<Item>], goal: 
   pair_bonus = bonus_for(allowed, goal, items.size)
   var edges = List<Edge>()
   for source, pair in allowed {
-    invariant every i in 0..source { joins_two_of(items, allowed[i]) }
-
     a = vertex_of.get(pair.first) else fail :unknown_item(source)
     b = vertex_of.get(pair.second) else fail :unknown_item(source)
     if a == b { fail :paired_with_itself(source) }

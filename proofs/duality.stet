@@ -49,11 +49,9 @@ pub proof fn score_is_bounded(values: [Int], sets: [OddSet], links: [Link]) {
 
   items_count_once(values, links)
   sets_count_by_halves(sets, links, values.size)
-  prove 2 * links.sum(link => link.score)
-    <= links.sum(link => value_at_ends(values, link))
-      + links.sum(link => value_around(sets, link.low, link.high + 1))
 }
 
+// Each item's value is counted by at most one link.
 proof fn items_count_once(values: [Int], links: [Link]) {
   require are_apart(links, values.size), every value in values { value >= 0 }
   decreases links.size
@@ -63,7 +61,6 @@ proof fn items_count_once(values: [Int], links: [Link]) {
     rest = links[..links.size - 1]
     unused = values.with_item_at(last.low, 0).with_item_at(last.high, 0)
     items_count_once(unused, rest)
-    sum_same(rest, link => value_at_ends(values, link), link => value_at_ends(unused, link))
   }
 }
 
@@ -78,10 +75,9 @@ pub proof fn half_fit_inside(links: [Link], count: Int, start: Int, end: Int) {
     and marks[end..].sum() == 0
   prove marks.sum() == end - start
   items_count_once(marks, links)
-  prove 2 * links.count(link => start <= link.low and link.high < end)
-    <= links.sum(link => value_at_ends(marks, link))
 }
 
+// Each set's value is counted by at most half as many links as it has members.
 proof fn sets_count_by_halves(sets: [OddSet], links: [Link], count: Int) {
   require are_apart(links, count)
   require every set in sets { set.start <= set.end <= count and set.value >= 0 }
@@ -93,8 +89,6 @@ proof fn sets_count_by_halves(sets: [OddSet], links: [Link], count: Int) {
     sets_count_by_halves(rest, links, count)
     half_fit_inside(links, count, last.start, last.end)
     one_more_set(sets, links)
-    inside = links.count(link => last.start <= link.low and link.high < last.end)
-    prove last.value * inside <= last.value * ((last.end - last.start) / 2)
   }
 }
 

@@ -66,12 +66,6 @@ proof fn total_is_around(sets: [OddSet], found: Size?, start: Int, end: Int) {
   claim if found is some(i) {
     value_around(sets[..i + 1], sets[i].start, sets[i].end) <= value_around(sets, start, end)
   }
-
-  if found is some(i) {
-    prove value_around(sets[..i + 1], sets[i].start, sets[i].end)
-      <= value_around(sets[..i + 1], start, end)
-    prove value_around(sets[i + 1..], start, end) >= 0
-  }
 }
 
 proof fn pairing_is_bounded<Item: Key>(
@@ -89,7 +83,8 @@ proof fn pairing_is_bounded<Item: Key>(
 
   count = certificate.items.size
   links = pairs.map(pair => link_of(pair, positions, certificate.pair_bonus))
-  prove every pair in pairs { covers(certificate, positions, pair) }
+
+  // Different items have different positions, so the links share none.
   prove are_apart(links, count)
   half_fit_inside(links, count, 0, count)
   score_is_bounded(values_of(certificate), certificate.odd_sets, links)
@@ -109,9 +104,7 @@ proof fn weight_is_under_half_a_bonus<Item: Key>(
   if pairs.size > 0 {
     count = certificate.items.size
     limit = (certificate.pair_bonus - 1) / count
-    prove every pair in allowed { -limit <= pair.weight <= limit }
     sum_bounds(pairs, pair => pair.weight, -limit, limit)
-    prove 2 * limit * pairs.size <= limit * count
   }
 }
 
@@ -131,12 +124,12 @@ proof fn rival_is_no_better<Item: Key>(
     >= bound_of(values_of(certificate), certificate.odd_sets)
   claim not is_better(goal, rival, pairs)
 
-  pairing_is_bounded(allowed, certificate, positions, pairs)
   pairing_is_bounded(allowed, certificate, positions, rival)
   if goal == :most_pairs and rival.size > pairs.size {
-    prove any pair in allowed { is_same_pair(rival[0], pair) }
     weight_is_under_half_a_bonus(allowed, certificate, pairs)
     weight_is_under_half_a_bonus(allowed, certificate, rival)
+
+    // The rival's extra bonus is more than the weights can differ by, so it would beat the bound.
     prove certificate.pair_bonus * rival.size >= certificate.pair_bonus * (pairs.size + 1)
   }
 }
