@@ -20,7 +20,8 @@
 - Chosen pairs are copies of the allowed ones, written the same way round. Of two equal entries for
   the same items, the earlier is the one that's copied.
 - A refusal names one fault. It looks for a repeated item first, then for a weight that's out of
-  range, and then for a bad pair.
+  range, and then for a bad pair. Of each kind it names the earliest, and an unknown item that's
+  paired with itself counts as unknown.
 - A weight beyond the limit is refused even if its pair could never be chosen.
 - `verify` has no limit on weights, and accepts any best pairing with the certificate of another.
 - `verify` may reject a certificate whose odd sets overlap or are out of order, even if its sums hold.

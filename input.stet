@@ -36,6 +36,50 @@ pub spec fn is_acceptable<Item: Key>(items: [Item], allowed: [Pair<Item>]) -> Bo
   }
 }
 
+// Whether a refusal names a real fault, and the first one. A repeated item comes before any weight,
+// and a weight before any bad pair. Within each kind, the earliest in its list comes first.
+pub spec fn is_first_fault<Item: Key>(
+  items: [Item],
+  allowed: [Pair<Item>],
+  refusal: Refusal,
+) -> Bool {
+  match refusal {
+    :repeated_item(index) => is_first_repeat(items, index)
+    :weight_out_of_range(index, limit) =>
+      are_distinct(items) and is_first_unsafe(allowed, items.size, index, limit)
+    :unknown_item(index) => is_first_bad_pair(items, allowed, index)
+      and not (items.has(allowed[index].first) and items.has(allowed[index].second))
+    :paired_with_itself(index) => is_first_bad_pair(items, allowed, index)
+      and items.has(allowed[index].first)
+      and allowed[index].first == allowed[index].second
+  }
+}
+
+spec fn is_first_repeat<Item: Key>(items: [Item], index: Size) -> Bool {
+  index < items.size and are_distinct(items[..index]) and items[..index].has(items[index])
+}
+
+spec fn is_first_unsafe<Item: Key>(
+  allowed: [Pair<Item>],
+  item_count: Int,
+  index: Size,
+  limit: Int,
+) -> Bool {
+  index < allowed.size
+    and not is_safe(allowed[index].weight, item_count)
+    and (every i in 0..index { is_safe(allowed[i].weight, item_count) })
+    and is_safe(limit, item_count)
+    and not is_safe(limit + 1, item_count)
+}
+
+spec fn is_first_bad_pair<Item: Key>(items: [Item], allowed: [Pair<Item>], index: Size) -> Bool {
+  are_distinct(items)
+    and (every pair in allowed { is_safe(pair.weight, items.size) })
+    and index < allowed.size
+    and not joins_two_of(items, allowed[index])
+    and every i in 0..index { joins_two_of(items, allowed[i]) }
+}
+
 spec fn are_distinct<Item: Key>(items: [Item]) -> Bool {
   every i, item in items {
     every j in 0..i { items[j] != item }
@@ -57,6 +101,7 @@ pub data Input { graph: Graph, pair_bonus: Int }
 pub fn read_input<Item: Key + Copy>(items: [Item], allowed: [Pair<Item>], goal: Goal) -> Input
     fails Refusal {
   claim succeeds == is_acceptable(items, allowed)
+  claim if fails refusal { is_first_fault(items, allowed, refusal) }
 
   vertex_of = number_items(items)
   pair_bonus = bonus_for(allowed, goal, items.size)
@@ -79,6 +124,9 @@ pub fn read_input<Item: Key + Copy>(items: [Item], allowed: [Pair<Item>], goal: 
 fn number_items<Item: Key + Copy>(items: [Item]) -> Map<Item, Size> fails Refusal {
   claim succeeds == are_distinct(items)
   claim if succeeds { is_numbering(result, items) }
+  claim if fails refusal {
+    refusal is :repeated_item(index) and is_first_repeat(items, index)
+  }
 
   var vertex_of = Map<Item, Size>()
   for vertex, item in items {
@@ -97,6 +145,10 @@ spec fn is_numbering<Item: Key>(vertex_of: Map<Item, Size>, items: [Item]) -> Bo
 
 fn bonus_for<Item: Key>(allowed: [Pair<Item>], goal: Goal, item_count: Size) -> Int fails Refusal {
   claim succeeds == every pair in allowed { is_safe(pair.weight, item_count) }
+  claim if fails refusal {
+    refusal is :weight_out_of_range(index, most)
+      and is_first_unsafe(allowed, item_count, index, most)
+  }
 
   limit = weight_limit(item_count)
   var largest = 0

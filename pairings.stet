@@ -36,6 +36,7 @@ pub fn solve<Item: Key + Copy>(
   goal: Goal = :most_weight,
 ) -> Solution<Item> fails Refusal {
   claim succeeds == input.is_acceptable(items, allowed)
+  claim if fails refusal { input.is_first_fault(items, allowed, refusal) }
 
   // The solver's steps aren't proved. This holds because every answer goes through the checker.
   claim if succeeds { is_best(allowed, goal, result.pairs) }

@@ -51,6 +51,17 @@ test "mistakes in the input are refused" {
   expect solve([0, 1, 2, 3], path() + [pair(2, 2, 1)]) fails :paired_with_itself(3)
 }
 
+test "a refusal names a repeated item first, then a weight, and then a bad pair" {
+  goal = each(Goal.all)
+  (with_itself, unknown, heavy) = (pair(1, 1, 1), pair(0, 9, 1), pair(0, 1, Int.max_value()))
+  faults = [with_itself, unknown, heavy, heavy]
+  expect solve([0, 1, 1, 0], faults, goal) fails :repeated_item(2)
+  expect solve([0, 1], faults, goal) fails Refusal.weight_out_of_range(2, weight_limit(2))
+  expect solve([0, 1], [with_itself, unknown], goal) fails :paired_with_itself(0)
+  expect solve([0, 1], [unknown, with_itself], goal) fails :unknown_item(0)
+  expect solve([0, 1], [pair(9, 9, 1)], goal) fails :unknown_item(0)
+}
+
 test "weights are exact up to the limit, and refused beyond it" {
   goal = each(Goal.all)
   limit = weight_limit(3)
