@@ -1,8 +1,12 @@
 // Verifies a pairing against a certificate. It imports nothing from the solver, and trusts nothing
 // about the certificate. Sums are in 128 bits, so a forger gains nothing from huge numbers.
-part proofs/soundness
+part proofs/soundness, proofs/completeness
 
 import ./certificate { Certificate, ItemValue, OddSet }
+import ./conditions {
+  are_in_order, has_enough_for, has_no_negative_value, has_odd_sets, is_right_bonus,
+  lists_no_item_twice, meets_conditions, reaches_bound, value_of_sets_with,
+}
 import ./pairs {
   Goal, Pair, has_item, is_best, is_better, is_pairing, is_same_pair, uses_no_item_twice, weight_of,
 }
@@ -50,6 +54,11 @@ pub fn verify<Item: Key + Copy>(
   claim if succeeds { is_best(allowed, goal, pairs) }
   claim never panics
   claim terminates
+
+  // An honest certificate is never rejected.
+  claim if are_in_order(certificate.odd_sets) {
+    succeeds == meets_conditions(allowed, goal, pairs, certificate)
+  }
 
   check_pairing(allowed, pairs)
   check_values(certificate)
@@ -103,6 +112,7 @@ fn index_by_item<Item: Key + Copy>(pairs: [Pair<Item>]) -> Map<Item, Size> fails
 
 fn check_values<Item: Key>(certificate: Certificate<Item>) fails Rejection {
   claim if succeeds { are_valid(values_of(certificate), certificate.odd_sets) }
+  claim succeeds == (has_no_negative_value(certificate) and has_odd_sets(certificate))
 
   for index, entry in certificate.items {
     if entry.value < 0 { fail :negative_item_value(index) }
@@ -130,10 +140,17 @@ fn check_bonus<Item: Key>(allowed: [Pair<Item>], goal: Goal, certificate: Certif
 }
 
 fn positions_of<Item: Key + Copy>(items: [ItemValue<Item>]) -> Map<Item, Size> fails Rejection {
-  claim if succeeds { are_positions(result, items) }
+  claim succeeds == lists_no_item_twice(items)
+  claim if succeeds {
+    are_positions(result, items) and has_every_position(result, items)
+  }
 
   var positions = Map<Item, Size>()
   for position, entry in items {
+    invariant lists_no_item_twice(items[..position])
+    invariant are_positions(positions, items[..position])
+    invariant has_every_position(positions, items[..position])
+
     if positions.put(entry.item, position) is not none { fail :repeated_item(position) }
   }
 
@@ -146,15 +163,22 @@ fn check_covered<Item: Key>(
   positions: Map<Item, Size>,
 ) fails Rejection {
   proved require are_positions(positions, certificate.items)
-  proved require are_valid(values_of(certificate), certificate.odd_sets)
+  proved require has_every_position(positions, certificate.items)
+  proved require are_valid(values_of(certificate), certificate.odd_sets), has_odd_sets(certificate)
   claim if succeeds {
     every pair in allowed { covers(certificate, positions, pair) }
+  }
+
+  claim if are_in_order(certificate.odd_sets) {
+    succeeds == every pair in allowed { has_enough_for(certificate, pair) }
   }
 
   nests = nests_of(certificate.odd_sets)
   for index, pair in allowed {
     invariant every i in 0..index { covers(certificate, positions, allowed[i]) }
+    invariant every i in 0..index { has_enough_for(certificate, allowed[i]) }
 
+    proof enough_is_covered(certificate, positions, pair)
     a = positions.get(pair.first) else fail :item_has_no_value(index)
     b = positions.get(pair.second) else fail :item_has_no_value(index)
     score = i128(pair.weight) + certificate.pair_bonus
@@ -163,6 +187,10 @@ fn check_covered<Item: Key>(
 
     around = innermost(certificate.odd_sets, nests, min(a, b), max(a, b) + 1)
     proof total_is_around(certificate.odd_sets, around, min(a, b), max(a, b) + 1)
+    proof if are_in_order(certificate.odd_sets) {
+      total_misses_none(certificate.odd_sets, around, min(a, b), max(a, b) + 1)
+    }
+
     if total_of(nests, around) < shortfall { fail :pair_not_covered(index) }
   }
 }
@@ -173,6 +201,8 @@ fn check_bound<Item: Key>(pairs: [Pair<Item>], certificate: Certificate<Item>) f
     2 * score_of(pairs, certificate.pair_bonus)
       >= bound_of(values_of(certificate), certificate.odd_sets)
   }
+
+  claim succeeds == reaches_bound(pairs, certificate)
 
   var left: i128 = 0
   for done, pair in pairs {
@@ -202,15 +232,21 @@ fn check_bound<Item: Key>(pairs: [Pair<Item>], certificate: Certificate<Item>) f
 type Nest { parent: Size?, total: i128 }
 
 fn nests_of(sets: [OddSet]) -> List<Nest> {
-  proved require every set in sets { set.value >= 0 }
+  proved require every set in sets { set.value >= 0 and set.start < set.end }
   claim result.size == sets.size and are_nests(result, sets)
+  claim if are_in_order(sets) {
+    has_nearest_parents(result, sets) and has_full_totals(result, sets)
+  }
 
   var nests = List<Nest>()
   for index, set in sets {
     invariant nests.size == index and are_nests(nests, sets)
+    invariant if are_in_order(sets) { has_nearest_parents(nests, sets) }
+    invariant if are_in_order(sets) { has_full_totals(nests, sets) }
 
     parent = innermost(sets[..index], nests, set.start, set.end)
     proof total_is_around(sets[..index], parent, set.start, set.end)
+    proof if are_in_order(sets) { total_misses_none(sets[..index], parent, set.start, set.end) }
     nests.push(Nest { parent, total: total_of(nests, parent) + set.value })
   }
 
@@ -228,8 +264,15 @@ fn innermost(sets: [OddSet], nests: [Nest], start: Int, end: Int) -> Size? {
     i < sets.size and sets[i].start <= start and end <= sets[i].end
   }
 
+  spec is_orderly = are_in_order(sets) and has_nearest_parents(nests, sets) and start < end
+  claim if is_orderly { is_last_around(sets, sets.size, result, start, end) }
+
   var index = try Size.of(sets.partition_point(set => set.start <= start) - 1)
   while not (sets[index].start <= start and end <= sets[index].end) {
+    invariant if is_orderly {
+      sets[index].start <= start and is_last_around(sets, sets.size, index, start, end)
+    }
+
     decreases index
 
     index = try nests[index].parent

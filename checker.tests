@@ -53,6 +53,17 @@ test "nested sets add up, but only for the pairs inside them" {
   expect verify(allowed + [pair(2, 3, 2)], :most_weight, chosen, values) fails :pair_not_covered(6)
 }
 
+test "a pair that spans two inner sets counts the outer one, and neither of those" {
+  inner = triangle() + [pair(3, 4, 4), pair(4, 5, 4), pair(5, 3, 4)]
+  chosen = [pair(0, 1, 3), pair(3, 4, 4), pair(5, 6, 1)]
+  values = certificate([0, 0, 0, 0, 0, 0, 0], [set(0, 7, 2), set(0, 3, 4), set(3, 6, 6)])
+  (first, second) = each((2, 3), (0, 5), (4, 6))
+  verify(inner + [pair(5, 6, 1), pair(first, second, 1)], :most_weight, chosen, values)
+
+  heavier = inner + [pair(5, 6, 1), pair(first, second, 2)]
+  expect verify(heavier, :most_weight, chosen, values) fails :pair_not_covered(7)
+}
+
 test "the most pairs need a bonus that outweighs the weights" {
   two = [pair(0, 1, 2), pair(2, 3, 2)]
   verify(path(), :most_pairs, two, certificate([20, 26, 26, 20], pair_bonus: 21))

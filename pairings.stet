@@ -6,6 +6,7 @@ pub module
 
 import ./certificate as layout
 import ./checker
+import ./conditions { meets_conditions }
 import ./input
 import ./pairs as words { is_best, is_paired, weight_of }
 import ./solver/search
@@ -40,6 +41,10 @@ pub fn solve<Item: Key + Copy>(
 
   // The solver's steps aren't proved. This holds because every answer goes through the checker.
   claim if succeeds { is_best(allowed, goal, result.pairs) }
+  claim if succeeds {
+    verify(allowed, goal, result.pairs, result.certificate) succeeds
+  }
+
   claim if succeeds { result.total_weight == weight_of(result.pairs) }
   claim if succeeds {
     result.unpaired == items.filter(item => not is_paired(result.pairs, item))
@@ -75,6 +80,7 @@ pub fn verify<Item: Key + Copy>(
   certificate: Certificate<Item>,
 ) fails Rejection {
   claim if succeeds { is_best(allowed, goal, pairs) }
+  claim if meets_conditions(allowed, goal, pairs, certificate) { succeeds }
   claim never panics
   claim terminates
 

@@ -5,19 +5,6 @@ spec fn values_of<Item: Key>(certificate: Certificate<Item>) -> [Int] {
   certificate.items.map(entry => entry.value)
 }
 
-spec fn is_right_bonus<Item: Key>(
-  allowed: [Pair<Item>],
-  goal: Goal,
-  certificate: Certificate<Item>,
-) -> Bool {
-  match goal {
-    :most_weight => certificate.pair_bonus == 0
-    :most_pairs => every pair in allowed {
-      max(pair.weight, -pair.weight) * certificate.items.size < certificate.pair_bonus
-    }
-  }
-}
-
 spec fn are_positions<Item: Key>(positions: Map<Item, Size>, items: [ItemValue<Item>]) -> Bool {
   every item, at in positions { at < items.size and items[at].item == item }
 }

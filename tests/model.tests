@@ -116,3 +116,18 @@ test "a certificate accepts all the best pairings, and no others" (seed: u64, go
     }
   }
 }
+
+// `verify` doesn't insist on this layout, but a user's own checker may.
+test "a certificate has every item, and its odd sets in order" (seed: u64, goal: Goal) {
+  var rng = random.new(seed)
+  count = 5 + rng.below(36)
+  allowed = random_pairs(edit rng, count, numbers(count).map(it => 1000 + it * it))
+  certificate =
+    pairings.solve(numbers(count), allowed.filter(_ => rng.below(count) < 6), goal).certificate
+  expect certificate.items.map(entry => entry.item).sorted() == numbers(count)
+  for index, later in certificate.odd_sets {
+    for set in certificate.odd_sets[..index] {
+      expect set.end <= later.start or (set.start <= later.start and later.end <= set.end)
+    }
+  }
+}

@@ -1,0 +1,53 @@
+// Why the checker's shortcuts miss nothing in a certificate whose odd sets are in order.
+part of checker
+
+spec fn has_every_position<Item: Key>(
+  positions: Map<Item, Size>,
+  items: [ItemValue<Item>],
+) -> Bool {
+  every at, entry in items { positions.get(entry.item) == at }
+}
+
+spec fn holds(set: OddSet, start: Int, end: Int) -> Bool { set.start <= start and end <= set.end }
+
+// Of the first `count` sets, none after `found` holds the range. If nothing was found, none does.
+spec fn is_last_around(sets: [OddSet], count: Int, found: Size?, start: Int, end: Int) -> Bool {
+  count <= sets.size and every j in (found else -1) + 1..count { not holds(sets[j], start, end) }
+}
+
+spec fn has_nearest_parents(nests: [Nest], sets: [OddSet]) -> Bool {
+  nests.size <= sets.size and every i, nest in nests {
+    is_last_around(sets, i, nest.parent, sets[i].start, sets[i].end)
+  }
+}
+
+spec fn has_full_totals(nests: [Nest], sets: [OddSet]) -> Bool {
+  nests.size <= sets.size and every i, nest in nests {
+    nest.total == value_around(sets[..i + 1], sets[i].start, sets[i].end)
+  }
+}
+
+// The sets around a range are the last of them, and those around that one.
+proof fn total_misses_none(sets: [OddSet], found: Size?, start: Int, end: Int) {
+  require are_in_order(sets), start < end, is_last_around(sets, sets.size, found, start, end)
+  require if found is some(i) { i < sets.size and holds(sets[i], start, end) }
+  claim value_around(sets, start, end)
+    == if found is some(i) { value_around(sets[..i + 1], sets[i].start, sets[i].end) } else { 0 }
+}
+
+proof fn enough_is_covered<Item: Key>(
+  certificate: Certificate<Item>,
+  positions: Map<Item, Size>,
+  pair: Pair<Item>,
+) {
+  require are_positions(positions, certificate.items)
+  require has_every_position(positions, certificate.items)
+  claim has_enough_for(certificate, pair) == covers(certificate, positions, pair)
+
+  if positions.get(pair.first) is some(a) and positions.get(pair.second) is some(b) {
+    prove certificate.items.find_where(entry => entry.item == pair.first) == a
+    prove certificate.items.find_where(entry => entry.item == pair.second) == b
+    prove value_of_sets_with(certificate.odd_sets, a, b)
+      == value_around(certificate.odd_sets, min(a, b), max(a, b) + 1)
+  }
+}
