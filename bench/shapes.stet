@@ -10,6 +10,9 @@ pub type Shape =
   | complete  // Every pair.
   | ranked    // Every pair, preferring close ranks as a Swiss tournament does.
   | product   // Every pair, with weights that make each new pair upset the earlier ones.
+  | onion     // Every pair, with weights that make deep blossoms form and peel again and again.
+
+pub fn Shape.is_dense(self) -> Bool { self is :complete | :ranked | :product | :onion }
 
 // Each weight has a random part, from 1 to `spread`.
 pub fn allowed_pairs(shape: Shape, count: Size, spread: Int) -> List<Pair<Int>> {
@@ -19,13 +22,16 @@ pub fn allowed_pairs(shape: Shape, count: Size, spread: Int) -> List<Pair<Int>> 
     :lattice => lattice(count)
     :sparse => sparse(count, edit rng)
     :strip => band(count, 2)
-    :complete | :ranked | :product => band(count, count)
+    :complete | :ranked | :product | :onion => band(count, count)
   }
+
+  heavy = if shape == :onion { onion(count) } else { Map() }
 
   neighbors.map(((first, second)) => {
     fixed = match shape {
       :ranked => -(first - second).pow(2)
       :product => first * (count - second)
+      :onion => heavy.get((first, second)) else 0
       else => 0
     }
 
@@ -76,4 +82,31 @@ fn mesh(count: Size, edit rng: random.Rng) -> List<(Int, Int)> {
   }
 
   found
+}
+
+// The worst case that the solver's cubic argument has to cover, when `spread` is 1. Half of the
+// items are a chain of triangles, joined at the even items. The rest come in fours, and the weights
+// are timed so that each four in turn shrinks the chain into nested blossoms from one end, and then
+// expands them one at a time from the other. Each expansion leaves all the inner items idle, so a
+// solver that reread their edges then would take quartic time. That also depends on the order in
+// which tied alarms ring, so if the solver's order changes, check that this still catches it.
+fn onion(count: Size) -> Map<(Int, Int), Int> {
+  (last, top) = (count / 4 * 2, 8 * count)
+  var weights = Map<(Int, Int), Int>()
+  for item in 0..last {
+    weights[(item, item + 1)] = top
+    if item % 2 == 0 { weights[(item, item + 2)] = top - 1 }
+  }
+
+  weights[(0, last + 1)] = top
+  for round in 1..=(count - last - 2) / 4 {
+    builder = last + 4 * round - 2
+    (peeler, stopper, exit) = (builder + 1, builder + 2, builder + 3)
+    weights[(builder - 1, builder)] = top - 8 * round + if round == 1 { 5 } else { 4 }
+    weights[(round % 2 * last, exit)] = top - 4 * round - 1
+    for joint in 0..=last by 2 { weights[(joint, peeler)] = top - 4 * round - 2 }
+    weights[(peeler, stopper)] = top - 8 * round - 4
+  }
+
+  weights
 }

@@ -7,7 +7,7 @@ const time_limit = 60s
 
 fn main() -> u8 {
   for shape in Shape.all {
-    count = if shape is :complete | :ranked | :product { 801 } else { 100_001 }
+    count = if shape.is_dense() { 801 } else { 100_001 }
     items = List.filled_by(count, item => item)
 
     // The widest spread leaves room for the fixed part of a weight.
