@@ -76,10 +76,18 @@ These are times for `solve`, including its check, on one core. bench/ has the in
 
 | Input | Items | Allowed pairs | Time | Memory |
 |-|-:|-:|-:|-:|
-| Triangle mesh | 1,000,001 | 1.5 million | 0.5 to 4 s | 600 MB |
+| Triangle mesh, random weights | 1,000,001 | 1.5 million | 0.5 to 4 s | 600 MB |
+| Jittered mesh, `:most_weight` | 999,698 | 1.5 million | 1 to 3 s | 600 MB |
+| Jittered mesh, `:most_pairs` | 999,698 | 1.5 million | 30 to 40 s | 600 MB |
 | Random sparse graph | 1,000,001 | 3 million | 5 to 14 s | 860 MB |
 | Every pair, random weights | 2,001 | 2 million | under 1 s | 290 MB |
 | Every pair, the hardest weights tried | 2,001 | 2 million | 14 s | 350 MB |
+
+The jittered mesh is a grid of equilateral triangles with their corners moved a little, and each
+weight says how square a quadrilateral would be. With `:most_pairs` its time grows almost with the
+square of its size: about 1 s for 125,000 triangles, and 12 s for 500,000. So the time depends on the
+weights as well as the size, and these rows aren't a limit. If a few triangles may be left over (1%
+here), `:most_weight` is much faster.
 
 `verify` took at most 1.5 s on these. A certificate that's made to be slow can cost it the number of
 odd sets times the number of pairs and sets, so limit the size of one from a stranger.

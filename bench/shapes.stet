@@ -1,9 +1,11 @@
 // Large inputs, on the items from 0 up.
+import math { pi }
 import pairings { Pair }
 import random
 
 pub type Shape =
   | mesh      // Triangles that share a side.
+  | jittered  // The same for a slightly uneven grid, weighted by how square their quadrilateral is.
   | lattice   // Points that have six neighbors each.
   | sparse    // Three random partners for each item.
   | strip     // A chain of triangles, in which blossoms nest very deeply.
@@ -14,10 +16,11 @@ pub type Shape =
 
 pub fn Shape.is_dense(self) -> Bool { self is :complete | :ranked | :product | :onion }
 
-// Each weight has a random part, from 1 to `spread`.
+// Each weight has a part that varies from 1 to `spread`. It's random, except in a jittered mesh.
 pub fn allowed_pairs(shape: Shape, count: Size, spread: Int) -> List<Pair<Int>> {
   var rng = random.new(1)
   neighbors = match shape {
+    :jittered => return jittered(count, spread, edit rng)
     :mesh => mesh(count, edit rng)
     :lattice => lattice(count)
     :sparse => sparse(count, edit rng)
@@ -109,4 +112,50 @@ fn onion(count: Size) -> Map<(Int, Int), Int> {
   }
 
   weights
+}
+
+data Point { x: F64, y: F64 }
+
+// A grid of rhombuses, each cut into two equilateral triangles, whose corners are then moved by up
+// to a fifth of a side in x and in y. Rhombus r has the triangles 2r and 2r + 1.
+fn jittered(count: Size, spread: Int, edit rng: random.Rng) -> List<Pair<Int>> {
+  width = (count / 2).isqrt()
+  stride = width + 1
+  points = List.filled_by(stride * stride, at => Point {
+    x: F64(at % stride) + F64(at / stride) / 2.0 + (rng.float() - 0.5) * 0.4,
+    y: F64(at / stride) * F64(3).sqrt() / 2.0 + (rng.float() - 0.5) * 0.4,
+  })
+
+  var allowed = List<Pair<Int>>()
+  for rhombus in 0..width * width {
+    (row, column) = (rhombus / width, rhombus % width)
+    a = row * stride + column
+    (b, c, d) = (a + 1, a + stride + 1, a + stride)
+    var neighbors: List<(Int, [Int; 4])> = [(2 * rhombus + 1, [a, b, c, d])]
+    if row > 0 {
+      neighbors.push((2 * (rhombus - width) + 1, [a, b - stride, b, d]))
+    }
+
+    if column > 0 { neighbors.push((2 * rhombus - 1, [a, b, d, d - 1])) }
+    for (second, corners) in neighbors {
+      quality = squareness(corners.map(at => points[at])) * F64(spread)
+      allowed.push(Pair { first: 2 * rhombus, second, weight: quality.to_int_clamped(1, spread) })
+    }
+  }
+
+  allowed
+}
+
+// This is 1 for a rectangle, and falls to 0 as its worst corner closes up or flattens out.
+fn squareness(corners: [Point]) -> F64 {
+  var worst = 0.0
+  for at, corner in corners {
+    (before, after) = (corners[(at + 3) % 4], corners[(at + 1) % 4])
+    (ax, ay) = (before.x - corner.x, before.y - corner.y)
+    (bx, by) = (after.x - corner.x, after.y - corner.y)
+    angle = (ax * by - ay * bx).abs().atan2(ax * bx + ay * by)
+    worst = max(worst, (angle / (pi / 2.0) - 1.0).abs())
+  }
+
+  1.0 - worst
 }
