@@ -71,6 +71,7 @@ type Search {
   // neighbor, a blossom's is for its dual, and an edge's is for when both of its ends are even.
   alarms: Alarms,
 }
+  claim @alarms.is_valid()
 
 pub fn find_optimum(graph: Graph) -> Optimum {
   var search = Search.new(graph)
