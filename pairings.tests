@@ -31,6 +31,16 @@ test "if two items are allowed twice, the heavier pair counts" {
   expect solve([0, 1], allowed, each(Goal.all)).pairs == [pair(1, 0, 8)]
 }
 
+test "of two equal entries for the same items, the earlier is copied" {
+  allowed = [pair(1, 0, 5), pair(0, 1, 5), pair(2, 3, 1), pair(3, 2, 1)]
+  expect solve([0, 1, 2, 3], allowed, each(Goal.all)).pairs == [pair(1, 0, 5), pair(2, 3, 1)]
+}
+
+test "the chosen pairs are ordered by their earlier item" {
+  allowed = [pair(1, 2, 1), pair(0, 3, 1), pair(4, 5, 1)]
+  expect solve([5, 3, 2, 1, 0, 4], allowed).pairs == [pair(4, 5, 1), pair(0, 3, 1), pair(1, 2, 1)]
+}
+
 data Player { club: Text, number: Int }
 
 test "items can be records, which have no order" {

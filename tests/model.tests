@@ -104,6 +104,25 @@ test "the choice among ties ignores the order of the allowed pairs" (seed: u64, 
   expect pairings.solve(numbers(12), allowed, goal) == solution
 }
 
+// A number that changes if any of 200 answers does. Their inputs are full of ties and blossoms.
+fn fingerprint(goal: Goal) -> Int {
+  var rng = random.new(7), print = 0
+  for count in 0..200 {
+    allowed = random_pairs(edit rng, count / 4, [0, 7, 8, 8, 9]).filter(_ => rng.below(4) == 0)
+    for item in ends(pairings.solve(numbers(count / 4), allowed, goal).pairs) {
+      print = (print * 53 + item) % 1_000_000_007
+    }
+  }
+
+  print
+}
+
+// Users may have published a draw, so a change to the solver shouldn't alter one unnoticed.
+test "the choice among ties stays the same on larger inputs" {
+  expect fingerprint(:most_weight) == 670_515_144
+  expect fingerprint(:most_pairs) == 632_536_633
+}
+
 test "a certificate accepts all the best pairings, and no others" (seed: u64, goal: Goal) {
   var rng = random.new(seed)
   allowed = random_pairs(edit rng, 7, [-1, 0, 2, 3, 4])
