@@ -30,6 +30,13 @@ pub spec fn Alarms.time_of(self, id: Int) -> Int {
   if 0 <= id < @slots.size { @slots[id].time } else { @end }
 }
 
+// Whether the clock is where it was, and no alarm has been put off.
+pub spec fn Alarms.is_no_later_than(self, was: Alarms) -> Bool {
+  @now == was.now
+    and @end == was.end
+    and every id in 0..@id_count() { @time_of(id) <= was.time_of(id) }
+}
+
 // The clock starts at 0 and stops at `end`. An alarm for `end` or later never rings.
 pub fn Alarms.new(id_count: Size, end: Time) -> Alarms {
   claim result.is_valid() and result.now == 0 and result.end == end

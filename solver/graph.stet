@@ -28,7 +28,7 @@ pub type Graph {
   neighbors: List<Neighbor>,
 }
   claim every edge in @edges { edge.high < @vertex_count }
-  claim @starts.size == @vertex_count + 1
+  claim @vertex_count <= 1 << 48 and @starts.size == @vertex_count + 1
   claim every vertex in 0..@vertex_count {
     @starts[vertex] <= @starts[vertex + 1] <= @neighbors.size
       and lists_neighbors(@edges, vertex, @neighbors, @starts[vertex], @starts[vertex + 1])

@@ -16,11 +16,14 @@
 //   `expand`, at O(n) each apart from those reads;
 // - an alarm takes constant time, and only those steps can make one necessary or early.
 part trees, answer
+part proofs/duals, proofs/watching
+
+must not panic
 
 import ../certificate { OddSet }
 import ./alarms { Alarms }
-import ./blossoms { Blossoms, Node, Petal }
-import ./graph { Graph, Link, Vertex }
+import ./blossoms { Blossoms, Node, Petal, are_distinct, has_child }
+import ./graph { Edge, Graph, Link, Vertex, joins, max_score }
 
 // An idle node is matched, and isn't in any tree.
 table Label | vertex_rate: Int | blossom_rate: Int {
@@ -70,8 +73,33 @@ type Search {
   // The ids are the nodes, followed by the edges. A vertex's alarm is for its nearest even
   // neighbor, a blossom's is for its dual, and an edge's is for when both of its ends are even.
   alarms: Alarms,
+  // The rest is only for proofs. These are the nodes' duals at this moment.
+  duals: ProofOnly<Numbers>,
+  // This is 1 for a vertex that has a new label, and hasn't yet been scanned or watched.
+  pending: ProofOnly<Numbers>,
+  // The alarm that rang last.
+  rung: ProofOnly<Size?>,
 }
-  claim @alarms.is_valid()
+  claim @blossoms.is_valid() and @blossoms.vertex_count() == @graph.vertex_count
+  claim @vertices.size == @graph.vertex_count and @trees.size == @graph.vertex_count
+  claim @nodes.size == @blossoms.node_count()
+  claim @alarms.is_valid() and @alarms.id_count() == @nodes.size + @graph.edges.size
+
+  // These limits are why no sum of duals and scores overflows.
+  claim @alarms.now <= @alarms.end <= max_score
+  claim every edge in @graph.edges { edge.score <= @alarms.end }
+  claim every vertex, state in @vertices {
+    state.dual.is_at(@duals.of(vertex), state.label.vertex_rate, @alarms.now)
+      and @alarms.end - @alarms.now <= @duals.of(vertex) <= @alarms.end + @alarms.now
+  }
+  claim every blossom in @vertices.size..@nodes.size {
+    @nodes[blossom].dual.is_at(@duals.of(blossom), @nodes[blossom].label.blossom_rate, @alarms.now)
+      and 0 <= @duals.of(blossom) <= 2 * @alarms.now
+      and @duals.of(blossom) % 2 == 0
+  }
+  claim every vertex, state in @vertices {
+    if state.nearest is some(nearest) { nearest.link.from == vertex and @graph.has(nearest.link) }
+  }
 
 pub fn find_optimum(graph: Graph) -> Optimum {
   var search = Search.new(graph)
@@ -92,7 +120,11 @@ pub fn find_optimum(graph: Graph) -> Optimum {
 // Every vertex starts with the highest score as its dual, which covers every edge.
 fn Search.new(graph: Graph) -> Search {
   var highest = 0
-  for edge in graph.edges { highest = max(highest, edge.score) }
+  for done, edge in graph.edges {
+    invariant 0 <= highest <= max_score and every i in 0..done { graph.edges[i].score <= highest }
+
+    highest = max(highest, edge.score)
+  }
 
   blossoms = Blossoms.new(graph.vertex_count)
   node_count = blossoms.node_count()
@@ -106,6 +138,9 @@ fn Search.new(graph: Graph) -> Search {
     nodes: List.filled(node_count, NodeState {}),
     trees: List.filled(graph.vertex_count, List<Node>()),
     alarms: Alarms.new(node_count + graph.edges.size, highest),
+    duals: proof_only(Numbers.filled(graph.vertex_count, highest)),
+    pending: proof_only(Numbers.filled(graph.vertex_count, 1)),
+    rung: proof_only(none),
   }
 }
 
@@ -141,9 +176,19 @@ fn Search.on_edge_alarm(edit self, index: Size) {
 
 // Sets the alarms for the edges of a vertex that has just become even.
 fn Search.scan(edit self, vertex: Vertex) {
+  proved require @is_alert(), @is_feasible(), @is_whole_node(vertex, :even)
+  claim @is_alert() and @has_only_set_alarms(old self)
+  claim @pending == (old @pending).set(vertex, 0)
+
   top = @blossoms.top(vertex)
   graph = @graph
-  for neighbor in graph.neighbors_of(vertex) {
+  neighbors = graph.neighbors_of(vertex)
+  for done, neighbor in neighbors {
+    invariant @is_alert() and @has_only_set_alarms(old self)
+    invariant every i in 0..done {
+      @has_noticed(Link { from: vertex, to: neighbors[i].vertex, edge: neighbors[i].edge })
+    }
+
     reach = @reach(vertex, neighbor.score)
     edit other = @vertices[neighbor.vertex]
     if other.nearest is not some(nearest) or reach < nearest.reach {
@@ -156,16 +201,31 @@ fn Search.scan(edit self, vertex: Vertex) {
       @alarms.ring_by(@nodes.size + neighbor.edge, (reach + other.dual.at_zero) / 2)
     }
   }
+
+  @pending = proof_only(@pending.set(vertex, 0))
 }
 
 // Sets the alarm of a vertex that has just become idle.
 fn Search.watch(edit self, vertex: Vertex) {
-  nearest = @nearest_even(vertex) else return
-  @alarms.ring_by(vertex, nearest.reach + @vertices[vertex].dual.at_zero)
+  proved require @is_alert(), @is_feasible(), @is_whole_node(vertex, :idle)
+  claim @is_alert() and @has_only_set_alarms(old self)
+  claim @pending == (old @pending).set(vertex, 0)
+
+  @pending = proof_only(@pending.set(vertex, 1))
+  if @nearest_even(vertex) is some(nearest) {
+    @alarms.ring_by(vertex, nearest.reach + @vertices[vertex].dual.at_zero)
+  }
+
+  @pending = proof_only((old @pending).set(vertex, 0))
 }
 
 // Rereads the vertex's edges only if the neighbor that it remembers is out of date.
 fn Search.nearest_even(edit self, vertex: Vertex) -> Approach? {
+  proved require @is_alert(), vertex < @vertices.size, @pending.of(vertex) == 1 or @rung == vertex
+  claim @is_alert() and @has_only_set_alarms(old self)
+  claim result == @vertices[vertex].nearest
+  claim if result is some(nearest) { @is_current(nearest) }
+
   known = try @vertices[vertex].nearest
   score = @graph.edges[known.link.edge].score
   if @vertices[known.link.to].label == :even and @reach(known.link.to, score) == known.reach {
@@ -173,7 +233,15 @@ fn Search.nearest_even(edit self, vertex: Vertex) -> Approach? {
   }
 
   var best: Approach? = none
-  for neighbor in @graph.neighbors_of(vertex) {
+  neighbors = @graph.neighbors_of(vertex)
+  for done, neighbor in neighbors {
+    invariant if best is some(nearest) { nearest.link.from == vertex and @is_current(nearest) }
+    invariant every i in 0..done {
+      if @label_of(neighbors[i].vertex) == :even {
+        best is some(nearest) and nearest.reach <= @reach_of(neighbors[i].vertex, neighbors[i].edge)
+      }
+    }
+
     if @vertices[neighbor.vertex].label != :even { continue }
     reach = @reach(neighbor.vertex, neighbor.score)
     if best is not some(nearest) or reach < nearest.reach {

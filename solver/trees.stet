@@ -164,15 +164,47 @@ fn Search.join(edit self, node: Node, label: Label, root: Vertex) {
 }
 
 fn Search.label_node(edit self, node: Node, label: Label) {
+  proved require node < @nodes.size
+
   @nodes[node].label = label
   if not @blossoms.is_vertex(node) { @nodes[node].dual.set_rate(label.blossom_rate, @alarms.now) }
 }
 
 // Labels a node's vertices, and returns them.
 fn Search.label_vertices(edit self, node: Node, label: Label) -> List<Vertex> {
+  proved require @blossoms.is_top(node), @is_alert()
+  claim @is_alert() and @has_relabeled(old self, node, label)
+  claim every vertex in result { vertex < @vertices.size and @blossoms.top_of(vertex) == node }
+  claim every vertex in 0..@vertices.size {
+    if @blossoms.top_of(vertex) == node { result.has(vertex) }
+  }
+
+  claim every vertex in 0..@vertices.size {
+    @pending.of(vertex)
+      == if @blossoms.top_of(vertex) != node {
+        (old @pending).of(vertex)
+      } else if label == :odd {
+        0
+      } else {
+        1
+      }
+  }
+
   var vertices = List<Vertex>()
   @blossoms.add_vertices(node, edit vertices)
-  for vertex in vertices {
+  for done, vertex in vertices {
+    invariant @is_alert() and @vertices.size == old @vertices.size
+    invariant every i in 0..done {
+      @label_of(vertices[i]) == label
+        and @pending.of(vertices[i]) == if label == :odd { 0 } else { 1 }
+    }
+
+    invariant every v in 0..@vertices.size {
+      @blossoms.top_of(v) == node
+        or (@label_of(v) == (old self).label_of(v) and @pending.of(v) == (old @pending).of(v))
+    }
+
+    @pending = proof_only(@pending.set(vertex, if label == :odd { 0 } else { 1 }))
     @vertices[vertex].label = label
     @vertices[vertex].dual.set_rate(label.vertex_rate, @alarms.now)
   }
