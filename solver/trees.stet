@@ -3,12 +3,21 @@ part of search
 
 // Adds an idle node and its mate to a tree. The link leads from that node to an even one.
 fn Search.grow(edit self, link: Link) {
+  proved require @is_sound(), @forest().is_tight(link)
+  proved require @label_of(link.from) == :idle, @label_of(link.to) == :even
+  claim @is_sound() and @alarms.is_no_later_than(old @alarms) and @label_of(link.from) == :odd
+
+  proof @forest().describe(@blossoms.top_of(link.from))
+  proof @forest().describe(@blossoms.top_of(link.to))
   node = @blossoms.top(link.from)
   root = @nodes[@blossoms.top(link.to)].root
   mate = @nodes[node].mate else panic("an idle node is matched")
   _ = @label_vertices(node, :odd)
   @join_as_odd(node, root, link)
   @join_as_even(@blossoms.top(mate.to), root)
+  @ranks = proof_only((old self).forest().ranks_after_growing(link))
+  proof growing_keeps_forest((old self).forest(), @forest(), link, none)
+  prove @has_even_gaps() by { unfold has_even_gaps(@blossoms, @duals) }
 }
 
 // Makes a blossom of the cycle that a link between two even nodes of one tree closes.
@@ -68,27 +77,84 @@ fn Search.expand(edit self, blossom: Node) {
 
 // Matches the roots of two trees, along the path through a link between them. Then takes both down.
 fn Search.augment(edit self, link: Link) {
-  var newly_idle = List<Vertex>()
-  for side in [link, link.reversed()] {
-    root = @nodes[@blossoms.top(side.from)].root
-    @flip_path(side)
-    for node in replace(edit @trees[root], []) {
-      if @nodes[node].label == :idle or @nodes[node].root != root { continue }
-      @label_node(node, :idle)
-      newly_idle.append(@label_vertices(node, :idle))
-    }
+  proved require @is_sound(), @forest().is_tight(link)
+  proved require @label_of(link.from) == :even, @label_of(link.to) == :even
+  proved require @forest().node_of(link.from).root != @forest().node_of(link.to).root
+  claim @is_sound() and @alarms.is_no_later_than(old @alarms) and @label_of(link.from) == :idle
+
+  spec before = @forest()
+  proof before.has_tree_of(link.from)
+  proof before.has_tree_of(link.to)
+  var newly_idle = @take_down(link)
+  spec between = @forest()
+  proof other_tree_stays(before, between, link)
+  newly_idle.append(@take_down(link.reversed()))
+  proof augmenting_keeps_forest(before, between, @forest(), link)
+  prove @labels_agree()
+  @watch_all(newly_idle)
+}
+
+// Matches an even node by a link, makes its whole tree idle, and returns the tree's vertices.
+fn Search.take_down(edit self, link: Link) -> List<Vertex> {
+  spec was = (old self).forest()
+  spec tree = was.node_of(link.from).root
+  proved require was.is_tight(link), was.has_tree(tree), was.node_of(link.from).label == :even
+  proved require @is_alert(), @labels_agree(), @lists_every_node(), was.has_only_top_labels()
+  claim @forest().has_taken_down(was, link)
+  claim @is_alert() and @labels_agree() and @lists_every_node()
+  claim every vertex in result { vertex < @vertices.size and @label_of(vertex) == :idle }
+  claim every vertex in 0..@vertices.size {
+    result.has(vertex) or @pending.of(vertex) == (old @pending).of(vertex)
   }
 
-  for vertex in newly_idle { @watch(vertex) }
+  root = @nodes[@blossoms.top(link.from)].root
+  proof was.describe_in(root, was.top(link.from))
+  @flip_path(link)
+  spec flipped = @forest()
+  var vertices = List<Vertex>()
+  members = replace(edit @trees[root], [])
+  for done, node in members {
+    invariant @is_alert() and @labels_agree()
+    invariant @forest().has_idled(flipped, root)
+    invariant every i in 0..done { not @forest().is_in(root, members[i]) }
+    invariant every vertex in vertices { vertex < @vertices.size and @label_of(vertex) == :idle }
+    invariant every vertex in 0..@vertices.size {
+      vertices.has(vertex) or @pending.of(vertex) == (old @pending).of(vertex)
+    }
+
+    if @nodes[node].label == :idle or @nodes[node].root != root { continue }
+    @label_node(node, :idle)
+    vertices.append(@label_vertices(node, :idle))
+  }
+
+  proof taking_down_pairs_all(was, flipped, @forest(), link)
+  vertices
 }
 
 // Matches an even node by a link, and swaps the matched and unmatched edges from there to its root.
 fn Search.flip_path(edit self, first: Link) {
+  spec was = (old self).forest()
+  spec root = was.node_of(first.from).root
+  proved require was.is_tight(first), was.has_tree(root), was.node_of(first.from).label == :even
+  claim @forest().has_other_mates(was, root) and @forest().is_flipped(was, first, none)
+
   var link = first
-  while replace(edit @nodes[@blossoms.top(link.from)].mate, link) is some(old_mate) {
+  proof flipping_starts(was, first)
+  loop {
+    invariant @forest().is_flipping(was, first, link)
+    decreases was.ranks.of(was.top(link.from))
+
+    spec before = @forest()
+    proof flipping_is_at(was, before, first, link)
+    old_mate = replace(edit @nodes[@blossoms.top(link.from)].mate, link) else {
+      proof flipping_ends(was, before, @forest(), first, link)
+      return
+    }
+
     edit odd = @nodes[@blossoms.top(old_mate.to)]
     parent = odd.parent else panic("an odd node has a parent")
     odd.mate = parent
+    proof flipping_goes_on(was, before, @forest(), first, link)
     link = parent.reversed()
   }
 }
@@ -146,18 +212,62 @@ fn Search.link_up(self, node: Node) -> Link? {
 }
 
 fn Search.join_as_even(edit self, node: Node, root: Vertex) {
+  proved require @blossoms.is_top(node), root < @trees.size, @is_alert(), @is_feasible()
+  claim @has_joined(old self, node, :even, root)
+    and @nodes[node].parent == (old @nodes)[node].parent
+  claim @is_alert()
+    and @alarms.is_no_later_than(old @alarms)
+    and @has_relabeled(old self, node, :even)
+  claim every v in 0..@vertices.size {
+    @pending.of(v) == if @blossoms.top_of(v) == node { 0 } else { (old @pending).of(v) }
+  }
+
   @join(node, :even, root)
-  for vertex in @label_vertices(node, :even) { @scan(vertex) }
+  @scan_all(@label_vertices(node, :even))
+}
+
+fn Search.scan_all(edit self, vertices: [Vertex]) {
+  proved require @is_alert(), @is_feasible(), every v in vertices { @is_whole_node(v, :even) }
+  claim @is_alert() and @has_only_set_alarms(old self) and @has_cleared(old self, vertices)
+
+  for done, vertex in vertices {
+    invariant @is_alert()
+      and @has_only_set_alarms(old self)
+      and @has_cleared(old self, vertices[..done])
+
+    @scan(vertex)
+  }
+}
+
+fn Search.watch_all(edit self, vertices: [Vertex]) {
+  proved require @is_alert(), @is_feasible(), every v in vertices { @is_whole_node(v, :idle) }
+  claim @is_alert() and @has_only_set_alarms(old self) and @has_cleared(old self, vertices)
+
+  for done, vertex in vertices {
+    invariant @is_alert()
+      and @has_only_set_alarms(old self)
+      and @has_cleared(old self, vertices[..done])
+
+    @watch(vertex)
+  }
 }
 
 // The node's vertices have to be odd already, as they are when a blossom around it was.
 fn Search.join_as_odd(edit self, node: Node, root: Vertex, parent: Link) {
+  proved require @blossoms.is_top(node), root < @trees.size, @is_alert()
+  claim @has_joined(old self, node, :odd, root) and @nodes[node].parent == parent
+  claim @is_alert() and @alarms.is_no_later_than(old @alarms) and @watches(node)
+
   @join(node, :odd, root)
   @nodes[node].parent = parent
   if not @blossoms.is_vertex(node) { @alarms.ring_by(node, @nodes[node].dual.at_zero / 2) }
 }
 
 fn Search.join(edit self, node: Node, label: Label, root: Vertex) {
+  proved require node < @nodes.size, root < @trees.size
+  claim @has_joined(old self, node, label, root)
+    and @nodes[node].parent == (old @nodes)[node].parent
+
   @label_node(node, label)
   @nodes[node].root = root
   @trees[root].push(node)
@@ -165,6 +275,11 @@ fn Search.join(edit self, node: Node, label: Label, root: Vertex) {
 
 fn Search.label_node(edit self, node: Node, label: Label) {
   proved require node < @nodes.size
+  claim @nodes == (old @nodes).with_item_at(node, NodeState {
+    ..(old @nodes)[node],
+    label,
+    dual: @nodes[node].dual,
+  })
 
   @nodes[node].label = label
   if not @blossoms.is_vertex(node) { @nodes[node].dual.set_rate(label.blossom_rate, @alarms.now) }

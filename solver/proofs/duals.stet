@@ -44,3 +44,22 @@ spec fn is_feasible(edges: [Edge], blossoms: Blossoms, duals: Numbers) -> Bool {
 }
 
 spec fn Search.is_feasible(self) -> Bool { is_feasible(@graph.edges, @blossoms, @duals) }
+
+// The duals of the vertices in one top-level node are all even numbers, or all odd.
+spec fn has_even_gaps(blossoms: Blossoms, duals: Numbers) -> Bool {
+  opaque
+  every a in 0..blossoms.vertex_count() {
+    every b in 0..blossoms.vertex_count() {
+      if blossoms.top_of(a) == blossoms.top_of(b) { (duals.of(a) - duals.of(b)) % 2 == 0 }
+    }
+  }
+}
+
+// So are those of all the vertices in trees, which is why an edge's alarm is at a whole time.
+spec fn Search.has_even_gaps(self) -> Bool {
+  has_even_gaps(@blossoms, @duals) and every vertex in 0..@vertices.size {
+    @label_of(vertex) == :idle or (@duals.of(vertex) - @root_dual()) % 2 == 0
+  }
+}
+
+spec fn Search.root_dual(self) -> Int { @alarms.end - @alarms.now }

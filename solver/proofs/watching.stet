@@ -67,3 +67,20 @@ spec fn Search.has_relabeled(self, was: Search, node: Int, label: Label) -> Bool
     @label_of(vertex) == if @blossoms.top_of(vertex) == node { label } else { was.label_of(vertex) }
   }
 }
+
+spec fn Search.has_cleared(self, was: Search, vertices: [Vertex]) -> Bool {
+  every v in 0..@vertices.size {
+    @pending.of(v) == if vertices.has(v) { 0 } else { was.pending.of(v) }
+  }
+}
+
+// An odd blossom's alarm rings by the time that its dual reaches 0.
+spec fn Search.watches(self, node: Int) -> Bool {
+  node < @vertices.size
+    or @forest().node(node).label != :odd
+    or @rings_by(node, 2 * @alarms.now + @duals.of(node))
+}
+
+spec fn Search.watches_blossoms(self) -> Bool {
+  every node in @vertices.size..@nodes.size { @watches(node) }
+}

@@ -1,0 +1,230 @@
+// What the matching and the trees look like between steps, and why growing keeps them so.
+part of search
+
+// Everything that's true between two steps of the search.
+spec fn Search.is_sound(self) -> Bool {
+  @forest().is_sound()
+    and @labels_agree()
+    and @lists_every_node()
+    and @is_feasible()
+    and @has_even_gaps()
+    and @is_alert()
+    and @watches_blossoms()
+    and every vertex in 0..@vertices.size { @pending.of(vertex) == 0 }
+}
+
+spec fn Search.labels_agree(self) -> Bool {
+  every vertex in 0..@vertices.size { @label_of(vertex) == @forest().node_of(vertex).label }
+}
+
+spec fn Search.lists_every_node(self) -> Bool {
+  every node, state in @nodes {
+    state.label == :idle
+      or (state.root < @trees.size and any other in @trees[state.root] { other == node })
+  }
+}
+
+spec fn Search.has_joined(self, was: Search, node: Node, label: Label, root: Vertex) -> Bool {
+  node < was.nodes.size
+    and root < was.trees.size
+    and @nodes.size == was.nodes.size
+    and @nodes == was.nodes.with_item_at(node, @nodes[node])
+    and @nodes[node].label == label
+    and @nodes[node].root == root
+    and @nodes[node].mate == was.nodes[node].mate
+    and @nodes[node].is_marked == was.nodes[node].is_marked
+    and @trees == was.trees.with_item_at(root, was.trees[root] + [node])
+}
+
+// The part of a search that the matching and the trees depend on.
+spec data Forest {
+  graph: Graph,
+  blossoms: Blossoms,
+  nodes: List<NodeState>,
+  duals: Numbers,
+  root_dual: Int,
+  ranks: Numbers,
+}
+
+spec fn Search.forest(self) -> Forest {
+  Forest {
+    graph: @graph,
+    blossoms: @blossoms,
+    nodes: @nodes,
+    duals: @duals,
+    root_dual: @root_dual(),
+    ranks: @ranks,
+  }
+}
+
+spec fn Forest.top(self, vertex: Int) -> Int { @blossoms.top_of(vertex) }
+spec fn Forest.node(self, node: Int) -> NodeState { @nodes.get(node) else NodeState {} }
+spec fn Forest.node_of(self, vertex: Int) -> NodeState { @node(@top(vertex)) }
+
+// The node that this one is matched to, or else -1.
+spec fn Forest.partner(self, node: Int) -> Int {
+  if @node(node).mate is some(mate) { @top(mate.to) } else { -1 }
+}
+
+// A node's parent in its tree, or else -1.
+spec fn Forest.above(self, node: Int) -> Int {
+  if @node(node).label != :odd { return @partner(node) }
+  if @node(node).parent is some(parent) { @top(parent.to) } else { -1 }
+}
+
+spec fn Forest.is_in(self, root: Int, node: Int) -> Bool {
+  @node(node).label != :idle and @node(node).root == root
+}
+
+spec fn Forest.is_tight(self, link: Link) -> Bool { is_tight(@graph, @duals, link) }
+
+spec fn is_tight(graph: Graph, duals: Numbers, link: Link) -> Bool {
+  graph.has(link) and duals.of(link.from) + duals.of(link.to) == 2 * graph.edges[link.edge].score
+}
+
+// A node and its mate are matched to each other by a tight edge. One with no mate holds its root.
+spec fn Forest.is_paired(self, node: Int) -> Bool {
+  opaque
+  state = @node(node)
+  mate = state.mate
+    else return state.root < @graph.vertex_count
+      and @top(state.root) == node
+      and @duals.of(state.root) == @root_dual
+
+  @is_tight(mate)
+    and @top(mate.from) == node
+    and @top(mate.to) != node
+    and @node_of(mate.to).mate == mate.reversed()
+}
+
+// Idle nodes are matched to each other. In a tree, odd and even nodes alternate up to the root.
+spec fn Forest.is_placed(self, node: Int) -> Bool {
+  opaque
+  state = @node(node)
+  mate = state.mate else return state.label == :even
+  partner = @node_of(mate.to)
+  match state.label {
+    :idle => partner.label == :idle
+    :even => partner.label == :odd
+      and partner.root == state.root
+      and @ranks.of(@top(mate.to)) < @ranks.of(node)
+    :odd => partner.label == :even
+      and partner.root == state.root
+      and state.parent is some(parent)
+      and @is_tight(parent)
+      and @top(parent.from) == node
+      and @node_of(parent.to).label == :even
+      and @node_of(parent.to).root == state.root
+      and @ranks.of(@top(parent.to)) < @ranks.of(node)
+  }
+}
+
+spec fn Forest.is_formed(self) -> Bool {
+  @blossoms.is_valid()
+    and @blossoms.vertex_count() == @graph.vertex_count
+    and @nodes.size == @blossoms.node_count()
+    and every node in 0..@nodes.size { @ranks.of(node) >= 0 }
+}
+
+spec fn Forest.has_only_top_labels(self) -> Bool {
+  every node, state in @nodes {
+    not state.is_marked and (state.label == :idle or @blossoms.is_top(node))
+  }
+}
+
+spec fn Forest.is_matching(self) -> Bool {
+  every node in 0..@nodes.size {
+    if @blossoms.is_top(node) { @is_paired(node) }
+  }
+}
+
+// While a blossom is expanded, its first child and that child's mate are out of place.
+spec fn Forest.is_sound_except(self, gap: Node?) -> Bool {
+  @is_formed() and @has_only_top_labels() and @is_matching() and every node in 0..@nodes.size {
+    if @blossoms.is_top(node) {
+      @is_placed(node) or (gap is some(first) and (node == first or node == @partner(first)))
+    }
+  }
+}
+
+spec fn Forest.is_sound(self) -> Bool { @is_sound_except(none) }
+
+// Spells out what's known of a node and its mate.
+proof fn Forest.describe(self, node: Int) {
+  require @is_sound(), @blossoms.is_top(node)
+  claim @is_paired(node) and @is_placed(node)
+  claim if @node(node).mate is some(mate) {
+    @is_tight(mate)
+      and @top(mate.from) == node
+      and @top(mate.to) != node
+      and @node_of(mate.to).mate == mate.reversed()
+      and (@node(node).label == :idle) == (@node_of(mate.to).label == :idle)
+  } else {
+    @node(node).label == :even
+  }
+
+  unfold @is_paired(node)
+  unfold @is_placed(node)
+}
+
+spec fn Forest.has_same_ground(self, was: Forest) -> Bool {
+  identical(@graph, was.graph)
+    and identical(@blossoms, was.blossoms)
+    and @duals == was.duals
+    and @root_dual == was.root_dual
+    and @nodes.size == was.nodes.size
+}
+
+// Only labels, parents and roots have changed.
+spec fn Forest.has_same_mates(self, was: Forest) -> Bool {
+  @has_same_ground(was) and every node, state in @nodes {
+    state.mate == was.nodes[node].mate and state.is_marked == was.nodes[node].is_marked
+  }
+}
+
+spec fn Forest.ranks_after_growing(self, link: Link) -> Numbers {
+  rank = @ranks.of(@top(link.to))
+  odd = @top(link.from)
+  @ranks.set(odd, rank + 1).set(max(@partner(odd), 0), rank + 2)
+}
+
+proof fn growing_keeps_forest(was: Forest, now: Forest, link: Link, gap: Node?) {
+  spec odd = was.top(link.from)
+  spec even = was.partner(odd)
+  spec root = was.node_of(link.to).root
+
+  require was.is_sound_except(gap), was.is_tight(link), now.has_same_mates(was)
+  require was.node(odd).label == :idle, was.node_of(link.to).label == :even
+  require if gap is some(first) { odd != first and odd != was.partner(first) }
+  require now.ranks == was.ranks_after_growing(link)
+  require every node in 0..was.nodes.size {
+    node == odd or node == even or now.node(node) == was.node(node)
+  }
+
+  require now.node(odd).label == :odd, now.node(odd).root == root, now.node(odd).parent == link
+  require now.node(even).label == :even, now.node(even).root == root
+
+  claim now.is_sound_except(gap)
+
+  unfold was.is_paired(odd)
+  unfold was.is_placed(odd)
+  prove was.blossoms.is_top(even) and was.node(even).label == :idle and was.partner(even) == odd
+  prove every node in 0..was.nodes.size {
+    if was.blossoms.is_top(node) { now.is_paired(node) }
+  } by {
+    unfold was.is_paired(node)
+    unfold now.is_paired(node)
+  }
+
+  prove now.is_placed(odd) by { unfold now.is_placed(odd) }
+  prove now.is_placed(even) by { unfold now.is_placed(even) }
+  prove every node in 0..was.nodes.size {
+    if was.blossoms.is_top(node) and was.is_placed(node) and node != odd and node != even {
+      now.is_placed(node)
+    }
+  } by {
+    unfold was.is_paired(node)
+    unfold was.is_placed(node)
+    unfold now.is_placed(node)
+  }
+}
