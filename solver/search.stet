@@ -16,7 +16,12 @@
 //   `expand`, at O(n) each apart from those reads;
 // - an alarm takes constant time, and only those steps can make one necessary or early.
 part trees, answer
-part proofs/augmenting, proofs/duals, proofs/forest, proofs/watching
+part proofs/augmenting
+part proofs/cycles
+part proofs/duals
+part proofs/forest
+part proofs/shrinking
+part proofs/watching
 
 must not panic
 
@@ -75,6 +80,8 @@ type Search {
   alarms: Alarms,
   // The rest is only for proofs. These are the nodes' duals at this moment.
   duals: ProofOnly<Numbers>,
+  // For each blossom, the duals as they were when it was made.
+  births: ProofOnly<List<Numbers>>,
   // A node in a tree ranks higher than its parent, so following parents comes to an end.
   ranks: ProofOnly<Numbers>,
   // This is 1 for a vertex that has a new label, and hasn't yet been scanned or watched.
@@ -84,7 +91,7 @@ type Search {
 }
   claim @blossoms.is_valid() and @blossoms.vertex_count() == @graph.vertex_count
   claim @vertices.size == @graph.vertex_count and @trees.size == @graph.vertex_count
-  claim @nodes.size == @blossoms.node_count()
+  claim @nodes.size == @blossoms.node_count() and @births.size == @nodes.size
   claim every tree in @trees {
     every node in tree { node < @nodes.size }
   }
@@ -144,6 +151,7 @@ fn Search.new(graph: Graph) -> Search {
     trees: List.filled(graph.vertex_count, List<Node>()),
     alarms: Alarms.new(node_count + graph.edges.size, highest),
     duals: proof_only(Numbers.filled(graph.vertex_count, highest)),
+    births: proof_only(range_list(0, node_count).map(_ => Numbers { list: [] })),
     ranks: proof_only(Numbers { list: [] }),
     pending: proof_only(Numbers.filled(graph.vertex_count, 1)),
     rung: proof_only(none),

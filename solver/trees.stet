@@ -22,28 +22,74 @@ fn Search.grow(edit self, link: Link) {
 
 // Makes a blossom of the cycle that a link between two even nodes of one tree closes.
 fn Search.shrink(edit self, link: Link) {
-  base = @common_ancestor(@blossoms.top(link.from), @blossoms.top(link.to))
+  proved require @is_sound(), @forest().closes_cycle(link)
+  claim @is_sound() and @alarms.is_no_later_than(old @alarms)
+  claim @blossoms.top_of(link.from) == @blossoms.top_of(link.to)
 
-  // The cycle goes down from the base, across the link, and up again.
+  petals = @cycle_through(link)
+  spec cycle = petals
+  base = petals[0].child
+  (mate, root) = (@nodes[base].mate, @nodes[base].root)
+  newly_even = @leave_tree(petals)
+
+  spec unshrunk = self
+  blossom = @blossoms.shrink(petals)
+  @nodes[blossom] = NodeState { mate }
+  @births = proof_only(@births.with_item_at(blossom, @duals))
+  @duals = proof_only(@duals.set(blossom, 0))
+  @ranks = proof_only(@ranks.set(blossom, @ranks.of(base)))
+  @join(blossom, :even, root)
+  proof shrinking_keeps_search(old self, unshrunk, self, blossom, cycle, newly_even)
+  @scan_all(newly_even)
+}
+
+// The cycle goes down from the base, across the link, and up again.
+fn Search.cycle_through(edit self, link: Link) -> List<Petal> {
+  spec was = (old self).forest()
+  proved require was.is_sound(), was.closes_cycle(link)
+  claim @nodes == old @nodes and was.is_cycle(result)
+  claim has_child(result, was.top(link.from)) and has_child(result, was.top(link.to))
+
+  (first, second) = (@blossoms.top(link.from), @blossoms.top(link.to))
+  proof was.has_tree_of(link.from)
+  var sides: ProofOnly<Numbers> = proof_only(Numbers { list: [] })
+  base = @common_ancestor(first, second, edit sides)
+  (down, up) = (@path_up(first, base, sides), @path_up(second, base, sides))
+
   var petals = List<Petal>()
-  for petal in reverse @path_up(@blossoms.top(link.from), base) {
+  for at, petal in reverse down {
+    invariant petals.size == down.size - at
+    invariant every i, done in petals { done == was.turned(down[down.size - 1 - i]) }
+
     petals.push(Petal { child: @blossoms.top(petal.link.to), link: petal.link.reversed() })
   }
 
-  petals.push(Petal { child: @blossoms.top(link.from), link })
-  petals.append(@path_up(@blossoms.top(link.to), base))
+  spec second_path = up
+  petals.push(Petal { child: first, link })
+  petals.append(up)
+  proof was.paths_make_cycle(link, base, down, second_path, petals)
+  petals
+}
 
-  (mate, root) = (@nodes[base].mate, @nodes[base].root)
+// Takes the labels off a cycle's nodes, and makes their vertices even. Returns those that were odd.
+fn Search.leave_tree(edit self, petals: [Petal]) -> List<Vertex> {
+  spec was = (old self).forest()
+  proved require @is_alert(), @labels_agree(), are_distinct(petals)
+  proved require every petal in petals {
+    @blossoms.is_top(petal.child) and was.node(petal.child).label != :idle
+  }
+
+  claim @is_alert() and @has_left_tree(old self, petals, result)
+
   var newly_even = List<Vertex>()
-  for petal in petals {
+  for done, petal in petals {
+    invariant @is_alert() and @has_left_tree(old self, petals[..done], newly_even)
+
     if @nodes[petal.child].label == :odd { newly_even.append(@label_vertices(petal.child, :even)) }
     @label_node(petal.child, :idle)
   }
 
-  blossom = @blossoms.shrink(petals)
-  @nodes[blossom] = NodeState { mate }
-  @join(blossom, :even, root)
-  for vertex in newly_even { @scan(vertex) }
+  newly_even
 }
 
 // Breaks up an odd blossom whose dual is 0. The children on the even way round, from its parent to
@@ -175,16 +221,82 @@ fn Search.open(edit self, blossom: Node) -> List<Petal> {
 }
 
 // Climbs from both nodes in turn, so that the work is in proportion to the cycle and not the tree.
-fn Search.common_ancestor(edit self, first: Node, second: Node) -> Node {
+fn Search.common_ancestor(
+  edit self,
+  first: Node,
+  second: Node,
+  edit sides: ProofOnly<Numbers>,
+) -> Node {
+  spec was = (old self).forest()
+  spec root = was.node(first).root
+  proved require was.has_tree(root),
+    was.has_only_top_labels(),
+    was.is_in(root, first),
+    was.is_in(root, second)
+  proved require sides.list.size == 0
+  claim @nodes == old @nodes
+    and was.leads_to(sides, first, result)
+    and was.leads_to(sides, second, result)
+  claim first == result or second == result or sides.of(first) != sides.of(second)
+
   var climber: Node? = first, waiting: Node? = second, marked = List<Node>()
+  spec var side = 1
   loop {
+    invariant (side == 1 or side == 2) and @nodes.size == old @nodes.size
+    invariant every node, state in @nodes {
+      state == NodeState { ..was.nodes[node], is_marked: sides.of(node) != 0 }
+    }
+
+    invariant every node in 0..@nodes.size {
+      0 <= sides.of(node) <= 2 and (sides.of(node) == 0 or marked.has(node))
+    }
+
+    invariant every node in marked { node < @nodes.size }
+    invariant was.is_trail(root, sides, side, if side == 1 { first } else { second }, climber)
+    invariant was.is_trail(root, sides, 3 - side, if side == 1 { second } else { first }, waiting)
+    decreases (was.height_of(climber) + was.height_of(waiting), if climber is none { 1 } else { 0 })
+
     if climber is some(node) {
+      proof was.describe_in(root, node)
       if @nodes[node].is_marked {
-        for other in marked { @nodes[other].is_marked = false }
+        for done, other in marked {
+          invariant @nodes.size == old @nodes.size
+          invariant every x, state in @nodes {
+            state == NodeState { ..was.nodes[x], is_marked: state.is_marked }
+          }
+
+          invariant every x, state in @nodes {
+            if state.is_marked {
+              any i in done..marked.size { marked[i] == x }
+            }
+          }
+
+          @nodes[other].is_marked = false
+        }
+
+        proof was.trails_meet(
+          root,
+          sides,
+          side,
+          if side == 1 { first } else { second },
+          if side == 1 { second } else { first },
+          node,
+          waiting,
+        )
         return node
       }
 
+      proof was.trail_goes_on(root, sides, side, if side == 1 { first } else { second }, node)
+      proof was.trail_stays(
+        root,
+        sides,
+        3 - side,
+        if side == 1 { second } else { first },
+        waiting,
+        node,
+      )
       @nodes[node].is_marked = true
+      sides = proof_only(sides.set(node, side))
       marked.push(node)
       climber = @link_up(node).map(link => @blossoms.top(link.to))
     } else if waiting is none {
@@ -192,14 +304,36 @@ fn Search.common_ancestor(edit self, first: Node, second: Node) -> Node {
     }
 
     swap(edit climber, edit waiting)
+    spec side = 3 - side
   }
 }
 
 // The nodes from `start` up to just below an ancestor, each with the link to its parent.
-fn Search.path_up(self, start: Node, ancestor: Node) -> List<Petal> {
+fn Search.path_up(self, start: Node, ancestor: Node, sides: ProofOnly<Numbers>) -> List<Petal> {
+  spec forest = @forest()
+  spec root = forest.node(start).root
+  proved require forest.has_tree(root),
+    forest.node(start).label == :even,
+    forest.leads_to(sides, start, ancestor)
+  claim forest.is_path(result, start, ancestor)
+  claim every petal in result {
+    start != ancestor and sides.of(petal.child) == sides.of(start)
+  }
+
   var path = List<Petal>(), child = start
   while child != ancestor {
+    invariant forest.is_path(path, start, child)
+    invariant child == ancestor
+      or (start != ancestor and forest.is_on_way(sides, start, ancestor, child))
+    invariant every petal in path {
+      start != ancestor and sides.of(petal.child) == sides.of(start)
+    }
+
+    decreases forest.ranks.of(child)
+
+    proof forest.describe_in(root, child)
     link = @link_up(child) else panic("a node below another has a parent")
+    proof forest.describe_in(root, forest.above(child))
     path.push(Petal { child, link })
     child = @blossoms.top(link.to)
   }
@@ -208,6 +342,8 @@ fn Search.path_up(self, start: Node, ancestor: Node) -> List<Petal> {
 }
 
 fn Search.link_up(self, node: Node) -> Link? {
+  proved require node < @nodes.size
+
   if @nodes[node].label == :odd { @nodes[node].parent } else { @nodes[node].mate }
 }
 

@@ -3,14 +3,18 @@ part of search
 
 // Everything that's true between two steps of the search.
 spec fn Search.is_sound(self) -> Bool {
+  @is_sound_but_for_scans() and every vertex in 0..@vertices.size { @pending.of(vertex) == 0 }
+}
+
+spec fn Search.is_sound_but_for_scans(self) -> Bool {
   @forest().is_sound()
     and @labels_agree()
     and @lists_every_node()
+    and @cycles().is_sound()
     and @is_feasible()
     and @has_even_gaps()
     and @is_alert()
     and @watches_blossoms()
-    and every vertex in 0..@vertices.size { @pending.of(vertex) == 0 }
 }
 
 spec fn Search.labels_agree(self) -> Bool {
