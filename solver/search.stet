@@ -19,6 +19,7 @@ part trees, answer
 part proofs/augmenting
 part proofs/cycles
 part proofs/duals
+part proofs/expanding
 part proofs/forest
 part proofs/shrinking
 part proofs/watching

@@ -8,16 +8,31 @@ fn Search.grow(edit self, link: Link) {
   claim @is_sound() and @alarms.is_no_later_than(old @alarms) and @label_of(link.from) == :odd
 
   proof @forest().describe(@blossoms.top_of(link.from))
-  proof @forest().describe(@blossoms.top_of(link.to))
+  _ = @label_vertices(@blossoms.top(link.from), :odd)
+  @attach(link, proof_only(none))
+  prove @has_even_gaps() by { unfold has_even_gaps(@blossoms, @duals) }
+}
+
+// The rest of `grow`, once the node's vertices are odd.
+fn Search.attach(edit self, link: Link, gap: ProofOnly<Node?>) {
+  spec was = (old self).forest()
+  proved require was.can_grow(link, gap), @is_in_order()
+  claim @forest().has_grown(was, link) and @forest().is_sound_except(gap)
+  claim @is_in_order() and @alarms.is_no_later_than(old @alarms)
+  claim @has_relabeled(old self, was.partner(was.top(link.from)), :even)
+
+  proof {
+    unfold was.is_paired(was.top(link.from))
+    unfold was.is_placed(was.top(link.from))
+  }
+
   node = @blossoms.top(link.from)
   root = @nodes[@blossoms.top(link.to)].root
   mate = @nodes[node].mate else panic("an idle node is matched")
-  _ = @label_vertices(node, :odd)
   @join_as_odd(node, root, link)
   @join_as_even(@blossoms.top(mate.to), root)
-  @ranks = proof_only((old self).forest().ranks_after_growing(link))
-  proof growing_keeps_forest((old self).forest(), @forest(), link, none)
-  prove @has_even_gaps() by { unfold has_even_gaps(@blossoms, @duals) }
+  @ranks = proof_only(was.ranks_after_growing(link))
+  proof growing_keeps_forest(was, @forest(), link, gap)
 }
 
 // Makes a blossom of the cycle that a link between two even nodes of one tree closes.
@@ -95,29 +110,77 @@ fn Search.leave_tree(edit self, petals: [Petal]) -> List<Vertex> {
 // Breaks up an odd blossom whose dual is 0. The children on the even way round, from its parent to
 // its mate, stay in the tree. The rest become idle.
 fn Search.expand(edit self, blossom: Node) {
+  spec was = (old self).forest()
+  proved require @is_sound(),
+    blossom >= @vertices.size,
+    was.node(blossom).label == :odd,
+    @duals.of(blossom) == 0
+  claim @is_sound() and @alarms.is_no_later_than(old @alarms) and not @blossoms.is_used(blossom)
+
+  proof {
+    unfold was.is_paired(blossom)
+    unfold was.is_placed(blossom)
+  }
+
   root = @nodes[blossom].root
-  var parent = @nodes[blossom].parent else panic("an odd node has a parent")
+  parent = @nodes[blossom].parent else panic("an odd node has a parent")
   @label_node(blossom, :idle)
+  spec closed = @nodes
   petals = @open(blossom)
+  @ranks = proof_only(was.ranks_with_room(blossom, petals.size))
+  proof opening_keeps_search(old self, closed, self, blossom, petals, parent)
+  spec opened = self
+  @pass_through(petals, root, parent)
+  spec passed = self
+  @release(petals)
+  proof releasing_keeps_search(old self, opened, passed, self, blossom, petals)
+}
+
+// Joins the children on the even way round, from the one that `entry` leads from to the first.
+fn Search.pass_through(edit self, petals: [Petal], root: Vertex, entry: Link) {
+  spec was = (old self).forest()
+  proved require was.has_gap(petals, root, entry), @is_in_order(), @has_odd_children(petals)
+  claim @forest().is_sound() and @is_in_order() and @alarms.is_no_later_than(old @alarms)
+  claim @has_odd_children(petals) and @has_same_labels_outside(old self, petals)
 
   // An odd place is matched to the one after it, and an even place to the one before.
-  var place = @blossoms.place_in(petals, parent.from)
+  var parent = entry, place = @blossoms.place_in(petals, entry.from)
   is_forward = place % 2 == 1
+  proof was.passing_starts(petals, root, entry, place)
   while place != 0 {
-    @join_as_odd(petals[place].child, root, parent)
+    invariant @forest().is_passing(petals, root, parent, place, is_forward)
+    invariant @is_in_order() and @alarms.is_no_later_than(old @alarms)
+    invariant @has_odd_children(petals) and @has_same_labels_outside(old self, petals)
+    decreases steps_left(petals, place, is_forward)
+
+    spec before = @forest()
+    proof before.passing_can_grow(petals, root, parent, place, is_forward)
+    @attach(parent, proof_only(petals[0].child))
+    proof passing_goes_on(before, @forest(), petals, root, parent, place, is_forward)
     if is_forward {
-      @join_as_even(petals[place + 1].child, root)
       (parent, place) = (petals[place + 1].link.reversed(), (place + 2) % petals.size)
     } else {
-      @join_as_even(petals[place - 1].child, root)
       (parent, place) = (petals[place - 2].link, place - 2)
     }
   }
 
+  spec before = @forest()
+  proof before.passing_can_grow(petals, root, parent, 0, is_forward)
   @join_as_odd(petals[0].child, root, parent)
-  for petal in petals {
-    if @nodes[petal.child].label != :idle { continue }
-    for vertex in @label_vertices(petal.child, :idle) { @watch(vertex) }
+  @ranks = proof_only(@ranks.set(petals[0].child, @ranks.of(before.top(parent.to)) + 1))
+  proof passing_ends(before, @forest(), petals, root, parent, is_forward)
+}
+
+// Makes the vertices of the children that stayed out of the tree idle.
+fn Search.release(edit self, petals: [Petal]) {
+  proved require @is_in_order(), every petal in petals { @blossoms.is_top(petal.child) }
+  claim @is_in_order() and @alarms.is_no_later_than(old @alarms) and @has_released(old self, petals)
+
+  for done, petal in petals {
+    invariant @is_in_order() and @alarms.is_no_later_than(old @alarms)
+    invariant @has_released(old self, petals[..done])
+
+    if @nodes[petal.child].label == :idle { @watch_all(@label_vertices(petal.child, :idle)) }
   }
 }
 
@@ -208,11 +271,23 @@ fn Search.flip_path(edit self, first: Link) {
 // Replaces a blossom with its children, and matches them. The first of them gets the blossom's
 // mate, or holds the root if it has none.
 fn Search.open(edit self, blossom: Node) -> List<Petal> {
+  spec was = (old self).forest()
+  proved require @blossoms.is_top(blossom),
+    blossom >= @vertices.size,
+    @blossoms.holds(blossom, was.base_of(blossom))
+  claim is_opened(old @blossoms, @blossoms, blossom, result)
+  claim child_or(result, 0, -1) == @blossoms.top_of(was.base_of(blossom))
+  claim has_matched_children(old @nodes, @nodes, blossom, result)
+
   (mate, root) = (@nodes[blossom].mate, @nodes[blossom].root)
   petals = @blossoms.expand(blossom, mate?.from else root)
+  proof turning_keeps_children(old @blossoms, blossom, petals)
   @nodes[petals[0].child].mate = mate
   @nodes[petals[0].child].root = root
   for place in 1..petals.size by 2 {
+    invariant place < petals.size and place % 2 == 1
+    invariant has_matched_children(old @nodes, @nodes, blossom, petals[..place])
+
     @nodes[petals[place].child].mate = petals[place].link
     @nodes[petals[place + 1].child].mate = petals[place].link.reversed()
   }

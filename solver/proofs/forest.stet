@@ -17,6 +17,15 @@ spec fn Search.is_sound_but_for_scans(self) -> Bool {
     and @watches_blossoms()
 }
 
+// The part of that which holds even halfway through `expand`.
+spec fn Search.is_in_order(self) -> Bool {
+  @lists_every_node()
+    and @is_feasible()
+    and @is_alert()
+    and @watches_blossoms()
+    and every vertex in 0..@vertices.size { @pending.of(vertex) == 0 }
+}
+
 spec fn Search.labels_agree(self) -> Bool {
   every vertex in 0..@vertices.size { @label_of(vertex) == @forest().node_of(vertex).label }
 }
@@ -192,24 +201,38 @@ spec fn Forest.ranks_after_growing(self, link: Link) -> Numbers {
   @ranks.set(odd, rank + 1).set(max(@partner(odd), 0), rank + 2)
 }
 
+spec fn Forest.can_grow(self, link: Link, gap: Node?) -> Bool {
+  @is_sound_except(gap)
+    and @is_tight(link)
+    and @node_of(link.from).label == :idle
+    and @node_of(link.to).label == :even
+    and if gap is some(first) {
+      @top(link.from) != first and @top(link.from) != @partner(first)
+    }
+}
+
+spec fn Forest.has_grown(self, was: Forest, link: Link) -> Bool {
+  odd = was.top(link.from)
+  even = was.partner(odd)
+  root = was.node_of(link.to).root
+  @has_same_mates(was)
+    and @ranks == was.ranks_after_growing(link)
+    and @node(odd).label == :odd
+    and @node(odd).root == root
+    and @node(odd).parent == link
+    and @node(even).label == :even
+    and @node(even).root == root
+    and every node in 0..was.nodes.size {
+      node == odd or node == even or @node(node) == was.node(node)
+    }
+}
+
 proof fn growing_keeps_forest(was: Forest, now: Forest, link: Link, gap: Node?) {
-  spec odd = was.top(link.from)
-  spec even = was.partner(odd)
-  spec root = was.node_of(link.to).root
-
-  require was.is_sound_except(gap), was.is_tight(link), now.has_same_mates(was)
-  require was.node(odd).label == :idle, was.node_of(link.to).label == :even
-  require if gap is some(first) { odd != first and odd != was.partner(first) }
-  require now.ranks == was.ranks_after_growing(link)
-  require every node in 0..was.nodes.size {
-    node == odd or node == even or now.node(node) == was.node(node)
-  }
-
-  require now.node(odd).label == :odd, now.node(odd).root == root, now.node(odd).parent == link
-  require now.node(even).label == :even, now.node(even).root == root
-
+  require was.can_grow(link, gap), now.has_grown(was, link)
   claim now.is_sound_except(gap)
 
+  odd = was.top(link.from)
+  even = was.partner(odd)
   unfold was.is_paired(odd)
   unfold was.is_placed(odd)
   prove was.blossoms.is_top(even) and was.node(even).label == :idle and was.partner(even) == odd
