@@ -17,6 +17,7 @@
 // - an alarm takes constant time, and only those steps can make one necessary or early.
 part trees, answer
 part proofs/augmenting
+part proofs/clock
 part proofs/cycles
 part proofs/duals
 part proofs/expanding
@@ -116,22 +117,15 @@ type Search {
 
 pub fn find_optimum(graph: Graph) -> Optimum {
   var search = Search.new(graph)
-  for root in 0..graph.vertex_count { search.join_as_even(root, root) }
-  while search.alarms.next() is some(id) {
-    if search.blossoms.is_vertex(id) {
-      search.on_vertex_alarm(id)
-    } else if id < search.nodes.size {
-      search.on_blossom_alarm(id)
-    } else {
-      search.on_edge_alarm(id - search.nodes.size)
-    }
-  }
-
+  search.start()
+  search.run()
   search.into_optimum()
 }
 
 // Every vertex starts with the highest score as its dual, which covers every edge.
 fn Search.new(graph: Graph) -> Search {
+  claim result.is_starting(0) and identical(result.graph, graph)
+
   var highest = 0
   for done, edge in graph.edges {
     invariant 0 <= highest <= max_score and every i in 0..done { graph.edges[i].score <= highest }
@@ -159,7 +153,54 @@ fn Search.new(graph: Graph) -> Search {
   }
 }
 
+fn Search.start(edit self) {
+  proved require @is_starting(0)
+  claim @is_sound() and @has_answered()
+
+  for root in 0..@graph.vertex_count {
+    invariant @is_starting(root)
+
+    @join_as_even(root, root)
+  }
+
+  proof @starts_sound()
+}
+
+fn Search.run(edit self) {
+  proved require @is_sound(), @has_answered()
+  claim @is_sound() and @root_dual() == 0
+
+  loop {
+    invariant @is_sound() and @has_answered()
+
+    id = @next_alarm() else return
+    if @blossoms.is_vertex(id) {
+      @on_vertex_alarm(id)
+    } else if id < @nodes.size {
+      @on_blossom_alarm(id)
+    } else {
+      @on_edge_alarm(id - @nodes.size)
+    }
+  }
+}
+
+fn Search.next_alarm(edit self) -> Size? {
+  proved require @is_sound(), @has_answered()
+  claim @is_sound() and @rung == result
+  claim if result is some(id) { id < @alarms.id_count() } else { @root_dual() == 0 }
+
+  id = @alarms.next()
+  @rung = proof_only(id)
+  @duals = proof_only((old self).duals_after(@alarms.now - old @alarms.now))
+  proof { (old self).waiting_is_safe(@alarms.now) }
+  proof waiting_keeps_search(old self, self)
+  id
+}
+
 fn Search.on_vertex_alarm(edit self, vertex: Vertex) {
+  proved require @is_sound(), vertex < @vertices.size, @rung == vertex
+  claim @is_sound() and @has_answered()
+
   if @vertices[vertex].label != :idle { return }
   nearest = @nearest_even(vertex) else return
   time = nearest.reach + @vertices[vertex].dual.at_zero
@@ -167,12 +208,18 @@ fn Search.on_vertex_alarm(edit self, vertex: Vertex) {
 }
 
 fn Search.on_blossom_alarm(edit self, blossom: Node) {
+  proved require @is_sound(), @vertices.size <= blossom < @nodes.size, @rung == blossom
+  claim @is_sound() and @has_answered()
+
   if @nodes[blossom].label != :odd { return }
   time = @nodes[blossom].dual.at_zero / 2
   if time == @alarms.now { @expand(blossom) } else { @alarms.ring_by(blossom, time) }
 }
 
 fn Search.on_edge_alarm(edit self, index: Size) {
+  proved require @is_sound(), index < @graph.edges.size, @rung == @nodes.size + index
+  claim @is_sound() and @has_answered()
+
   edge = @graph.edges[index]
   if @vertices[edge.low].label != :even or @vertices[edge.high].label != :even { return }
   (low, high) = (@blossoms.top(edge.low), @blossoms.top(edge.high))

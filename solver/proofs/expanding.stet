@@ -360,6 +360,18 @@ proof fn opening_keeps_search(
     if was.blossoms.top_of(v) != blossom { now.forest().node_of(v) == was.forest().node_of(v) }
   }
 
+  prove every v in 0..now.vertices.size { now.label_of(v) == was.label_of(v) }
+  prove every v in 0..now.vertices.size {
+    if was.blossoms.top_of(v) == blossom {
+      now.forest().node_of(v).label == :idle and now.label_of(v) == :odd
+    }
+  }
+
+  prove every v in 0..now.vertices.size {
+    if was.blossoms.top_of(v) != blossom { now.forest().node_of(v).label == now.label_of(v) }
+  }
+
+  prove now.has_odd_children(petals)
   prove now.lists_every_node()
   prove now.is_feasible()
   prove now.is_alert()
