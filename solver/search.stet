@@ -22,12 +22,15 @@ part proofs/cycles
 part proofs/duals
 part proofs/expanding
 part proofs/forest
+part proofs/listing
 part proofs/shrinking
 part proofs/watching
 
 must not panic
 
 import ../certificate { OddSet }
+import ../conditions { are_in_order }
+import ../proofs/duality { bound_of_sets, value_around }
 import ./alarms { Alarms }
 import ./blossoms { Blossoms, Node, Petal, are_distinct, has_child }
 import ./graph { Edge, Graph, Link, Vertex, joins, max_score }
@@ -116,6 +119,8 @@ type Search {
   }
 
 pub fn find_optimum(graph: Graph) -> Optimum {
+  claim is_optimum_of(graph, result)
+
   var search = Search.new(graph)
   search.start()
   search.run()
