@@ -282,6 +282,8 @@ fn innermost(sets: [OddSet], nests: [Nest], start: Int, end: Int) -> Size? {
 }
 
 fn total_of(nests: [Nest], set: Size?) -> i128 {
+  proved require if set is some(index) { index < nests.size }
+
   if set is some(index) { nests[index].total } else { 0 }
 }
 

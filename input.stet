@@ -98,15 +98,79 @@ spec fn is_safe(weight: Int, item_count: Int) -> Bool {
 // edge's score is its weight plus the bonus.
 pub data Input { graph: Graph, pair_bonus: Int }
 
+pub spec fn is_input_for<Item: Key>(
+  items: [Item],
+  allowed: [Pair<Item>],
+  goal: Goal,
+  input: Input,
+) -> Bool {
+  input.graph.vertex_count == items.size
+    and is_bonus_for(allowed, goal, items.size, input.pair_bonus)
+    and are_edges_for(items, allowed, input.pair_bonus, input.graph.edges)
+}
+
+spec fn is_bonus_for<Item: Key>(
+  allowed: [Pair<Item>],
+  goal: Goal,
+  item_count: Int,
+  bonus: Int,
+) -> Bool {
+  match goal {
+    :most_weight => bonus == 0
+    :most_pairs => every pair in allowed { max(pair.weight, -pair.weight) * item_count < bonus }
+  }
+}
+
+spec fn are_edges_for<Item: Key>(
+  items: [Item],
+  allowed: [Pair<Item>],
+  bonus: Int,
+  edges: [Edge],
+) -> Bool {
+  (every edge in edges {
+    allowed.get(edge.source) is some(pair) and is_edge_for(items, pair, bonus, edge)
+  }) and every pair in allowed { has_edge_for(items, pair, bonus, edges) }
+}
+
+pub spec fn is_edge_for<Item: Key>(
+  items: [Item],
+  pair: Pair<Item>,
+  bonus: Int,
+  edge: Edge,
+) -> Bool {
+  has_ends_of(items, pair, edge) and edge.score == pair.weight + bonus
+}
+
+pub spec fn has_edge_for<Item: Key>(
+  items: [Item],
+  pair: Pair<Item>,
+  bonus: Int,
+  edges: [Edge],
+) -> Bool {
+  pair.weight + bonus <= 0 or any edge in edges {
+    has_ends_of(items, pair, edge) and edge.score >= pair.weight + bonus
+  }
+}
+
+spec fn has_ends_of<Item: Key>(items: [Item], pair: Pair<Item>, edge: Edge) -> Bool {
+  edge.high < items.size
+    and ((items[edge.low] == pair.first and items[edge.high] == pair.second)
+      or (items[edge.low] == pair.second and items[edge.high] == pair.first))
+}
+
 pub fn read_input<Item: Key + Copy>(items: [Item], allowed: [Pair<Item>], goal: Goal) -> Input
     fails Refusal {
   claim succeeds == is_acceptable(items, allowed)
   claim if fails refusal { is_first_fault(items, allowed, refusal) }
+  claim if succeeds { is_input_for(items, allowed, goal, result) }
 
   vertex_of = number_items(items)
   pair_bonus = bonus_for(allowed, goal, items.size)
   var edges = List<Edge>()
   for source, pair in allowed {
+    invariant every i in 0..source { joins_two_of(items, allowed[i]) }
+    invariant are_edges_for(items, allowed[..source], pair_bonus, edges)
+
     a = vertex_of.get(pair.first) else fail :unknown_item(source)
     b = vertex_of.get(pair.second) else fail :unknown_item(source)
     if a == b { fail :paired_with_itself(source) }
@@ -150,9 +214,17 @@ fn bonus_for<Item: Key>(allowed: [Pair<Item>], goal: Goal, item_count: Size) -> 
       and is_first_unsafe(allowed, item_count, index, most)
   }
 
+  claim if succeeds { is_bonus_for(allowed, goal, item_count, result) }
+  claim if succeeds {
+    0 <= result <= max_score and every pair in allowed { pair.weight + result <= max_score }
+  }
+
   limit = weight_limit(item_count)
   var largest = 0
   for index, pair in allowed {
+    invariant 0 <= largest <= limit
+      and every i in 0..index { -largest <= allowed[i].weight <= largest }
+
     if not -limit <= pair.weight <= limit { fail :weight_out_of_range(index, limit) }
     largest = max(largest, pair.weight.abs())
   }

@@ -4,12 +4,21 @@
 
 pub module
 
+part proofs/solving
+
+must not panic
+
 import ./certificate as layout
 import ./checker
-import ./conditions { meets_conditions }
-import ./input
-import ./pairs as words { is_best, is_paired, weight_of }
-import ./solver/search
+import ./conditions {
+  has_enough_for, is_right_bonus, lists_no_item_twice, meets_conditions, reaches_bound,
+  value_of_sets_with,
+}
+import ./input { Input }
+import ./pairs as words { is_best, is_paired, is_pairing, weight_of }
+import ./proofs/duality { value_around }
+import ./solver/graph { Edge }
+import ./solver/search { Optimum }
 
 pub type Pair<Item> = words.Pair<Item>
 pub type Goal = words.Goal
@@ -38,9 +47,13 @@ pub fn solve<Item: Key + Copy>(
 ) -> Solution<Item> fails Refusal {
   claim succeeds == input.is_acceptable(items, allowed)
   claim if fails refusal { input.is_first_fault(items, allowed, refusal) }
+  claim never panics
 
-  // The solver's steps aren't proved. This holds because every answer goes through the checker.
   claim if succeeds { is_best(allowed, goal, result.pairs) }
+  claim if succeeds {
+    meets_conditions(allowed, goal, result.pairs, result.certificate)
+  }
+
   claim if succeeds {
     verify(allowed, goal, result.pairs, result.certificate) succeeds
   }
@@ -52,6 +65,7 @@ pub fn solve<Item: Key + Copy>(
 
   problem = input.read_input(items, allowed, goal)
   optimum = search.find_optimum(problem.graph)
+  spec found = optimum
   pairs = optimum.matched.map(index => allowed[index])
   certificate = Certificate<Item> {
     items: optimum.duals.map(((vertex, value)) => ItemValue<Item> { item: items[vertex], value }),
@@ -59,6 +73,10 @@ pub fn solve<Item: Key + Copy>(
     pair_bonus: problem.pair_bonus,
   }
 
+  proof answer_meets_conditions(items, allowed, goal, problem, found, pairs, certificate)
+  proof weights_fit(items, allowed, pairs)
+
+  // This is proved to pass. It stays as a second line of defense, since it's cheap.
   verify(allowed, goal, pairs, certificate) catch rejection {
     panic("the solver has a bug: {rejection}")
   }

@@ -154,7 +154,14 @@ pub fn Blossoms.shrink(edit self, take petals: List<Petal>) -> Node {
   }
 
   proof { (old self).sizes_add_up(petals) }
-  size = petals.sum(petal => @size_of(petal.child))
+  prove petals.sum(petal => @count_in(petal.child)) <= @vertex_count()
+  var size = 0
+  for done, petal in petals {
+    invariant size == petals[..done].sum(it => @count_in(it.child))
+
+    size += @size_of(petal.child)
+  }
+
   @members = proof_only(@members.with_item_at(blossom, (old self).union_of(petals)))
   @parents = proof_only(adopted(@parents, petals, :blossom(blossom)).with_item_at(blossom, :top))
   spec cycle = petals

@@ -45,9 +45,16 @@ table Label | vertex_rate: Int | blossom_rate: Int {
 // A value that changes steadily with the clock.
 type Dual { at_zero: Int = 0, rate: Int = 0 }
 
-fn Dual.at(self, time: Int) -> Int { @at_zero + @rate * time }
+fn Dual.at(self, time: Int) -> Int {
+  proved require @is_small(), 0 <= time <= max_score
+
+  @at_zero + @rate * time
+}
 
 fn Dual.set_rate(edit self, rate: Int, now: Int) {
+  proved require @is_small(), 0 <= now <= max_score, -2 <= rate <= 2
+  proved require 0 <= @at_zero + @rate * now <= 2 * max_score
+
   self = Dual { at_zero: @at(now) - rate * now, rate }
 }
 
@@ -323,4 +330,8 @@ fn Search.nearest_even(edit self, vertex: Vertex) -> Approach? {
   best
 }
 
-fn Search.reach(self, even: Vertex, score: Int) -> Int { @vertices[even].dual.at_zero - 2 * score }
+fn Search.reach(self, even: Vertex, score: Int) -> Int {
+  proved require even < @vertices.size, 0 <= score <= max_score
+
+  @vertices[even].dual.at_zero - 2 * score
+}

@@ -23,6 +23,10 @@ spec fn Numbers.set(self, index: Size, number: Int) -> Numbers {
   }
 }
 
+spec fn Dual.is_small(self) -> Bool {
+  -2 <= @rate <= 2 and -4 * max_score <= @at_zero <= 4 * max_score
+}
+
 spec fn Dual.is_at(self, value: Int, rate: Int, now: Int) -> Bool {
   @rate == rate
     and @at_zero

@@ -601,7 +601,7 @@ proof fn new_set_counts(was: Listing, now: Listing, blossom: Node, a: Int, b: In
 // With nothing on the stack, a vertex whose start is known has been listed there.
 proof fn Listing.describe_entries(self) {
   require @is_sound(), @stack.size == 0
-  claim every at, entry in @entries { entry.0 < @count() and @is_begun(entry.0) }
+  claim every entry in @entries { entry.0 < @count() and @is_begun(entry.0) }
   claim every v in 0..@count() {
     if @is_begun(v) {
       @forest.top(v) == v and @entries.get(@start(v)) is some(entry) and entry.0 == v
