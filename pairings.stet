@@ -48,6 +48,7 @@ pub fn solve<Item: Key + Copy>(
   claim succeeds == input.is_acceptable(items, allowed)
   claim if fails refusal { input.is_first_fault(items, allowed, refusal) }
   claim never panics
+  claim terminates
 
   claim if succeeds { is_best(allowed, goal, result.pairs) }
   claim if succeeds {

@@ -23,6 +23,7 @@ part proofs/duals
 part proofs/expanding
 part proofs/forest
 part proofs/listing
+part proofs/progress
 part proofs/shrinking
 part proofs/watching
 
@@ -96,6 +97,8 @@ type Search {
   births: ProofOnly<List<Numbers>>,
   // A node in a tree ranks higher than its parent, so following parents comes to an end.
   ranks: ProofOnly<Numbers>,
+  // Which vertices still have a tree.
+  roots: ProofOnly<List<Bool>>,
   // This is 1 for a vertex that has a new label, and hasn't yet been scanned or watched.
   pending: ProofOnly<Numbers>,
   // The alarm that rang last.
@@ -103,6 +106,7 @@ type Search {
 }
   claim @blossoms.is_valid() and @blossoms.vertex_count() == @graph.vertex_count
   claim @vertices.size == @graph.vertex_count and @trees.size == @graph.vertex_count
+  claim @roots.size == @graph.vertex_count
   claim @nodes.size == @blossoms.node_count() and @births.size == @nodes.size
   claim every tree in @trees {
     every node in tree { node < @nodes.size }
@@ -160,6 +164,7 @@ fn Search.new(graph: Graph) -> Search {
     duals: proof_only(Numbers.filled(graph.vertex_count, highest)),
     births: proof_only(range_list(0, node_count).map(_ => Numbers { list: [] })),
     ranks: proof_only(Numbers { list: [] }),
+    roots: proof_only(range_list(0, graph.vertex_count).map(_ => true)),
     pending: proof_only(Numbers.filled(graph.vertex_count, 1)),
     rung: proof_only(none),
   }
@@ -184,8 +189,17 @@ fn Search.run(edit self) {
 
   loop {
     invariant @is_sound() and @has_answered()
+    decreases (
+      @root_dual(),
+      count_of(@roots),
+      count_of(@not_even()),
+      count_of(@used()),
+      count_of(@due()),
+    )
 
+    spec before = self
     id = @next_alarm() else return
+    spec rung = self
     if @blossoms.is_vertex(id) {
       @on_vertex_alarm(id)
     } else if id < @nodes.size {
@@ -193,13 +207,19 @@ fn Search.run(edit self) {
     } else {
       @on_edge_alarm(id - @nodes.size)
     }
+
+    proof alarm_makes_progress(before, rung, self, id)
   }
 }
 
 fn Search.next_alarm(edit self) -> Size? {
   proved require @is_sound(), @has_answered()
   claim @is_sound() and @rung == result
-  claim if result is some(id) { id < @alarms.id_count() } else { @root_dual() == 0 }
+  claim if result is some(id) {
+    id < @alarms.id_count() and @has_rung(old self, id)
+  } else {
+    @root_dual() == 0
+  }
 
   id = @alarms.next()
   @rung = proof_only(id)
@@ -211,7 +231,7 @@ fn Search.next_alarm(edit self) -> Size? {
 
 fn Search.on_vertex_alarm(edit self, vertex: Vertex) {
   proved require @is_sound(), vertex < @vertices.size, @rung == vertex
-  claim @is_sound() and @has_answered()
+  claim @is_sound() and @has_answered() and @has_moved_on(old self)
 
   if @vertices[vertex].label != :idle { return }
   nearest = @nearest_even(vertex) else return
@@ -221,7 +241,7 @@ fn Search.on_vertex_alarm(edit self, vertex: Vertex) {
 
 fn Search.on_blossom_alarm(edit self, blossom: Node) {
   proved require @is_sound(), @vertices.size <= blossom < @nodes.size, @rung == blossom
-  claim @is_sound() and @has_answered()
+  claim @is_sound() and @has_answered() and @has_moved_on(old self)
 
   if @nodes[blossom].label != :odd { return }
   time = @nodes[blossom].dual.at_zero / 2
@@ -230,7 +250,7 @@ fn Search.on_blossom_alarm(edit self, blossom: Node) {
 
 fn Search.on_edge_alarm(edit self, index: Size) {
   proved require @is_sound(), index < @graph.edges.size, @rung == @nodes.size + index
-  claim @is_sound() and @has_answered()
+  claim @is_sound() and @has_answered() and @has_moved_on(old self)
 
   edge = @graph.edges[index]
   if @vertices[edge.low].label != :even or @vertices[edge.high].label != :even { return }

@@ -6,6 +6,7 @@ fn Search.grow(edit self, link: Link) {
   proved require @is_sound(), @forest().is_tight(link)
   proved require @label_of(link.from) == :idle, @label_of(link.to) == :even
   claim @is_sound() and @alarms.is_no_later_than(old @alarms) and @label_of(link.from) == :odd
+  claim @has_more_even(old self)
 
   proof @forest().describe(@blossoms.top_of(link.from))
   _ = @label_vertices(@blossoms.top(link.from), :odd)
@@ -39,7 +40,7 @@ fn Search.attach(edit self, link: Link, gap: ProofOnly<Node?>) {
 fn Search.shrink(edit self, link: Link) {
   proved require @is_sound(), @forest().closes_cycle(link)
   claim @is_sound() and @alarms.is_no_later_than(old @alarms)
-  claim @blossoms.top_of(link.from) == @blossoms.top_of(link.to)
+  claim @blossoms.top_of(link.from) == @blossoms.top_of(link.to) and @has_more_even(old self)
 
   petals = @cycle_through(link)
   spec cycle = petals
@@ -116,6 +117,7 @@ fn Search.expand(edit self, blossom: Node) {
     was.node(blossom).label == :odd,
     @duals.of(blossom) == 0
   claim @is_sound() and @alarms.is_no_later_than(old @alarms) and not @blossoms.is_used(blossom)
+  claim @keeps_even(old self) and @has_fewer_blossoms(old self)
 
   proof {
     unfold was.is_paired(blossom)
@@ -190,6 +192,7 @@ fn Search.augment(edit self, link: Link) {
   proved require @label_of(link.from) == :even, @label_of(link.to) == :even
   proved require @forest().node_of(link.from).root != @forest().node_of(link.to).root
   claim @is_sound() and @alarms.is_no_later_than(old @alarms) and @label_of(link.from) == :idle
+  claim count_of(@roots) < count_of(old @roots)
 
   spec before = @forest()
   proof before.has_tree_of(link.from)
@@ -209,7 +212,7 @@ fn Search.take_down(edit self, link: Link) -> List<Vertex> {
   spec tree = was.node_of(link.from).root
   proved require was.is_tight(link), was.has_tree(tree), was.node_of(link.from).label == :even
   proved require @is_alert(), @labels_agree(), @lists_every_node(), was.has_only_top_labels()
-  claim @forest().has_taken_down(was, link)
+  claim @forest().has_taken_down(was, link) and count_of(@roots) < count_of(old @roots)
   claim @is_alert() and @labels_agree() and @lists_every_node()
   claim every vertex in result { vertex < @vertices.size and @label_of(vertex) == :idle }
   claim every vertex in 0..@vertices.size {
@@ -236,6 +239,7 @@ fn Search.take_down(edit self, link: Link) -> List<Vertex> {
     vertices.append(@label_vertices(node, :idle))
   }
 
+  @roots = proof_only(@roots.with_item_at(root, false))
   proof taking_down_pairs_all(was, flipped, @forest(), link)
   vertices
 }

@@ -13,6 +13,7 @@ spec fn Search.is_starting(self, count: Int) -> Bool {
         and @pending.of(v) == if v < count { 0 } else { 1 }
     })
     and (every root in 0..min(count, @trees.size) { @trees[root].has(root) })
+    and (every is_root in @roots { is_root })
     and every node, state in @nodes {
       @blossoms.is_used(node) == (node < @vertices.size)
         and state.mate is none
@@ -116,7 +117,10 @@ proof fn waiting_keeps_search(was: Search, now: Search) {
   require identical(now.graph, was.graph),
     identical(now.blossoms, was.blossoms),
     now.duals == was.duals_after(time)
-  require now.vertices == was.vertices, now.nodes == was.nodes, now.trees == was.trees
+  require now.vertices == was.vertices,
+    now.nodes == was.nodes,
+    now.trees == was.trees,
+    now.roots == was.roots
   require now.births == was.births, now.ranks == was.ranks, now.pending == was.pending
   require every id in 0..now.alarms.id_count() {
     now.rung == id or now.alarms.time_of(id) == was.alarms.time_of(id)

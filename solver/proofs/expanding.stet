@@ -323,6 +323,7 @@ proof fn opening_keeps_search(
     now.trees == was.trees
   require now.duals == was.duals,
     now.births == was.births,
+    now.roots == was.roots,
     now.pending == was.pending,
     now.rung == was.rung
   require now.ranks == was.forest().ranks_with_room(blossom, petals.size)
@@ -553,7 +554,7 @@ proof fn releasing_keeps_search(
     has_child(petals, now.blossoms.top_of(v)) == (was.blossoms.top_of(v) == blossom)
   }
 
-  claim now.is_sound()
+  claim now.is_sound() and now.keeps_even(was) and now.has_fewer_blossoms(was)
 
   prove now.labels_agree()
   prove every v in 0..now.vertices.size {

@@ -33,7 +33,9 @@ spec fn Search.labels_agree(self) -> Bool {
 spec fn Search.lists_every_node(self) -> Bool {
   every node, state in @nodes {
     state.label == :idle
-      or (state.root < @trees.size and any other in @trees[state.root] { other == node })
+      or (state.root < @trees.size
+        and @roots[state.root]
+        and any other in @trees[state.root] { other == node })
   }
 }
 

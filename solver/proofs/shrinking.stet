@@ -374,7 +374,7 @@ proof fn shrinking_keeps_search(
   require now.vertices == left.vertices, now.pending == left.pending, now.is_alert()
   require now.duals == was.duals.set(blossom, 0),
     now.ranks == was.ranks.set(blossom, was.ranks.of(base))
-  require now.births == was.births.with_item_at(blossom, was.duals)
+  require now.roots == was.roots, now.births == was.births.with_item_at(blossom, was.duals)
   require root < was.trees.size,
     now.trees == was.trees.with_item_at(root, was.trees[root] + [blossom])
 
@@ -385,7 +385,7 @@ proof fn shrinking_keeps_search(
     state.root == root
   require state.mate == was.forest().node(base).mate, not state.is_marked
 
-  claim now.is_sound_but_for_scans()
+  claim now.is_sound_but_for_scans() and now.has_more_even(was)
   claim every v in newly_even { now.is_whole_node(v, :even) }
   claim every v in 0..now.vertices.size { now.pending.of(v) == 0 or newly_even.has(v) }
 
@@ -401,6 +401,10 @@ proof fn shrinking_keeps_search(
           and now.label_of(v) == was.label_of(v)
           and now.forest().node_of(v) == was.forest().node_of(v)
       }
+  }
+
+  if petals.first_where(petal => was.forest().node(petal.child).label == :odd) is some(odd) {
+    prove was.label_of(odd.link.from) == :odd and now.label_of(odd.link.from) == :even
   }
 
   prove now.labels_agree()
