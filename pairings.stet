@@ -44,7 +44,7 @@ pub fn solve<Item: Key + Copy>(
   items: [Item],
   allowed: [Pair<Item>],
   goal: Goal = :most_weight,
-) -> Solution<Item> fails Refusal {
+) -> Solution<Item> fails Refusal uses nothing {
   claim succeeds == input.is_acceptable(items, allowed)
   claim if fails refusal { input.is_first_fault(items, allowed, refusal) }
   claim never panics
@@ -57,6 +57,12 @@ pub fn solve<Item: Key + Copy>(
 
   claim if succeeds {
     verify(allowed, goal, result.pairs, result.certificate) succeeds
+  }
+
+  claim if succeeds {
+    every pair in result.pairs {
+      allowed.has(pair) and (goal == :most_pairs or pair.weight > 0)
+    }
   }
 
   claim if succeeds { result.total_weight == weight_of(result.pairs) }
