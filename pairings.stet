@@ -6,8 +6,6 @@ pub module
 
 part proofs/solving
 
-must not panic
-
 import ./certificate as layout
 import ./checker
 import ./conditions {

@@ -5,8 +5,6 @@
 // time.
 part proofs/alarms
 
-must not panic
-
 pub type Alarms {
   pub readonly now: Time,
   pub readonly end: Time,
@@ -38,7 +36,7 @@ pub spec fn Alarms.is_no_later_than(self, was: Alarms) -> Bool {
 }
 
 // The clock starts at 0 and stops at `end`. An alarm for `end` or later never rings.
-pub fn Alarms.new(id_count: Size, end: Time) -> Alarms {
+internal fn Alarms.new(id_count: Size, end: Time) -> Alarms {
   claim result.is_valid() and result.now == 0 and result.end == end
   claim result.id_count() == id_count and every id in 0..id_count { result.time_of(id) == end }
 
@@ -52,7 +50,7 @@ pub fn Alarms.new(id_count: Size, end: Time) -> Alarms {
 }
 
 // Makes `id` ring at `time`, unless it's already set to ring sooner.
-pub fn Alarms.ring_by(edit self, id: Size, time: Int) {
+internal fn Alarms.ring_by(edit self, id: Size, time: Int) {
   require id < @slots.size, time >= @now
   proved require @is_valid()
   claim @is_valid() and @now == old @now and @end == old @end and @id_count() == old @id_count()
@@ -73,7 +71,7 @@ pub fn Alarms.ring_by(edit self, id: Size, time: Int) {
 }
 
 // Moves the clock to the next alarm and returns its id. If none is left, the clock moves to `end`.
-pub fn Alarms.next(edit self) -> Size? {
+internal fn Alarms.next(edit self) -> Size? {
   proved require @is_valid()
   claim @is_valid()
     and old @now <= @now <= @end

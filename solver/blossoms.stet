@@ -4,8 +4,6 @@
 // can nest half as deep as there are vertices.
 part proofs/blossoms
 
-must not panic
-
 import ./graph { Link, Vertex }
 
 // A vertex, or from the number of vertices up, a blossom. An expanded blossom's number is reused.
@@ -30,7 +28,7 @@ pub type Blossoms {
 
 type Parent = blossom(Node) | top | unused
 
-pub fn Blossoms.new(vertex_count: Size) -> Blossoms {
+internal fn Blossoms.new(vertex_count: Size) -> Blossoms {
   proved require vertex_count <= 1 << 48
   claim result.is_valid() and result.vertex_count() == vertex_count
   claim every node in 0..result.node_count() { result.is_used(node) == (node < vertex_count) }
@@ -55,19 +53,19 @@ pub fn Blossoms.new(vertex_count: Size) -> Blossoms {
   }
 }
 
-pub fn Blossoms.node_count(self) -> Size { @shapes.size }
+internal fn Blossoms.node_count(self) -> Size { @shapes.size }
 
-pub fn Blossoms.is_vertex(self, node: Node) -> Bool { node < @leader_of.size }
+internal fn Blossoms.is_vertex(self, node: Node) -> Bool { node < @leader_of.size }
 
 // The number of vertices in a node.
-pub fn Blossoms.size_of(self, node: Node) -> Size {
+internal fn Blossoms.size_of(self, node: Node) -> Size {
   require node < @node_count()
 
   @shapes[node].size
 }
 
 // The outermost blossom around a vertex, or else the vertex itself.
-pub fn Blossoms.top(self, vertex: Vertex) -> Node {
+internal fn Blossoms.top(self, vertex: Vertex) -> Node {
   proved require @is_valid(), vertex < @vertex_count()
   claim result == @top_of(vertex) and @is_top(result)
 
@@ -75,7 +73,7 @@ pub fn Blossoms.top(self, vertex: Vertex) -> Node {
 }
 
 // Adds a node's vertices to the end of a list.
-pub fn Blossoms.add_vertices(self, node: Node, edit vertices: List<Vertex>) {
+internal fn Blossoms.add_vertices(self, node: Node, edit vertices: List<Vertex>) {
   proved require @is_nested(), @is_used(node)
   claim vertices.size >= old vertices.size and vertices[..old vertices.size] == old vertices
   claim every i in old vertices.size..vertices.size { @holds(node, vertices[i]) }
@@ -115,7 +113,7 @@ pub fn Blossoms.add_vertices(self, node: Node, edit vertices: List<Vertex>) {
 }
 
 // Makes a blossom from a cycle of top-level nodes.
-pub fn Blossoms.shrink(edit self, take petals: List<Petal>) -> Node {
+internal fn Blossoms.shrink(edit self, take petals: List<Petal>) -> Node {
   require petals.size >= 3 and petals.size % 2 == 1
   proved require @is_valid(), are_distinct(petals), every petal in petals { @is_top(petal.child) }
   claim @is_valid() and @differs_only_at(old self, result)
@@ -174,7 +172,7 @@ pub fn Blossoms.shrink(edit self, take petals: List<Petal>) -> Node {
 }
 
 // Breaks up a top-level blossom. Returns its cycle, starting with the child that holds `first`.
-pub fn Blossoms.expand(edit self, blossom: Node, first: Vertex) -> List<Petal> {
+internal fn Blossoms.expand(edit self, blossom: Node, first: Vertex) -> List<Petal> {
   spec cycle = (old self).petals_of(blossom)
   proved require @is_valid(), @is_top(blossom), @holds(blossom, first), not @is_vertex(blossom)
   claim @is_valid() and @differs_only_at(old self, blossom) and not @is_used(blossom)
@@ -211,7 +209,7 @@ pub fn Blossoms.expand(edit self, blossom: Node, first: Vertex) -> List<Petal> {
 }
 
 // Where a vertex is in the cycle of a blossom that has just been expanded.
-pub fn Blossoms.place_in(self, petals: [Petal], vertex: Vertex) -> Size {
+internal fn Blossoms.place_in(self, petals: [Petal], vertex: Vertex) -> Size {
   proved require @is_valid(), vertex < @vertex_count(), has_child(petals, @top_of(vertex))
   claim result < petals.size and petals[result].child == @top_of(vertex)
 

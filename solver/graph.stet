@@ -1,8 +1,6 @@
 // The graph that the solver works on. Its vertices are the numbers from 0 up.
 part proofs/graph
 
-must not panic
-
 // Every dual value stays within twice this, and every sum that the solver forms within six times.
 pub const max_score = 1 << 60
 
@@ -55,7 +53,7 @@ pub spec fn are_best_of(kept: [Edge], given: [Edge]) -> Bool {
 // Keeps only the best edge between two vertices. It sorts them too, so that the order in which they
 // were given can't affect the answer.
 pub fn Graph.new(vertex_count: Size, take edges: List<Edge>) -> Graph {
-  proved require vertex_count <= 1 << 48, every edge in edges { edge.high < vertex_count }
+  require vertex_count <= 1 << 48, edges.all(edge => edge.high < vertex_count)
   claim result.vertex_count == vertex_count and are_best_of(result.edges, old edges)
 
   edges.sort_by_int(edge => edge.high)

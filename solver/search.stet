@@ -27,8 +27,6 @@ part proofs/progress
 part proofs/shrinking
 part proofs/watching
 
-must not panic
-
 import ../certificate { OddSet }
 import ../conditions { are_in_order }
 import ../proofs/duality { bound_of_sets, value_around }
