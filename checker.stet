@@ -147,7 +147,6 @@ fn positions_of<Item: Key + Copy>(items: [ItemValue<Item>]) -> Map<Item, Size> f
 
   var positions = Map<Item, Size>()
   for position, entry in items {
-    invariant lists_no_item_twice(items[..position])
     invariant are_positions(positions, items[..position])
     invariant has_every_position(positions, items[..position])
 
@@ -176,9 +175,7 @@ fn check_covered<Item: Key>(
   nests = nests_of(certificate.odd_sets)
   for index, pair in allowed {
     invariant every i in 0..index { covers(certificate, positions, allowed[i]) }
-    invariant every i in 0..index { has_enough_for(certificate, allowed[i]) }
 
-    proof enough_is_covered(certificate, positions, pair)
     a = positions.get(pair.first) else fail :item_has_no_value(index)
     b = positions.get(pair.second) else fail :item_has_no_value(index)
     score = i128(pair.weight) + certificate.pair_bonus
@@ -211,12 +208,7 @@ fn check_bound<Item: Key>(pairs: [Pair<Item>], certificate: Certificate<Item>) f
     left += 2 * (i128(pair.weight) + certificate.pair_bonus)
   }
 
-  spec target = left
-  for done, entry in certificate.items {
-    invariant left == target - values_of(certificate)[..done].sum()
-
-    left -= entry.value
-  }
+  for entry in certificate.items { left -= entry.value }
 
   for set in certificate.odd_sets {
     if left < 0 { fail :bound_not_reached }  // Stopping here keeps `left` from overflowing.
@@ -242,7 +234,6 @@ fn nests_of(sets: [OddSet]) -> List<Nest> {
   for index, set in sets {
     invariant nests.size == index and are_nests(nests, sets)
     invariant if are_in_order(sets) { has_nearest_parents(nests, sets) }
-    invariant if are_in_order(sets) { has_full_totals(nests, sets) }
 
     parent = innermost(sets[..index], nests, set.start, set.end)
     proof total_is_around(sets[..index], parent, set.start, set.end)

@@ -34,20 +34,3 @@ proof fn total_misses_none(sets: [OddSet], found: Size?, start: Int, end: Int) {
   claim value_around(sets, start, end)
     == if found is some(i) { value_around(sets[..i + 1], sets[i].start, sets[i].end) } else { 0 }
 }
-
-proof fn enough_is_covered<Item: Key>(
-  certificate: Certificate<Item>,
-  positions: Map<Item, Size>,
-  pair: Pair<Item>,
-) {
-  require are_positions(positions, certificate.items)
-  require has_every_position(positions, certificate.items)
-  claim has_enough_for(certificate, pair) == covers(certificate, positions, pair)
-
-  if positions.get(pair.first) is some(a) and positions.get(pair.second) is some(b) {
-    prove certificate.items.find_where(entry => entry.item == pair.first) == a
-    prove certificate.items.find_where(entry => entry.item == pair.second) == b
-    prove value_of_sets_with(certificate.odd_sets, a, b)
-      == value_around(certificate.odd_sets, min(a, b), max(a, b) + 1)
-  }
-}

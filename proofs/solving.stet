@@ -32,20 +32,12 @@ proof fn answer_meets_conditions<Item: Key>(
   require certificate.pair_bonus == problem.pair_bonus
   claim meets_conditions(allowed, goal, pairs, certificate)
 
-  prove every i, edge in optimum.edges {
-    input.is_edge_for(items, pairs[i], problem.pair_bonus, edge)
-  }
-
   prove is_pairing(allowed, pairs)
-  prove lists_no_item_twice(certificate.items)
-  prove is_right_bonus(allowed, goal, certificate)
   prove every pair in allowed { has_enough_for(certificate, pair) } by {
     pair_has_enough(items, problem, optimum, certificate, pair)
   }
 
   scores_add_up(pairs, optimum.edges, problem.pair_bonus)
-  prove certificate.items.map(entry => entry.value) == optimum.duals.map(entry => entry.1)
-  prove reaches_bound(pairs, certificate)
 }
 
 proof fn scores_add_up<Item: Key>(pairs: [Pair<Item>], edges: [Edge], bonus: Int) {
@@ -80,14 +72,6 @@ proof fn pair_has_enough<Item: Key>(
   require input.has_edge_for(items, pair, problem.pair_bonus, problem.graph.edges)
 
   claim has_enough_for(certificate, pair)
-
-  prove certificate.items.any(entry => entry.item == pair.first)
-  prove certificate.items.any(entry => entry.item == pair.second)
-  a = certificate.items.find_where(entry => entry.item == pair.first) else 0
-  b = certificate.items.find_where(entry => entry.item == pair.second) else 0
-  prove value_of_sets_with(certificate.odd_sets, a, b)
-    == value_around(certificate.odd_sets, min(a, b), max(a, b) + 1)
-    >= 0
 }
 
 // A pairing has no more pairs than items, so no sum of some of its weights overflows.
@@ -99,6 +83,4 @@ proof fn weights_fit<Item: Key>(items: [Item], allowed: [Pair<Item>], pairs: [Pa
   claim every n in 0..=pairs.size { -(1 << 60) <= weight_of(pairs[..n]) <= 1 << 60 } by {
     sum_bounds(pairs[..n], pair => pair.weight, -limit, limit)
   }
-
-  prove every pair in pairs { -limit <= pair.weight <= limit }
 }

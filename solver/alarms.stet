@@ -134,13 +134,10 @@ fn Alarms.advance(edit self) {
 
   for done, alarm in alarms {
     invariant @has_true_entries() and @buckets[lowest].size == 0
-    invariant every id, slot in @slots { slot.time == (old @slots)[id].time }
     invariant every i in done..alarms.size { @lacks(alarms[i].id) }
     invariant every id, slot in old @slots {
       @has_placed(id) or (done <= slot.index < alarms.size and alarms[slot.index].id == id)
     }
-
-    invariant @ringing.size > 0 or every i in 0..done { alarms[i].time != @now }
 
     @insert(alarm)
   }

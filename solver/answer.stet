@@ -88,7 +88,6 @@ fn Search.into_optimum(edit self) -> Optimum {
     spec was_listed = is_listed
     added = optimum.duals[start..]
     for done, entry in added {
-      invariant is_listed.size == was_listed.size
       invariant every v, listed in is_listed {
         listed == (was_listed[v] or any i in 0..done { added[i].0 == v })
       }
@@ -164,8 +163,8 @@ fn Search.add_matched(self, edit optimum: Optimum, credits: ProofOnly<Numbers>) 
 
   spec var left = credits.list
   for vertex in 0..@vertices.size {
+    // Each chosen edge is tight, so it uses up exactly the credits of its two ends.
     invariant forest.has_chosen(vertex, optimum.edges, left)
-    invariant optimum.matched == optimum.edges.map(edge => edge.source)
 
     proof forest.choosing_goes_on(vertex, optimum.edges, left)
     if @nodes[vertex].mate is some(mate) and vertex < mate.to {
@@ -175,6 +174,5 @@ fn Search.add_matched(self, edit optimum: Optimum, credits: ProofOnly<Numbers>) 
     }
   }
 
-  proof unfold forest.has_chosen(@vertices.size, optimum.edges, left)
   prove left.sum() == 0
 }

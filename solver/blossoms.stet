@@ -225,9 +225,7 @@ fn Blossoms.set_leader(edit self, node: Node, leader: Vertex) {
 
   var vertices = List<Vertex>()
   @add_vertices(node, edit vertices)
-  for done, vertex in vertices {
-    invariant @leader_of.size == old @leader_of.size
-    invariant every i in 0..done { @leader_of[vertices[i]] == leader }
+  for vertex in vertices {
     invariant every v in 0..@leader_of.size {
       @holds(node, v) or @leader_of[v] == (old @leader_of)[v]
     }

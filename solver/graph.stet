@@ -126,6 +126,8 @@ fn keep_best_of_parallel(edit edges: List<Edge>) {
   for index in 0..edges.size {
     invariant 0 <= kept <= index and edges.size == old edges.size
     invariant every i in index..edges.size { edges[i] == (old edges)[i] }
+
+    // What's kept so far is the best of what's been read.
     invariant are_best_of(edges[..kept], (old edges)[..index])
 
     edge = edges[index]

@@ -173,11 +173,7 @@ fn Search.start(edit self) {
   proved require @is_starting(0)
   claim @is_sound() and @has_answered()
 
-  for root in 0..@graph.vertex_count {
-    invariant @is_starting(root)
-
-    @join_as_even(root, root)
-  }
+  for root in 0..@graph.vertex_count { @join_as_even(root, root) }
 
   proof @starts_sound()
 }
@@ -187,6 +183,7 @@ fn Search.run(edit self) {
   claim @is_sound() and @root_dual() == 0
 
   loop {
+    // Every step starts and ends with this, so it's where to begin reading the proof.
     invariant @is_sound() and @has_answered()
     decreases (
       @root_dual(),

@@ -119,10 +119,7 @@ fn Search.expand(edit self, blossom: Node) {
   claim @is_sound() and @alarms.is_no_later_than(old @alarms) and not @blossoms.is_used(blossom)
   claim @keeps_even(old self) and @has_fewer_blossoms(old self)
 
-  proof {
-    unfold was.is_paired(blossom)
-    unfold was.is_placed(blossom)
-  }
+  proof { unfold was.is_paired(blossom) }
 
   root = @nodes[blossom].root
   parent = @nodes[blossom].parent else panic("an odd node has a parent")
@@ -178,10 +175,7 @@ fn Search.release(edit self, petals: [Petal]) {
   proved require @is_in_order(), every petal in petals { @blossoms.is_top(petal.child) }
   claim @is_in_order() and @alarms.is_no_later_than(old @alarms) and @has_released(old self, petals)
 
-  for done, petal in petals {
-    invariant @is_in_order() and @alarms.is_no_later_than(old @alarms)
-    invariant @has_released(old self, petals[..done])
-
+  for petal in petals {
     if @nodes[petal.child].label == :idle { @watch_all(@label_vertices(petal.child, :idle)) }
   }
 }
@@ -195,14 +189,11 @@ fn Search.augment(edit self, link: Link) {
   claim count_of(@roots) < count_of(old @roots)
 
   spec before = @forest()
-  proof before.has_tree_of(link.from)
-  proof before.has_tree_of(link.to)
   var newly_idle = @take_down(link)
   spec between = @forest()
   proof other_tree_stays(before, between, link)
   newly_idle.append(@take_down(link.reversed()))
   proof augmenting_keeps_forest(before, between, @forest(), link)
-  prove @labels_agree()
   @watch_all(newly_idle)
 }
 
@@ -229,10 +220,6 @@ fn Search.take_down(edit self, link: Link) -> List<Vertex> {
     invariant @is_alert() and @labels_agree()
     invariant @forest().has_idled(flipped, root)
     invariant every i in 0..done { not @forest().is_in(root, members[i]) }
-    invariant every vertex in vertices { vertex < @vertices.size and @label_of(vertex) == :idle }
-    invariant every vertex in 0..@vertices.size {
-      vertices.has(vertex) or @pending.of(vertex) == (old @pending).of(vertex)
-    }
 
     if @nodes[node].label == :idle or @nodes[node].root != root { continue }
     @label_node(node, :idle)
@@ -445,26 +432,14 @@ fn Search.scan_all(edit self, vertices: [Vertex]) {
   proved require @is_alert(), @is_feasible(), every v in vertices { @is_whole_node(v, :even) }
   claim @is_alert() and @has_only_set_alarms(old self) and @has_cleared(old self, vertices)
 
-  for done, vertex in vertices {
-    invariant @is_alert()
-      and @has_only_set_alarms(old self)
-      and @has_cleared(old self, vertices[..done])
-
-    @scan(vertex)
-  }
+  for vertex in vertices { @scan(vertex) }
 }
 
 fn Search.watch_all(edit self, vertices: [Vertex]) {
   proved require @is_alert(), @is_feasible(), every v in vertices { @is_whole_node(v, :idle) }
   claim @is_alert() and @has_only_set_alarms(old self) and @has_cleared(old self, vertices)
 
-  for done, vertex in vertices {
-    invariant @is_alert()
-      and @has_only_set_alarms(old self)
-      and @has_cleared(old self, vertices[..done])
-
-    @watch(vertex)
-  }
+  for vertex in vertices { @watch(vertex) }
 }
 
 // The node's vertices have to be odd already, as they are when a blossom around it was.
@@ -523,7 +498,6 @@ fn Search.label_vertices(edit self, node: Node, label: Label) -> List<Vertex> {
   var vertices = List<Vertex>()
   @blossoms.add_vertices(node, edit vertices)
   for done, vertex in vertices {
-    invariant @is_alert() and @vertices.size == old @vertices.size
     invariant every i in 0..done {
       @label_of(vertices[i]) == label
         and @pending.of(vertices[i]) == if label == :odd { 0 } else { 1 }

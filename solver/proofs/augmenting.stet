@@ -37,9 +37,6 @@ proof fn Forest.describe_in(self, root: Int, node: Int) {
   claim if @node(node).label == :odd {
     @node(node).parent is some(parent) and @is_tight(parent) and @top(parent.from) == node
   }
-
-  unfold @is_paired(node)
-  unfold @is_placed(node)
 }
 
 // Only the mates in one tree have changed.
@@ -109,18 +106,6 @@ proof fn flipping_starts(was: Forest, first: Link) {
   require was.is_tight(first), was.has_tree(root), was.node_of(first.from).label == :even
 
   claim was.is_flipping(was, first, first)
-
-  was.describe_in(root, was.top(first.from))
-  prove every node in 0..was.nodes.size {
-    if was.is_in(root, node) and node != was.jilted_by(first) {
-      was.has_new_mate(was, first, first, node)
-    }
-  } by {
-    was.describe_in(root, node)
-    unfold was.has_new_mate(was, first, first, node)
-  }
-
-  unfold was.is_flipping(was, first, first)
 }
 
 proof fn flipping_is_at(was: Forest, now: Forest, first: Link, next: Link) {
@@ -138,14 +123,6 @@ proof fn flipping_is_at(was: Forest, now: Forest, first: Link, next: Link) {
       and was.top(mate.to) != at
       and was.node_of(mate.to).parent == parent
       and 0 <= was.ranks.of(was.top(parent.to)) < was.ranks.of(at)
-  }
-
-  unfold now.is_flipping(was, first, next)
-  root = was.node_of(first.from).root
-  was.describe_in(root, at)
-  if was.node(at).mate is some(mate) {
-    was.describe_in(root, was.top(mate.to))
-    was.describe_in(root, was.above(was.top(mate.to)))
   }
 }
 
@@ -165,16 +142,6 @@ proof fn flipping_ends(was: Forest, before: Forest, now: Forest, first: Link, ne
   require identical(now, Forest { ..before, nodes: with_mate(before.nodes, at, next) })
 
   claim now.has_other_mates(was, root) and now.is_flipped(was, first, none)
-
-  unfold before.is_flipping(was, first, next)
-  was.describe_in(root, at)
-  prove every node in 0..was.nodes.size {
-    if was.is_in(root, node) { now.has_new_mate(was, first, none, node) }
-  } by {
-    was.describe_in(root, node)
-    unfold before.has_new_mate(was, first, next, node)
-    unfold now.has_new_mate(was, first, none, node)
-  }
 }
 
 proof fn flipping_goes_on(was: Forest, before: Forest, now: Forest, first: Link, next: Link) {
@@ -211,9 +178,6 @@ proof fn flipping_goes_on(was: Forest, before: Forest, now: Forest, first: Link,
       unfold before.has_new_mate(was, first, next, node)
       unfold now.has_new_mate(was, first, link, node)
     }
-
-    prove now.has_other_mates(was, root)
-    unfold now.is_flipping(was, first, link)
   }
 }
 
@@ -245,13 +209,6 @@ proof fn taking_down_pairs_all(was: Forest, flipped: Forest, now: Forest, first:
     every node in 0..now.nodes.size { not now.is_in(root, node) }
 
   claim now.has_taken_down(was, first)
-
-  prove every node in 0..was.nodes.size {
-    if was.is_in(root, node) { now.has_new_mate(was, first, none, node) }
-  } by {
-    unfold flipped.has_new_mate(was, first, none, node)
-    unfold now.has_new_mate(was, first, none, node)
-  }
 }
 
 proof fn other_tree_stays(was: Forest, now: Forest, link: Link) {
@@ -266,12 +223,6 @@ proof fn other_tree_stays(was: Forest, now: Forest, link: Link) {
   was.has_tree_of(link.to)
   prove every node in 0..was.nodes.size {
     if was.is_in(root, node) { now.is_paired(node) and now.is_placed(node) }
-  } by {
-    was.describe_in(root, node)
-    unfold was.is_paired(node)
-    unfold was.is_placed(node)
-    unfold now.is_paired(node)
-    unfold now.is_placed(node)
   }
 }
 
@@ -291,24 +242,12 @@ proof fn augmenting_keeps_forest(was: Forest, between: Forest, now: Forest, link
     unfold between.has_new_mate(was, link, none, was.top(link.from))
   }
 
-  prove now.node_of(link.to).mate == link.reversed() by {
-    unfold now.has_new_mate(between, link.reversed(), none, was.top(link.to))
-  }
-
   prove every node in 0..was.nodes.size {
     if was.is_in(a, node) { now.is_paired(node) and now.is_placed(node) }
-  } by {
-    unfold between.has_new_mate(was, link, none, node)
-    unfold now.is_paired(node)
-    unfold now.is_placed(node)
   }
 
   prove every node in 0..was.nodes.size {
     if was.is_in(b, node) { now.is_paired(node) and now.is_placed(node) }
-  } by {
-    unfold now.has_new_mate(between, link.reversed(), none, node)
-    unfold now.is_paired(node)
-    unfold now.is_placed(node)
   }
 
   prove every node in 0..was.nodes.size {
@@ -317,8 +256,5 @@ proof fn augmenting_keeps_forest(was: Forest, between: Forest, now: Forest, link
     }
   } by {
     unfold was.is_paired(node)
-    unfold was.is_placed(node)
-    unfold now.is_paired(node)
-    unfold now.is_placed(node)
   }
 }

@@ -90,10 +90,6 @@ pub proof fn Blossoms.describe(self, node: Int) {
     @is_made_of(node, @petals_of(node))
       and every petal in @petals_of(node) { not @is_top(petal.child) }
   }
-
-  unfold @is_valid()
-  unfold @has_parents()
-  prove @holds(node, @shapes[node].leader)
 }
 
 // A vertex has only itself, and a blossom has what its children do.
@@ -299,11 +295,7 @@ proof fn only_vertices_are_tops(vertex_count: Int, node_count: Int) {
   decreases node_count
   claim first_parents(vertex_count, node_count).count_of(:top) == min(vertex_count, node_count)
 
-  if node_count > 0 {
-    only_vertices_are_tops(vertex_count, node_count - 1)
-    prove first_parents(vertex_count, node_count)[..node_count - 1]
-      == first_parents(vertex_count, node_count - 1)
-  }
+  if node_count > 0 { only_vertices_are_tops(vertex_count, node_count - 1) }
 }
 
 // A change to a top-level or unused node doesn't touch any other blossom's children.
@@ -350,8 +342,7 @@ proof fn shrinking_keeps_nesting(was: Blossoms, now: Blossoms, blossom: Node, pe
 
   was.sizes_add_up(petals)
   sum_same(petals, petal => was.count_in(petal.child), petal => now.count_in(petal.child))
-  prove every petal in petals { now.members_of(petal.child) == was.members_of(petal.child) }
-  prove now.is_made_of(blossom, petals) by { unfold now.is_made_of(blossom, petals) }
+  prove now.is_made_of(blossom, petals)
   prove every node in was.vertex_count()..was.node_count() {
     if node != blossom and was.is_used(node) { now.is_made_of(node, now.petals_of(node)) }
   } by {
@@ -392,8 +383,6 @@ proof fn shrinking_keeps_numbers(was: Blossoms, now: Blossoms, blossom: Node, pe
   claim now.has_numbers()
 
   adopting_counts(was.parents, petals, :top, :blossom(blossom))
-  unfold was.has_numbers()
-  unfold now.has_numbers()
   prove now.parents.count_of(:top) == was.parents.count_of(:top) - petals.size + 1
 }
 
@@ -418,8 +407,6 @@ proof fn expanding_keeps_nesting(was: Blossoms, now: Blossoms, blossom: Node) {
     now.is_top(petal.child) and not was.is_top(petal.child)
   }
 
-  unfold was.has_parents()
-  prove now.differs_only_at(was, blossom)
   prove every node in was.vertex_count()..was.node_count() {
     if node != blossom and was.is_used(node) { now.is_made_of(node, now.petals_of(node)) }
   } by {
@@ -504,10 +491,6 @@ proof fn expanding_keeps_tops(was: Blossoms, now: Blossoms, blossom: Node) {
   }
 
   unfold was.is_made_of(blossom, petals)
-  prove every petal in petals { petal.child != blossom } by { unfold was.has_parents() }
-  prove every node in 0..was.shapes.size {
-    if now.is_top(node) { now.is_led(node) }
-  }
 
   prove every v in 0..was.vertex_count() {
     if was.top_of(v) == blossom {

@@ -29,14 +29,6 @@ spec fn Search.is_starting(self, count: Int) -> Bool {
 proof fn Search.starts_sound(self) {
   require @is_starting(@vertices.size)
   claim @is_sound()
-
-  forest = @forest()
-  prove every node in 0..@vertices.size { forest.is_paired(node) and forest.is_placed(node) } by {
-    unfold forest.is_paired(node)
-    unfold forest.is_placed(node)
-  }
-
-  prove @has_even_gaps() by { unfold has_even_gaps(@blossoms, @duals) }
 }
 
 // The alarm that rang has been set again, or isn't needed any more.

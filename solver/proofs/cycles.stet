@@ -69,10 +69,6 @@ proof fn inside_stays(was: Cycles, now: Cycles, blossom: Int) {
 
   petals = was.blossoms.petals_of(blossom)
   was.blossoms.describe(blossom)
-  unfold was.blossoms.is_made_of(blossom, petals)
-  prove every petal in petals {
-    was.blossoms.is_used(petal.child) and not was.blossoms.is_top(petal.child)
-  }
 
   prove every petal in petals {
     every v: Int {

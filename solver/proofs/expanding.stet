@@ -37,19 +37,6 @@ proof fn turning_keeps_children(blossoms: Blossoms, blossom: Node, petals: [Peta
   }
 
   blossoms.describe(blossom)
-  unfold blossoms.is_made_of(blossom, cycle)
-  unfold is_turn_of(petals, cycle)
-  if range_list(0, cycle.size).first_where(at => petals == cycle[at..] + cycle[..at]) is some(at) {
-    prove every i, petal in petals {
-      petal == cycle[if at + i < cycle.size { at + i } else { at + i - cycle.size }]
-    }
-
-    prove every j, petal in cycle {
-      petal == petals[if j >= at { j - at } else { j - at + cycle.size }]
-    }
-
-    prove cycle == cycle[..at] + cycle[at..]
-  }
 }
 
 spec fn is_opened(was: Blossoms, now: Blossoms, blossom: Node, petals: [Petal]) -> Bool {
@@ -351,12 +338,10 @@ proof fn opening_keeps_search(
     if was.blossoms.is_top(node) { unlabeled.is_paired(node) }
   } by {
     unfold was.forest().is_paired(node)
-    unfold unlabeled.is_paired(node)
   }
 
   opening_keeps_matching(unlabeled, now.forest(), blossom, petals)
   opening_keeps_forest(was.forest(), now.forest(), blossom, petals, parent)
-  prove every petal in petals { now.forest().node(petal.child).label == :idle }
   prove every v in 0..now.vertices.size {
     if was.blossoms.top_of(v) != blossom { now.forest().node_of(v) == was.forest().node_of(v) }
   }
@@ -372,7 +357,6 @@ proof fn opening_keeps_search(
     if was.blossoms.top_of(v) != blossom { now.forest().node_of(v).label == now.label_of(v) }
   }
 
-  prove now.has_odd_children(petals)
   prove now.lists_every_node()
   prove now.is_feasible()
   prove now.is_alert()
@@ -409,8 +393,6 @@ proof fn Forest.passing_starts(self, petals: [Petal], root: Vertex, entry: Link,
     0 <= place < petals.size,
     petals[place].child == @top(entry.from)
   claim @is_passing(petals, root, entry, place, place % 2 == 1)
-
-  unfold @is_passing(petals, root, entry, place, place % 2 == 1)
 }
 
 proof fn Forest.passing_can_grow(
@@ -431,8 +413,6 @@ proof fn Forest.passing_can_grow(
     and @node_of(parent.to).root == root
   claim place == 0
     or (@can_grow(parent, petals[0].child) and has_child(petals, @partner(petals[place].child)))
-
-  unfold @is_passing(petals, root, parent, place, is_forward)
 }
 
 proof fn passing_goes_on(
@@ -501,24 +481,16 @@ proof fn passing_ends(
 
   claim now.is_sound()
 
-  unfold was.is_passing(petals, root, parent, 0, is_forward)
   below = was.partner(first)
   prove was.node(first).label == :idle and was.blossoms.is_top(first)
   prove every node in 0..was.nodes.size {
     if was.blossoms.is_top(node) { now.is_paired(node) }
-  } by {
-    unfold was.is_paired(node)
-    unfold now.is_paired(node)
   }
 
-  prove now.is_placed(first) by { unfold now.is_placed(first) }
-  prove now.is_placed(below) by { unfold now.is_placed(below) }
   prove every node in 0..was.nodes.size {
     if was.blossoms.is_top(node) and node != first and node != below { now.is_placed(node) }
   } by {
-    unfold was.is_paired(node)
     unfold was.is_placed(node)
-    unfold now.is_placed(node)
   }
 }
 
@@ -561,8 +533,5 @@ proof fn releasing_keeps_search(
     if was.label_of(v) == :idle { now.label_of(v) == :idle }
   }
 
-  prove now.has_even_gaps() by {
-    unfold has_even_gaps(now.blossoms, now.duals)
-    unfold has_even_gaps(was.blossoms, was.duals)
-  }
+  prove now.has_even_gaps() by { unfold has_even_gaps(now.blossoms, now.duals) }
 }

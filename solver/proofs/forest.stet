@@ -177,9 +177,6 @@ proof fn Forest.describe(self, node: Int) {
   } else {
     @node(node).label == :even
   }
-
-  unfold @is_paired(node)
-  unfold @is_placed(node)
 }
 
 spec fn Forest.has_same_ground(self, was: Forest) -> Bool {

@@ -146,13 +146,6 @@ spec fn Listing.covers_edges(self) -> Bool {
   (every edge in @forest.graph.edges { @covers(edge) }) and every v in 0..@count() { @pays_for(v) }
 }
 
-// More sets hold a range once it's narrowed down.
-proof fn narrowing_adds_value(sets: [OddSet], start: Int, end: Int, new_start: Int, new_end: Int) {
-  require every set in sets { set.value >= 0 }
-  require start < 0 or (start <= new_start and new_end <= end)
-  claim 0 <= value_around(sets, start, end) <= value_around(sets, new_start, new_end)
-}
-
 proof fn Search.listing_starts(self, optimum: Optimum) {
   spec listing = @listing(@first_ledger(), optimum, [])
 
@@ -167,7 +160,7 @@ proof fn Search.listing_starts(self, optimum: Optimum) {
     unfold listing.forest.is_paired(node)
   }
 
-  prove listing.is_balanced() by { unfold listing.is_balanced() }
+  prove listing.is_balanced()
   prove listing.is_laid_out() by { unfold listing.is_laid_out() }
 }
 
@@ -185,29 +178,14 @@ proof fn stacking_keeps_listing(was: Listing, now: Listing, top: Node) {
   require now.starts == was.starts.set(top, was.entries.size)
   claim now.is_sound()
 
-  unfold was.is_laid_out()
   was.forest.blossoms.describe(top)
-  prove now.is_balanced() by {
-    unfold was.is_balanced()
-    unfold now.is_balanced()
-  }
 
-  prove now.is_laid_out() by { unfold now.is_laid_out() }
+  prove now.is_laid_out()
   prove every a in 0..was.count() {
     every b in 0..was.count() { was.value_with(a, b) <= now.value_with(a, b) }
-  } by {
-    values_grow(was, now, a, b)
   }
 
-  prove every edge in was.forest.graph.edges { now.covers(edge) } by {
-    unfold was.covers(edge)
-    unfold now.covers(edge)
-  }
-
-  prove every v in 0..was.count() { now.pays_for(v) } by {
-    unfold was.pays_for(v)
-    unfold now.pays_for(v)
-  }
+  prove every v in 0..was.count() { now.pays_for(v) }
 }
 
 spec fn Listing.has_narrowed(self, was: Listing, vertex: Int) -> Bool {
@@ -225,16 +203,6 @@ proof fn values_grow(was: Listing, now: Listing, a: Int, b: Int) {
     now.has_narrowed(was, b),
     every set in was.sets { set.value >= 0 }
   claim was.value_with(a, b) <= now.old_value_with(was, a, b)
-
-  (x, y, new_x, new_y) =
-    (was.forest.top(a), was.forest.top(b), now.forest.top(a), now.forest.top(b))
-  narrowing_adds_value(
-    was.sets,
-    min(was.start(x), was.start(y)),
-    max(was.end(x), was.end(y)),
-    min(now.start(new_x), now.start(new_y)),
-    max(now.end(new_x), now.end(new_y)),
-  )
 }
 
 proof fn Listing.describe_next(self, node: Node) {
@@ -243,8 +211,6 @@ proof fn Listing.describe_next(self, node: Node) {
   claim @start(node) == @entries.size and @entries.size < @end(node) <= @limit()
   claim 0 < @forest.blossoms.count_in(node) <= @count()
 
-  unfold @is_balanced()
-  unfold @is_laid_out()
   unfold @forest.is_paired(node)
   @forest.blossoms.describe(node)
 }
@@ -257,26 +223,16 @@ proof fn entry_keeps_listing(was: Listing, now: Listing, vertex: Vertex) {
     now.entries[was.entries.size].1 == was.duals.of(vertex)
   claim now.is_sound() and now.limit() == was.limit()
 
-  unfold was.is_laid_out()
   prove was.stack[now.stack.size] == vertex and every i, node in now.stack { node == was.stack[i] }
+
   was.forest.blossoms.describe(vertex)
-  prove now.is_balanced() by {
-    unfold was.is_balanced()
-    unfold now.is_balanced()
-  }
+  prove now.is_balanced()
 
   prove is_stacked(now.forest.blossoms, now.starts, now.stack, now.entries.size)
-  prove now.limit() == was.limit()
-  prove now.is_laid_out() by { unfold now.is_laid_out() }
-  prove every edge in was.forest.graph.edges { now.covers(edge) } by {
-    unfold was.covers(edge)
-    unfold now.covers(edge)
-  }
+  prove now.is_laid_out()
+  prove every edge in was.forest.graph.edges { now.covers(edge) } by { unfold was.covers(edge) }
 
-  prove every v in 0..was.count() { now.pays_for(v) } by {
-    unfold was.pays_for(v)
-    unfold now.pays_for(v)
-  }
+  prove every v in 0..was.count() { now.pays_for(v) }
 }
 
 spec fn stacked(blossoms: Blossoms, starts: Numbers, nodes: [Node], start: Int) -> Numbers {
@@ -304,9 +260,6 @@ proof fn stacking_fills_range(blossoms: Blossoms, starts: Numbers, nodes: [Node]
     rest = nodes[..nodes.size - 1]
     next = start + blossoms.count_in(last)
     stacking_fills_range(blossoms, starts, rest, next)
-    prove every i, node in rest {
-      node == nodes[i] and now.of(node) == stacked(blossoms, starts, rest, next).of(node)
-    }
   }
 }
 
@@ -465,12 +418,8 @@ proof fn children_fill_blossom(
   was.describe_next(blossom)
   turning_keeps_children(blossoms, blossom, petals)
   listed = petals.map(petal => petal.child)
-  prove every i, node in listed { node == petals[i].child }
   prove every node in children { has_child(petals, node) }
   prove every node in children { blossoms.count_in(node) > 0 } by { blossoms.describe(node) }
-  prove every i, node in children {
-    every j in 0..i { children[j] != node }
-  }
 
   stacking_fills_range(blossoms, was.starts, children, was.entries.size)
   permutation_sum(children, listed, it => blossoms.count_in(it))
@@ -494,8 +443,7 @@ proof fn opening_keeps_layout(
   children_fill_blossom(was, now, blossom, petals, children)
   was.describe_next(blossom)
   was.forest.blossoms.describe(blossom)
-  prove was.duals.of(blossom) >= 0 by { unfold was.is_balanced() }
-  unfold was.is_laid_out()
+  prove was.duals.of(blossom) >= 0
   kept = was.stack.size - 1
   prove every i in 0..kept {
     was.start(was.stack[i]) >= was.end(blossom) and was.stack[i] != blossom
@@ -509,11 +457,7 @@ proof fn opening_keeps_layout(
     }
   }
 
-  prove every i, node in children { now.stack[kept + i] == node }
   prove is_stacked(now.forest.blossoms, now.starts, now.stack, now.entries.size)
-  prove now.limit() == was.limit()
-  prove every set in was.sets { set.end <= was.start(blossom) or was.end(blossom) <= set.end }
-  prove are_in_order(now.sets)
   prove every set in now.sets {
     every node in now.stack { set.end <= now.start(node) or now.end(node) <= set.end }
   }
@@ -525,8 +469,6 @@ proof fn opening_keeps_layout(
         or (now.entries.get(now.start(node)) is some(entry) and entry.0 == node)
     }
   }
-
-  prove now.is_laid_out() by { unfold now.is_laid_out() }
 }
 
 proof fn opening_keeps_cover(
@@ -545,13 +487,11 @@ proof fn opening_keeps_cover(
   children_fill_blossom(was, now, blossom, petals, children)
   was.describe_next(blossom)
   value = was.duals.of(blossom)
-  prove every set in was.sets { set.value >= 0 } by { unfold was.is_laid_out() }
   unfold was.is_balanced()
   opening_keeps_cycles(was.cycles, now.cycles, blossom, petals)
   prove every v in 0..was.count() { now.has_narrowed(was, v) } by {
     if was.forest.top(v) == blossom {
       prove children.has(now.forest.top(v))
-      prove now.start(now.forest.top(v)) >= was.start(blossom)
     } else {
       prove now.forest.top(v) == was.forest.top(v) and was.forest.blossoms.is_top(was.forest.top(v))
     }
@@ -565,17 +505,13 @@ proof fn opening_keeps_cover(
   prove every v in 0..was.count() { now.pays_for(v) } by {
     values_grow(was, now, v, v)
     new_set_counts(was, now, blossom, v, v)
-    unfold was.pays_for(v)
-    unfold now.pays_for(v)
   }
 
   prove every edge in was.forest.graph.edges { now.covers(edge) } by {
     values_grow(was, now, edge.low, edge.high)
     new_set_counts(was, now, blossom, edge.low, edge.high)
-    unfold was.covers(edge)
     unfold was.pays_for(edge.low)
     unfold was.pays_for(edge.high)
-    unfold now.covers(edge)
   }
 }
 
@@ -607,17 +543,6 @@ proof fn Listing.describe_entries(self) {
       @forest.top(v) == v and @entries.get(@start(v)) is some(entry) and entry.0 == v
     }
   }
-
-  unfold @is_laid_out()
-  prove every v in 0..@count() {
-    if @forest.top(v) < @count() { @forest.top(v) == v }
-  } by {
-    @forest.blossoms.describe(@forest.top(v))
-  }
-
-  prove every entry in @entries { @forest.top(entry.0) == entry.0 } by {
-    @forest.blossoms.describe(entry.0)
-  }
 }
 
 // Listing no vertex twice counts no dual twice.
@@ -642,18 +567,13 @@ proof fn Listing.ends_with_duals(self) {
   claim @forest.pairs_vertices()
 
   @describe_entries()
-  unfold @is_balanced()
   unfold @is_laid_out()
   entries_count_once(@duals.first(@count()).list, @entries)
   pigeonhole_in_range(@entries, entry => entry.0, 0, @count())
   prove every v in 0..@count() { @end(v) == @start(v) + 1 } by { @forest.blossoms.describe(v) }
   prove every edge in @forest.graph.edges {
     is_covered_at(@entries, @sets, edge, @start(edge.low), @start(edge.high))
-  } by {
-    unfold @covers(edge)
   }
-
-  prove every v in 0..@count() { @forest.blossoms.is_top(v) and @forest.is_paired(v) }
 }
 
 // No blossom is left, so the vertices are matched to each other.
@@ -699,17 +619,8 @@ proof fn Forest.choosing_goes_on(self, vertex: Vertex, chosen: [Edge], left: [In
     @has_chosen(vertex + 1, chosen, left)
   }
 
-  unfold @has_chosen(vertex, chosen, left)
   unfold @is_paired(vertex)
   prove every v in 0..@graph.vertex_count {
     if @node(v).mate is some(mate) and mate.to == vertex { @partner(vertex) == v }
-  } by {
-    unfold @is_paired(v)
-  }
-
-  if @node(vertex).mate is some(mate) and vertex < mate.to {
-    unfold @has_chosen(vertex + 1, chosen + [@graph.edges[mate.edge]], @left_after(vertex, left))
-  } else {
-    unfold @has_chosen(vertex + 1, chosen, left)
   }
 }

@@ -64,22 +64,8 @@ proof fn Forest.trail_goes_on(self, root: Int, sides: Numbers, side: Int, start:
 
   claim @is_trail(root, more, side, start, next)
 
-  @describe_in(root, at)
   prove every node in 0..@nodes.size {
     if sides.of(node) == side { @ranks.of(at) < @ranks.of(node) }
-  } by {
-    unfold @is_on_trail(root, sides, side, start, at, node)
-  }
-
-  prove @is_on_trail(root, more, side, start, next, at) by {
-    unfold @is_on_trail(root, more, side, start, next, at)
-  }
-
-  prove every node in 0..@nodes.size {
-    if sides.of(node) == side { @is_on_trail(root, more, side, start, next, node) }
-  } by {
-    unfold @is_on_trail(root, sides, side, start, at, node)
-    unfold @is_on_trail(root, more, side, start, next, node)
   }
 }
 
@@ -97,13 +83,6 @@ proof fn Forest.trail_stays(
   require @is_trail(root, sides, side, start, next), sides.of(at) != side
 
   claim @is_trail(root, more, side, start, next)
-
-  prove every node in 0..@nodes.size {
-    if sides.of(node) == side { @is_on_trail(root, more, side, start, next, node) }
-  } by {
-    unfold @is_on_trail(root, sides, side, start, next, node)
-    unfold @is_on_trail(root, more, side, start, next, node)
-  }
 }
 
 spec fn Forest.is_on_way(self, sides: Numbers, start: Node, base: Node, node: Int) -> Bool {
@@ -139,31 +118,7 @@ proof fn Forest.trails_meet(
   claim @leads_to(sides, start, base) and @leads_to(sides, other, base)
   claim start == base or other == base or sides.of(start) != sides.of(other)
 
-  unfold @is_on_trail(root, sides, side, start, base, base)
-  unfold @is_on_trail(root, sides, 3 - side, other, next, base)
   prove sides.of(base) == 3 - side and sides.of(other) == 3 - side
-  prove every node in 0..@nodes.size {
-    if sides.of(node) == side { @ranks.of(base) < @ranks.of(node) }
-  } by {
-    unfold @is_on_trail(root, sides, side, start, base, node)
-  }
-
-  prove every node in 0..@nodes.size {
-    if start != base and @is_on_way(sides, start, base, node) {
-      @above(node) == base or @is_on_way(sides, start, base, @above(node))
-    }
-  } by {
-    unfold @is_on_trail(root, sides, side, start, base, node)
-  }
-
-  prove every node in 0..@nodes.size {
-    if @is_on_way(sides, other, base, node) {
-      @above(node) == base or @is_on_way(sides, other, base, @above(node))
-    }
-  } by {
-    @describe_in(root, node)
-    unfold @is_on_trail(root, sides, 3 - side, other, next, node)
-  }
 }
 
 // The path's nodes alternate between even and odd, from `start` up to just below `end`.
@@ -251,8 +206,6 @@ proof fn Forest.paths_make_cycle(
   @path_is_matched(up, @top(link.to), base)
   prove every i in 1..petals.size {
     @partner(petals[i].child) == child_or(petals, if i % 2 == 1 { i + 1 } else { i - 1 }, -2)
-  } by {
-    cases i <= down.size, i % 2 == 1
   }
 
   prove every i, petal in petals { @top(petal.link.to) == child_or(petals, i + 1, base) }
