@@ -189,46 +189,42 @@ fn Search.augment(edit self, link: Link) {
   claim count_of(@roots) < count_of(old @roots)
 
   spec before = @forest()
-  var newly_idle = @take_down(link)
+  var newly_idle = List<Vertex>()
+  @take_down(link, edit newly_idle)
   spec between = @forest()
   proof other_tree_stays(before, between, link)
-  newly_idle.append(@take_down(link.reversed()))
+  @take_down(link.reversed(), edit newly_idle)
   proof augmenting_keeps_forest(before, between, @forest(), link)
   @watch_all(newly_idle)
 }
 
-// Matches an even node by a link, makes its whole tree idle, and returns the tree's vertices.
-fn Search.take_down(edit self, link: Link) -> List<Vertex> {
+// Matches an even node by a link, makes its whole tree idle, and lists the tree's vertices.
+fn Search.take_down(edit self, link: Link, edit newly_idle: List<Vertex>) {
   spec was = (old self).forest()
   spec tree = was.node_of(link.from).root
   proved require was.is_tight(link), was.has_tree(tree), was.node_of(link.from).label == :even
   proved require @is_alert(), @labels_agree(), @lists_every_node(), was.has_only_top_labels()
+  proved require @awaits_watching(newly_idle)
   claim @forest().has_taken_down(was, link) and count_of(@roots) < count_of(old @roots)
-  claim @is_alert() and @labels_agree() and @lists_every_node()
-  claim every vertex in result { vertex < @vertices.size and @label_of(vertex) == :idle }
-  claim every vertex in 0..@vertices.size {
-    result.has(vertex) or @pending.of(vertex) == (old @pending).of(vertex)
-  }
+  claim @is_alert() and @labels_agree() and @lists_every_node() and @awaits_watching(newly_idle)
 
   root = @nodes[@blossoms.top(link.from)].root
   proof was.describe_in(root, was.top(link.from))
   @flip_path(link)
   spec flipped = @forest()
-  var vertices = List<Vertex>()
   members = replace(edit @trees[root], [])
   for done, node in members {
-    invariant @is_alert() and @labels_agree()
+    invariant @is_alert() and @labels_agree() and @awaits_watching(newly_idle)
     invariant @forest().has_idled(flipped, root)
     invariant every i in 0..done { not @forest().is_in(root, members[i]) }
 
     if @nodes[node].label == :idle or @nodes[node].root != root { continue }
     @label_node(node, :idle)
-    vertices.append(@label_vertices(node, :idle))
+    newly_idle.append(@label_vertices(node, :idle))
   }
 
   @roots = proof_only(@roots.with_item_at(root, false))
   proof taking_down_pairs_all(was, flipped, @forest(), link)
-  vertices
 }
 
 // Matches an even node by a link, and swaps the matched and unmatched edges from there to its root.

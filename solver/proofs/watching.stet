@@ -74,6 +74,12 @@ spec fn Search.has_cleared(self, was: Search, vertices: [Vertex]) -> Bool {
   }
 }
 
+// These vertices are idle, and no others are pending.
+spec fn Search.awaits_watching(self, vertices: [Vertex]) -> Bool {
+  (every v in vertices { v < @vertices.size and @label_of(v) == :idle })
+    and every v in 0..@vertices.size { vertices.has(v) or @pending.of(v) == 0 }
+}
+
 // An odd blossom's alarm rings by the time that its dual reaches 0.
 spec fn Search.watches(self, node: Int) -> Bool {
   node < @vertices.size
