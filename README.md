@@ -61,6 +61,9 @@ demo/main.stet is a longer example, which draws a round of a tournament.
 | `odd_sets` | Each set's `value`, and its members as the range `start..end` of `items`. Sets are nested or disjoint, and sorted by `start` with outer ones first. |
 | `pair_bonus` | What's added to a pair's weight to give its score. It's 0 for `:most_weight`. For `:most_pairs` it's more than n × any \|weight\|, so that an extra pair always wins. |
 
+No item is listed twice, both items of each allowed pair are listed, and each set has an odd number
+of members. In the bonus, n is the number of items that are listed.
+
 Values are doubled, to keep them whole. Besides the pairing and the bonus, the checker tests that:
 1. No value is negative.
 2. For each allowed pair, the values of its items and of the sets that hold both add up to at least
@@ -79,13 +82,13 @@ These are times for `solve`, including its check, on one core. bench/ has the in
 | Triangle mesh, random weights | 1,000,001 | 1.5 million | 0.5 to 4 s | 600 MB |
 | Jittered mesh, `:most_weight` | 999,698 | 1.5 million | 1 to 3 s | 600 MB |
 | Jittered mesh, `:most_pairs` | 999,698 | 1.5 million | 30 to 40 s | 600 MB |
-| Random sparse graph | 1,000,001 | 3 million | 5 to 14 s | 860 MB |
+| Random sparse graph | 1,000,001 | 3 million | 4 to 14 s | 860 MB |
 | Every pair, random weights | 2,001 | 2 million | under 1 s | 290 MB |
-| Every pair, the hardest weights tried | 2,001 | 2 million | 14 s | 350 MB |
+| Every pair, the hardest weights tried | 2,001 | 2 million | 13 to 18 s | 350 MB |
 
 The jittered mesh is a grid of equilateral triangles with their corners moved a little, and each
 weight says how square a quadrilateral would be. With `:most_pairs` its time grows almost with the
-square of its size: about 1 s for 125,000 triangles, and 12 s for 500,000. So the time depends on the
+square of its size: about 1 s for 125,000 triangles, and 13 s for 500,000. So the time depends on the
 weights as well as the size, and these rows aren't a limit. If a few triangles may be left over (1%
 here), `:most_weight` is much faster.
 
@@ -94,18 +97,36 @@ odd sets times the number of pairs and sets, so limit the size of one from a str
 
 ## What's proved
 
+For every input, as long as memory doesn't run out:
+- `solve` always ends, and never panics or overflows.
+- It refuses exactly the inputs listed above. A refusal names a real fault, and the first one in the
+  order that NOTES.md gives.
+- Otherwise its pairs are copies of allowed ones, no item is used twice, and no other pairing is
+  better. With `:most_weight`, each of them weighs more than 0.
+- Its `total_weight` is the exact sum of its pairs' weights, and `unpaired` has exactly the other items.
+- Its certificate meets the conditions above, and `verify` accepts it.
 - If `verify` succeeds, the pairs are allowed, no item is used twice, and no other pairing is better,
   whatever the certificate holds. It never panics or overflows, and it always ends.
-- `solve` refuses exactly the inputs listed above.
-- Its `total_weight` is the exact sum of its pairs' weights, and `unpaired` has exactly the other items.
+- `verify` accepts every pairing whose certificate meets the conditions above.
 
-The proofs are checked for items that are Ints, Texts and one type of record (proved.stet).
+**Where the proofs stop.** They're checked for items that are Ints, Texts, and one type each of tuple,
+record and variant (proved.stet). They assume that Stet's own library does what it claims. For any
+type of item, `solve` also passes its answer to `verify` on every call, and would panic rather than
+return a wrong one.
 
-**Checked on every call:** `solve` passes its answer to `verify` before it returns it, so it can't
-return an invalid or inferior pairing. The blossom algorithm itself isn't proved, and a bug or an
-overflow in it would be a panic.
+**Only tested:**
+- The cubic bound. It's argued in solver/search.stet, and one step of that argument is proved: a
+  vertex's edges aren't reread while the neighbor that it remembers is up to date. test/growth.stet
+  counts the work on four dense shapes of up to 513 items, one of them built as a worst case, and
+  fails if twice the items take over 8 times the work. It also limits the growth on five sparse ones.
+- The choice among ties: that it repeats, ignores the order of the allowed pairs, and doesn't change
+  from one version to the next.
+- The order of the chosen pairs, which of two equal entries is copied, and that a certificate also
+  lists the items that are in no allowed pair.
+- Which `Rejection` `verify` gives.
 
-**Only tested:** that `solve` always reaches an answer that `verify` accepts, also with weights at
-the limit, and that ties are settled repeatably. The tests compare it with trying every pairing on up
-to 9 items, and solve inputs of up to 100,001. The cubic bound is argued in solver/search.stet and
-was timed, but isn't proved.
+The tests also compare `solve` with trying every pairing on up to 9 items, and solve inputs of up to
+100,001. The times under Speed were measured by hand.
+
+The proofs' words are defined in pairs.stet, input.stet and conditions.stet. Their reasoning is in
+proofs/ and solver/proofs/, and the top of solver/search.stet says where to start.

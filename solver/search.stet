@@ -15,6 +15,10 @@
 // - a new blossom is even and so isn't expanded, which leaves O(n) calls of `grow`, `shrink` and
 //   `expand`, at O(n) each apart from those reads;
 // - an alarm takes constant time, and only those steps can make one necessary or early.
+//
+// Why it's right: `Search.is_sound`, in proofs/forest.stet, says what's true between steps. Each
+// step is proved to keep that, by the lemmas in a file of its own, and proofs/listing.stet turns it
+// into a certificate. `stet doc FILE --code` prints a file without its proofs.
 part trees, answer
 part proofs/augmenting
 part proofs/clock
@@ -301,6 +305,8 @@ fn Search.watch(edit self, vertex: Vertex) {
   claim @is_alert() and @has_only_set_alarms(old self)
   claim @pending == (old @pending).set(vertex, 0)
 
+  // Until its alarm is set, the vertex may remember a neighbor that the alarm would be too late
+  // for.
   @pending = proof_only(@pending.set(vertex, 1))
   if @nearest_even(vertex) is some(nearest) {
     @alarms.ring_by(vertex, nearest.reach + @vertices[vertex].dual.at_zero)

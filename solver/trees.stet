@@ -14,7 +14,8 @@ fn Search.grow(edit self, link: Link) {
   prove @has_even_gaps() by { unfold has_even_gaps(@blossoms, @duals) }
 }
 
-// The rest of `grow`, once the node's vertices are odd.
+// The rest of `grow`, once the node's vertices are odd. `expand` takes this step too, while the
+// tree has a gap.
 fn Search.attach(edit self, link: Link, gap: ProofOnly<Node?>) {
   spec was = (old self).forest()
   proved require was.can_grow(link, gap), @is_in_order()
