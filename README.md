@@ -115,10 +115,9 @@ type of item, `solve` also passes its answer to `verify` on every call, and woul
 return a wrong one.
 
 **Only tested:**
-- The cubic bound. It's argued in solver/search.stet, and one step of that argument is proved: a
-  vertex's edges aren't reread while the neighbor that it remembers is up to date. test/growth.stet
-  counts the work on four dense shapes of up to 513 items, one of them built as a worst case, and
-  fails if twice the items take over 8 times the work. It also limits the growth on five sparse ones.
+- The cubic bound, which is argued in solver/search.stet. test/growth.stet counts the work on four
+  dense shapes of up to 513 items, one of them built as a worst case, and fails if twice the items
+  take over 8 times the work. It also limits the growth on five sparse shapes.
 - The choice among ties: that it repeats, ignores the order of the allowed pairs, and doesn't change
   from one version to the next.
 - The order of the chosen pairs, which of two equal entries is copied, and that a certificate also

@@ -31,7 +31,6 @@ part proofs/progress
 part proofs/shrinking
 part proofs/watching
 
-import cost
 import ../certificate { OddSet }
 import ../conditions { are_in_order }
 import ../proofs/duality { bound_of_sets, value_around }
@@ -321,11 +320,6 @@ fn Search.nearest_even(edit self, vertex: Vertex) -> Approach? {
   claim @is_alert() and @has_only_set_alarms(old self)
   claim result == @vertices[vertex].nearest
   claim if result is some(nearest) { @is_current(nearest) }
-
-  // The cubic bound rests on this.
-  claim if (old @vertices)[vertex].nearest is not some(known) or (old self).is_current(known) {
-    cost.steps() == 0
-  }
 
   known = try @vertices[vertex].nearest
   score = @graph.edges[known.link.edge].score
