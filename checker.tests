@@ -103,3 +103,16 @@ test "values that would add up to 0 in 64 bits don't certify an empty pairing" {
   values = certificate([0, 0, 0], [set(0, 3, huge), set(0, 3, huge), set(0, 3, 2)])
   expect verify(triangle(), :most_weight, [], values) fails :bound_not_reached
 }
+
+test "odd sets that are out of order or overlap are named, even if they cover every pair" {
+  allowed = triangle() + [pair(3, 4, 3), pair(4, 5, 3), pair(5, 3, 3)]
+  chosen = [pair(0, 1, 3), pair(3, 4, 3)]
+  swapped = certificate([0; 6], [set(3, 6, 6), set(0, 3, 6)])
+  expect verify(allowed, :most_weight, chosen, swapped) fails :bad_odd_set(1)
+
+  overlapping = certificate([0; 6], [set(0, 3, 6), set(1, 4, 0), set(3, 6, 6)])
+  expect verify(allowed, :most_weight, chosen, overlapping) fails :bad_odd_set(1)
+
+  inner_first = certificate([0; 6], [set(0, 3, 6), set(0, 5, 0), set(3, 6, 6)])
+  expect verify(allowed, :most_weight, chosen, inner_first) fails :bad_odd_set(1)
+}
