@@ -1,6 +1,6 @@
 // Verifies a pairing against a certificate. It imports nothing from the solver, and trusts nothing
 // about the certificate. Sums are in 128 bits, so a forger gains nothing from huge numbers.
-part proofs/soundness, proofs/completeness
+part faults, proofs/soundness, proofs/completeness
 
 import ./certificate { Certificate, ItemValue, OddSet }
 import ./conditions {
@@ -8,7 +8,8 @@ import ./conditions {
   lists_no_item_twice, meets_conditions, reaches_bound, value_of_sets_with,
 }
 import ./pairs {
-  Goal, Pair, has_item, is_best, is_better, is_pairing, is_same_pair, uses_no_item_twice, weight_of,
+  Goal, Pair, has_item, is_best, is_better, is_paired, is_pairing, is_same_pair, uses_no_item_twice,
+  weight_of,
 }
 import ./proofs/duality {
   Link, are_apart, are_valid, bound_of, bound_of_sets, half_fit_inside, is_covered,

@@ -103,7 +103,11 @@ pub fn verify<Item: Key + Copy>(
   certificate: Certificate<Item>,
 ) fails Rejection {
   claim if succeeds { is_best(allowed, goal, pairs) }
-  claim if meets_conditions(allowed, goal, pairs, certificate) { succeeds }
+  claim succeeds == meets_conditions(allowed, goal, pairs, certificate)
+  claim if fails rejection {
+    checker.is_real_fault(allowed, goal, pairs, certificate, rejection)
+  }
+
   claim never panics
   claim terminates
 

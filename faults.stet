@@ -1,0 +1,78 @@
+// What each Rejection means, in the words that claims use. Nothing in this file is compiled.
+part of checker
+
+// Whether what a rejection says is true.
+pub spec fn is_real_fault<Item: Key>(
+  allowed: [Pair<Item>],
+  goal: Goal,
+  pairs: [Pair<Item>],
+  certificate: Certificate<Item>,
+  rejection: Rejection,
+) -> Bool {
+  match rejection {
+    :item_used_twice(index) => reuses_item(pairs, index)
+    :pair_not_allowed(index) => is_not_allowed(allowed, pairs, index)
+    :repeated_item(index) => is_repeat(certificate.items, index)
+    :negative_item_value(index) => is_negative(certificate.items, index)
+    :bad_odd_set(index) =>
+      is_malformed(certificate, index) or is_misplaced(certificate.odd_sets, index)
+    :wrong_bonus => not is_right_bonus(allowed, goal, certificate)
+    :item_has_no_value(index) => lacks_item(allowed, certificate, index)
+    :pair_not_covered(index) => is_uncovered(allowed, certificate, index)
+    :bound_not_reached => not reaches_bound(pairs, certificate)
+  }
+}
+
+spec fn reuses_item<Item: Key>(pairs: [Pair<Item>], index: Size) -> Bool {
+  pair = pairs.get(index) else return false
+  pair.first == pair.second
+    or is_paired(pairs[..index], pair.first)
+    or is_paired(pairs[..index], pair.second)
+}
+
+spec fn is_not_allowed<Item: Key>(allowed: [Pair<Item>], pairs: [Pair<Item>], index: Size) -> Bool {
+  index < pairs.size and every other in allowed { not is_same_pair(pairs[index], other) }
+}
+
+spec fn is_repeat<Item: Key>(items: [ItemValue<Item>], index: Size) -> Bool {
+  index < items.size and lists(items[..index], items[index].item)
+}
+
+spec fn is_negative<Item: Key>(items: [ItemValue<Item>], index: Size) -> Bool {
+  index < items.size and items[index].value < 0
+}
+
+spec fn is_malformed<Item: Key>(certificate: Certificate<Item>, index: Size) -> Bool {
+  set = certificate.odd_sets.get(index) else return false
+  not set.start < set.end <= certificate.items.size
+    or (set.end - set.start) % 2 == 0
+    or set.value < 0
+}
+
+// Whether a set is the first that's out of order, or that overlaps an earlier one.
+spec fn is_misplaced(sets: [OddSet], index: Size) -> Bool {
+  index < sets.size and are_in_order(sets[..index]) and not are_in_order(sets[..index + 1])
+}
+
+spec fn lacks_item<Item: Key>(
+  allowed: [Pair<Item>],
+  certificate: Certificate<Item>,
+  index: Size,
+) -> Bool {
+  pair = allowed.get(index) else return false
+  not lists(certificate.items, pair.first) or not lists(certificate.items, pair.second)
+}
+
+spec fn is_uncovered<Item: Key>(
+  allowed: [Pair<Item>],
+  certificate: Certificate<Item>,
+  index: Size,
+) -> Bool {
+  index < allowed.size
+    and not lacks_item(allowed, certificate, index)
+    and not has_enough_for(certificate, allowed[index])
+}
+
+spec fn lists<Item: Key>(items: [ItemValue<Item>], item: Item) -> Bool {
+  any entry in items { entry.item == item }
+}
