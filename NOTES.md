@@ -24,4 +24,5 @@
   paired with itself counts as unknown.
 - A weight beyond the limit is refused even if its pair could never be chosen.
 - `verify` has no limit on weights, and accepts any best pairing with the certificate of another.
-- `verify` may reject a certificate whose odd sets overlap or are out of order, even if its sums hold.
+- `verify` rejects odd sets that overlap or are out of order as a `bad_odd_set`, even if the
+  certificate's sums hold.

@@ -107,7 +107,8 @@ For every input, as long as memory doesn't run out:
 - Its certificate meets the conditions above, and `verify` accepts it.
 - If `verify` succeeds, the pairs are allowed, no item is used twice, and no other pairing is better,
   whatever the certificate holds. It never panics or overflows, and it always ends.
-- `verify` accepts every pairing whose certificate meets the conditions above.
+- `verify` accepts exactly the pairings whose certificate meets the conditions above, and a
+  `Rejection` names a real fault.
 
 **Where the proofs stop.** They're checked for items that are Ints, Texts, and one type each of tuple,
 record and variant (proved.stet). They assume that Stet's own library does what it claims. For any
@@ -122,7 +123,6 @@ return a wrong one.
   from one version to the next.
 - The order of the chosen pairs, which of two equal entries is copied, and that a certificate also
   lists the items that are in no allowed pair.
-- Which `Rejection` `verify` gives.
 
 The tests also compare `solve` with trying every pairing on up to 9 items, and solve inputs of up to
 100,001. The times under Speed were measured by hand.

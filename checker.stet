@@ -35,7 +35,8 @@ Rejection is Shown {
       :pair_not_allowed(index) => "chosen pair {index} isn't among the allowed pairs"
       :repeated_item(index) => "item {index} of the certificate repeats an earlier one"
       :negative_item_value(index) => "item {index} of the certificate has a negative value"
-      :bad_odd_set(index) => "odd set {index} is out of range, isn't odd or has a negative value"
+      :bad_odd_set(index) => "odd set {index} is out of range or out of order, "
+        + "overlaps an earlier one, isn't odd or has a negative value"
       :wrong_bonus => "the certificate's pair bonus doesn't suit the goal"
       :item_has_no_value(index) => "allowed pair {index} has an item that the certificate lacks"
       :pair_not_covered(index) => "the certificate's values don't cover allowed pair {index}"
@@ -56,10 +57,9 @@ pub fn verify<Item: Key + Copy>(
   claim never panics
   claim terminates
 
-  // An honest certificate is never rejected.
-  claim if are_in_order(certificate.odd_sets) {
-    succeeds == meets_conditions(allowed, goal, pairs, certificate)
-  }
+  // An honest certificate is never rejected, and a rejection tells the truth.
+  claim succeeds == meets_conditions(allowed, goal, pairs, certificate)
+  claim if fails rejection { is_real_fault(allowed, goal, pairs, certificate, rejection) }
 
   check_pairing(allowed, pairs)
   check_values(certificate)
@@ -77,6 +77,13 @@ pub fn verify<Item: Key + Copy>(
 // Checks that `pairs` has only allowed pairs, either way round, and uses no item twice.
 fn check_pairing<Item: Key + Copy>(allowed: [Pair<Item>], pairs: [Pair<Item>]) fails Rejection {
   claim succeeds == is_pairing(allowed, pairs)
+  claim if fails rejection {
+    match rejection {
+      :item_used_twice(index) => reuses_item(pairs, index)
+      :pair_not_allowed(index) => is_not_allowed(allowed, pairs, index)
+      else => false
+    }
+  }
 
   pair_of = index_by_item(pairs)
   var is_allowed = List.filled(pairs.size, false)
@@ -98,6 +105,9 @@ fn check_pairing<Item: Key + Copy>(allowed: [Pair<Item>], pairs: [Pair<Item>]) f
 fn index_by_item<Item: Key + Copy>(pairs: [Pair<Item>]) -> Map<Item, Size> fails Rejection {
   claim succeeds == uses_no_item_twice(pairs)
   claim if succeeds { is_index_of(result, pairs) }
+  claim if fails rejection {
+    rejection is :item_used_twice(index) and reuses_item(pairs, index)
+  }
 
   var pair_of = Map<Item, Size>()
   for index, pair in pairs {
@@ -114,6 +124,13 @@ fn index_by_item<Item: Key + Copy>(pairs: [Pair<Item>]) -> Map<Item, Size> fails
 fn check_values<Item: Key>(certificate: Certificate<Item>) fails Rejection {
   claim if succeeds { are_valid(values_of(certificate), certificate.odd_sets) }
   claim succeeds == (has_no_negative_value(certificate) and has_odd_sets(certificate))
+  claim if fails rejection {
+    match rejection {
+      :negative_item_value(index) => is_negative(certificate.items, index)
+      :bad_odd_set(index) => is_malformed(certificate, index)
+      else => false
+    }
+  }
 
   for index, entry in certificate.items {
     if entry.value < 0 { fail :negative_item_value(index) }
@@ -129,7 +146,7 @@ fn check_values<Item: Key>(certificate: Certificate<Item>) fails Rejection {
 
 fn check_bonus<Item: Key>(allowed: [Pair<Item>], goal: Goal, certificate: Certificate<Item>)
     fails Rejection {
-  claim succeeds == is_right_bonus(allowed, goal, certificate)
+  claim if is_right_bonus(allowed, goal, certificate) { succeeds } else { fails :wrong_bonus }
 
   bonus = certificate.pair_bonus
   is_right = match goal {
@@ -142,6 +159,10 @@ fn check_bonus<Item: Key>(allowed: [Pair<Item>], goal: Goal, certificate: Certif
 
 fn positions_of<Item: Key + Copy>(items: [ItemValue<Item>]) -> Map<Item, Size> fails Rejection {
   claim succeeds == lists_no_item_twice(items)
+  claim if fails rejection {
+    rejection is :repeated_item(index) and is_repeat(items, index)
+  }
+
   claim if succeeds {
     are_positions(result, items) and has_every_position(result, items)
   }
@@ -169,8 +190,17 @@ fn check_covered<Item: Key>(
     every pair in allowed { covers(certificate, positions, pair) }
   }
 
-  claim if are_in_order(certificate.odd_sets) {
-    succeeds == every pair in allowed { has_enough_for(certificate, pair) }
+  claim succeeds
+    == (are_in_order(certificate.odd_sets)
+      and every pair in allowed { has_enough_for(certificate, pair) })
+
+  claim if fails rejection {
+    match rejection {
+      :bad_odd_set(index) => is_misplaced(certificate.odd_sets, index)
+      :item_has_no_value(index) => lacks_item(allowed, certificate, index)
+      :pair_not_covered(index) => is_uncovered(allowed, certificate, index)
+      else => false
+    }
   }
 
   nests = nests_of(certificate.odd_sets)
@@ -185,10 +215,6 @@ fn check_covered<Item: Key>(
 
     around = innermost(certificate.odd_sets, nests, min(a, b), max(a, b) + 1)
     proof total_is_around(certificate.odd_sets, around, min(a, b), max(a, b) + 1)
-    proof if are_in_order(certificate.odd_sets) {
-      total_misses_none(certificate.odd_sets, around, min(a, b), max(a, b) + 1)
-    }
-
     if total_of(nests, around) < shortfall { fail :pair_not_covered(index) }
   }
 }
@@ -200,7 +226,7 @@ fn check_bound<Item: Key>(pairs: [Pair<Item>], certificate: Certificate<Item>) f
       >= bound_of(values_of(certificate), certificate.odd_sets)
   }
 
-  claim succeeds == reaches_bound(pairs, certificate)
+  claim if reaches_bound(pairs, certificate) { succeeds } else { fails :bound_not_reached }
 
   var left: i128 = 0
   for done, pair in pairs {
@@ -220,25 +246,28 @@ fn check_bound<Item: Key>(pairs: [Pair<Item>], certificate: Certificate<Item>) f
 }
 
 // An odd set's parent is the smallest set around it, and its total adds the values of all the sets
-// around it to its own. They save adding up every set for every pair. If the sets are out of order
-// or overlap, a total may miss some, which can only get the certificate rejected.
+// around it to its own. They save adding up every set for every pair.
 type Nest { parent: Size?, total: i128 }
 
-fn nests_of(sets: [OddSet]) -> List<Nest> {
+// Fails unless the sets are sorted, and any two of them are nested or disjoint.
+fn nests_of(sets: [OddSet]) -> List<Nest> fails Rejection {
   proved require every set in sets { set.value >= 0 and set.start < set.end }
-  claim result.size == sets.size and are_nests(result, sets)
-  claim if are_in_order(sets) {
-    has_nearest_parents(result, sets) and has_full_totals(result, sets)
+  claim succeeds == are_in_order(sets)
+  claim if succeeds { result.size == sets.size and are_nests(result, sets) }
+  claim if fails rejection {
+    rejection is :bad_odd_set(index) and is_misplaced(sets, index)
   }
 
   var nests = List<Nest>()
   for index, set in sets {
-    invariant nests.size == index and are_nests(nests, sets)
-    invariant if are_in_order(sets) { has_nearest_parents(nests, sets) }
+    invariant nests.size == index and are_in_order(sets[..index]) and are_nests(nests, sets)
 
-    parent = innermost(sets[..index], nests, set.start, set.end)
+    if index > 0 and set.start < sets[index - 1].start { fail :bad_odd_set(index) }
+
+    // An earlier set that holds its first item has to hold all of it.
+    parent = innermost(sets[..index], nests, set.start, set.start + 1)
+    if parent is some(outer) and sets[outer].end < set.end { fail :bad_odd_set(index) }
     proof total_is_around(sets[..index], parent, set.start, set.end)
-    proof if are_in_order(sets) { total_misses_none(sets[..index], parent, set.start, set.end) }
     nests.push(Nest { parent, total: total_of(nests, parent) + set.value })
   }
 
@@ -247,24 +276,13 @@ fn nests_of(sets: [OddSet]) -> List<Nest> {
 
 // Finds the smallest set that holds the items from `start` up to `end`.
 fn innermost(sets: [OddSet], nests: [Nest], start: Int, end: Int) -> Size? {
-  proved require nests.size == sets.size
-  proved require every i, nest in nests {
-    if nest.parent is some(parent) { parent < i }
-  }
-
-  claim if result is some(i) {
-    i < sets.size and sets[i].start <= start and end <= sets[i].end
-  }
-
-  spec is_orderly = are_in_order(sets) and has_nearest_parents(nests, sets) and start < end
-  claim if is_orderly { is_last_around(sets, sets.size, result, start, end) }
+  proved require nests.size == sets.size, are_in_order(sets), are_linked(nests, sets), start < end
+  claim if result is some(i) { i < sets.size and holds(sets[i], start, end) }
+  claim is_last_around(sets, sets.size, result, start, end)
 
   var index = try Size.of(sets.partition_point(set => set.start <= start) - 1)
-  while not (sets[index].start <= start and end <= sets[index].end) {
-    invariant if is_orderly {
-      sets[index].start <= start and is_last_around(sets, sets.size, index, start, end)
-    }
-
+  while sets[index].end < end {
+    invariant sets[index].start <= start and is_last_around(sets, sets.size, index, start, end)
     decreases index
 
     index = try nests[index].parent

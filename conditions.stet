@@ -1,5 +1,5 @@
 // What README.md asks of a certificate, in the words that claims use. The checker is proved to
-// accept every certificate that meets these conditions. Nothing in this file is compiled.
+// accept exactly the certificates that meet these conditions. Nothing in this file is compiled.
 import ./certificate { Certificate, ItemValue, OddSet }
 import ./pairs { Goal, Pair, is_pairing, weight_of }
 

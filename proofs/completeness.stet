@@ -1,4 +1,4 @@
-// Why the checker's shortcuts miss nothing in a certificate whose odd sets are in order.
+// Why the checker's shortcuts give exactly the sums that the conditions ask for.
 part of checker
 
 spec fn has_every_position<Item: Key>(
@@ -15,20 +15,22 @@ spec fn is_last_around(sets: [OddSet], count: Int, found: Size?, start: Int, end
   count <= sets.size and every j in (found else -1) + 1..count { not holds(sets[j], start, end) }
 }
 
-spec fn has_nearest_parents(nests: [Nest], sets: [OddSet]) -> Bool {
+spec fn are_linked(nests: [Nest], sets: [OddSet]) -> Bool {
   nests.size <= sets.size and every i, nest in nests {
-    is_last_around(sets, i, nest.parent, sets[i].start, sets[i].end)
+    (if nest.parent is some(parent) { parent < i })
+      and is_last_around(sets, i, nest.parent, sets[i].start, sets[i].end)
   }
 }
 
-spec fn has_full_totals(nests: [Nest], sets: [OddSet]) -> Bool {
-  nests.size <= sets.size and every i, nest in nests {
-    nest.total == value_around(sets[..i + 1], sets[i].start, sets[i].end)
+spec fn are_nests(nests: [Nest], sets: [OddSet]) -> Bool {
+  are_linked(nests, sets) and every i, nest in nests {
+    0 <= nest.total <= (i + 1) * Int.max_value()
+      and nest.total == value_around(sets[..i + 1], sets[i].start, sets[i].end)
   }
 }
 
 // The sets around a range are the last of them, and those around that one.
-proof fn total_misses_none(sets: [OddSet], found: Size?, start: Int, end: Int) {
+proof fn total_is_around(sets: [OddSet], found: Size?, start: Int, end: Int) {
   require are_in_order(sets), start < end, is_last_around(sets, sets.size, found, start, end)
   require if found is some(i) { i < sets.size and holds(sets[i], start, end) }
   claim value_around(sets, start, end)

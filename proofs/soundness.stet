@@ -33,28 +33,6 @@ spec fn score_of<Item: Key>(pairs: [Pair<Item>], bonus: Int) -> Int {
   weight_of(pairs) + bonus * pairs.size
 }
 
-// A total never counts more than the sets that are really around its own.
-spec fn are_nests(nests: [Nest], sets: [OddSet]) -> Bool {
-  nests.size <= sets.size and every i, nest in nests {
-    (if nest.parent is some(parent) { parent < i })
-      and 0 <= nest.total <= (i + 1) * Int.max_value()
-      and nest.total <= value_around(sets[..i + 1], sets[i].start, sets[i].end)
-  }
-}
-
-// The sets around a set are also around whatever it holds.
-proof fn total_is_around(sets: [OddSet], found: Size?, start: Int, end: Int) {
-  require every set in sets { set.value >= 0 }
-  require if found is some(i) {
-    i < sets.size and sets[i].start <= start and end <= sets[i].end
-  }
-
-  claim value_around(sets, start, end) >= 0
-  claim if found is some(i) {
-    value_around(sets[..i + 1], sets[i].start, sets[i].end) <= value_around(sets, start, end)
-  }
-}
-
 proof fn pairing_is_bounded<Item: Key>(
   allowed: [Pair<Item>],
   certificate: Certificate<Item>,
