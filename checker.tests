@@ -116,3 +116,12 @@ test "odd sets that are out of order or overlap are named, even if they cover ev
   inner_first = certificate([0; 6], [set(0, 3, 6), set(0, 5, 0), set(3, 6, 6)])
   expect verify(allowed, :most_weight, chosen, inner_first) fails :bad_odd_set(1)
 }
+
+// If each pair climbed through the sets one at a time, this would pass the limit on a test's work.
+test "a deeply nested certificate is checked quickly" {
+  count = 200_001
+  chosen = List.filled_by(count / 2, at => pair(2 * at + 1, 2 * at + 2, 1))
+  spokes = List.filled_by(count - 1, at => pair(0, at + 1, 1))
+  sets = List.filled_by(count / 2, at => set(0, count - 2 * at, if at == 0 { 2 } else { 0 }))
+  verify(chosen + spokes, :most_weight, chosen, certificate(List.filled(count, 0), sets))
+}
