@@ -92,8 +92,8 @@ square of its size: about 1 s for 125,000 triangles, and 13 s for 500,000. So th
 weights as well as the size, and these rows aren't a limit. If a few triangles may be left over (1%
 here), `:most_weight` is much faster.
 
-`verify` took at most 1.5 s on these. A certificate that's made to be slow can cost it the number of
-odd sets times the number of pairs and sets, so limit the size of one from a stranger.
+`verify` took at most 1.5 s on these. However deeply a certificate's sets nest, each pair and each
+set costs it only logarithmic time.
 
 ## What's proved
 

@@ -246,8 +246,9 @@ fn check_bound<Item: Key>(pairs: [Pair<Item>], certificate: Certificate<Item>) f
 }
 
 // An odd set's parent is the smallest set around it, and its total adds the values of all the sets
-// around it to its own. They save adding up every set for every pair.
-type Nest { parent: Size?, total: i128 }
+// around it to its own. They save adding up every set for every pair. Its shortcut is another set
+// around it, and its depth is how many are around it.
+type Nest { parent: Size?, shortcut: Size?, depth: Size, total: i128 }
 
 // Fails unless the sets are sorted, and any two of them are nested or disjoint.
 fn nests_of(sets: [OddSet]) -> List<Nest> fails Rejection {
@@ -268,10 +269,25 @@ fn nests_of(sets: [OddSet]) -> List<Nest> fails Rejection {
     parent = innermost(sets[..index], nests, set.start, set.start + 1)
     if parent is some(outer) and sets[outer].end < set.end { fail :bad_odd_set(index) }
     proof total_is_around(sets[..index], parent, set.start, set.end)
-    nests.push(Nest { parent, total: total_of(nests, parent) + set.value })
+    nests.push(Nest {
+      parent,
+      shortcut: parent.map(outer => shortcut_under(nests, outer)),
+      depth: if parent is some(outer) { nests[outer].depth + 1 } else { 0 },
+      total: total_of(nests, parent) + set.value,
+    })
   }
 
   nests
+}
+
+// The shortcut for a child of `parent`. Where two shortcuts of the same length follow each other,
+// it spans both. So the lengths are 1, 3, 7, 15 and so on, and a climb takes logarithmic time.
+fn shortcut_under(nests: [Nest], parent: Size) -> Size {
+  middle = nests[parent].shortcut else return parent
+  top = nests[middle].shortcut else return parent
+  lower = nests[parent].depth - nests[middle].depth
+  upper = nests[middle].depth - nests[top].depth
+  if lower == upper { top } else { parent }
 }
 
 // Finds the smallest set that holds the items from `start` up to `end`.
@@ -285,7 +301,12 @@ fn innermost(sets: [OddSet], nests: [Nest], start: Int, end: Int) -> Size? {
     invariant sets[index].start <= start and is_last_around(sets, sets.size, index, start, end)
     decreases index
 
-    index = try nests[index].parent
+    nest = nests[index]
+    index = if nest.shortcut is some(outer) and sets[outer].end < end {
+      outer
+    } else {
+      try nest.parent
+    }
   }
 
   index

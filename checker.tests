@@ -123,5 +123,6 @@ test "a deeply nested certificate is checked quickly" {
   chosen = List.filled_by(count / 2, at => pair(2 * at + 1, 2 * at + 2, 1))
   spokes = List.filled_by(count - 1, at => pair(0, at + 1, 1))
   sets = List.filled_by(count / 2, at => set(0, count - 2 * at, if at == 0 { 2 } else { 0 }))
-  verify(chosen + spokes, :most_weight, chosen, certificate(List.filled(count, 0), sets))
+  values = certificate(List.filled(count, 0), sets)
+  expect verify(chosen + spokes, :most_weight, chosen, values) succeeds
 }

@@ -18,6 +18,11 @@ spec fn is_last_around(sets: [OddSet], count: Int, found: Size?, start: Int, end
 spec fn are_linked(nests: [Nest], sets: [OddSet]) -> Bool {
   nests.size <= sets.size and every i, nest in nests {
     (if nest.parent is some(parent) { parent < i })
+      and (if nest.shortcut is some(outer) {
+        outer < i and holds(sets[outer], sets[i].start, sets[i].end)
+      })
+      and nest.depth <= i
+      and sets[i].start < sets[i].end
       and is_last_around(sets, i, nest.parent, sets[i].start, sets[i].end)
   }
 }
