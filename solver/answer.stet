@@ -138,10 +138,9 @@ fn Search.unpack(edit self, top: Node, edit optimum: Optimum, edit ledger: Proof
       optimum.odd_sets.push(OddSet { start, end: start + @blossoms.size_of(node), value })
     }
 
-    // Listing the smaller children first keeps the checker's climbs through nested sets short.
     petals = @open(node)
     proof turning_keeps_children(before.forest.blossoms, node, petals)
-    children = petals.map(petal => petal.child).sorted_by(child => -@blossoms.size_of(child))
+    children = petals.map(petal => petal.child)
     stack.extend(children)
     ledger = proof_only(before.ledger_after(node, children))
     proof {
