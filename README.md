@@ -100,11 +100,12 @@ set costs it only logarithmic time.
 For every input, as long as memory doesn't run out:
 - `solve` always ends, and never panics or overflows.
 - It refuses exactly the inputs listed above. A refusal names a real fault, and the first one in the
-  order that NOTES.md gives.
+  order that NOTES.md gives. `weight_limit` returns exactly the limit on weights.
 - Otherwise its pairs are copies of allowed ones, no item is used twice, and no other pairing is
   better. With `:most_weight`, each of them weighs more than 0.
 - Its `total_weight` is the exact sum of its pairs' weights, and `unpaired` has exactly the other items.
-- Its certificate meets the conditions above, and `verify` accepts it.
+- Its pairs are ordered by where their earlier item is among the items.
+- Its certificate lists exactly the items, and meets the conditions above, and `verify` accepts it.
 - If `verify` succeeds, the pairs are allowed, no item is used twice, and no other pairing is better,
   whatever the certificate holds. It never panics or overflows, and it always ends.
 - `verify` accepts exactly the pairings whose certificate meets the conditions above, and a
@@ -121,8 +122,7 @@ return a wrong one.
   take over 8 times the work. It also limits the growth on five sparse shapes.
 - The choice among ties: that it repeats, ignores the order of the allowed pairs, and doesn't change
   from one version to the next.
-- The order of the chosen pairs, which of two equal entries is copied, and that a certificate also
-  lists the items that are in no allowed pair.
+- Which of two equal entries is copied.
 
 The tests also compare `solve` with trying every pairing on up to 9 items, and solve inputs of up to
 100,001. The times under Speed were measured by hand.

@@ -90,7 +90,7 @@ spec fn joins_two_of<Item: Key>(items: [Item], pair: Pair<Item>) -> Bool {
   items.has(pair.first) and items.has(pair.second) and pair.first != pair.second
 }
 
-spec fn is_safe(weight: Int, item_count: Int) -> Bool {
+pub spec fn is_safe(weight: Int, item_count: Int) -> Bool {
   max(weight, -weight) * (item_count + 1) < 1 << 60
 }
 

@@ -13,7 +13,7 @@ import ./conditions {
   value_of_sets_with,
 }
 import ./input { Input }
-import ./pairs as words { is_best, is_paired, is_pairing, weight_of }
+import ./pairs as words { are_ordered_by, is_best, is_paired, is_pairing, weight_of }
 import ./proofs/duality { value_around }
 import ./solver/graph { Edge }
 import ./solver/search { Optimum }
@@ -68,6 +68,16 @@ pub fn solve<Item: Key + Copy>(
     result.unpaired == items.filter(item => not is_paired(result.pairs, item))
   }
 
+  claim if succeeds { are_ordered_by(items, result.pairs) }
+  claim if succeeds {
+    every item: Item {
+      items.has(item) == any entry in result.certificate.items { entry.item == item }
+    }
+  }
+
+  // This call protects the types of item that the proofs aren't checked for.
+  claim if succeeds { verify returned _ }
+
   problem = input.read_input(items, allowed, goal)
   optimum = search.find_optimum(problem.graph)
   spec found = optimum
@@ -101,7 +111,7 @@ pub fn verify<Item: Key + Copy>(
   goal: Goal,
   pairs: [Pair<Item>],
   certificate: Certificate<Item>,
-) fails Rejection {
+) fails Rejection uses nothing {
   claim if succeeds { is_best(allowed, goal, pairs) }
   claim succeeds == meets_conditions(allowed, goal, pairs, certificate)
   claim if fails rejection {
@@ -115,7 +125,13 @@ pub fn verify<Item: Key + Copy>(
 }
 
 // With this many items, `solve` accepts weights from minus this number up to it.
-pub fn weight_limit(item_count: Size) -> Int { input.weight_limit(item_count) }
+pub fn weight_limit(item_count: Size) -> Int {
+  claim every weight: Int {
+    (-result <= weight <= result) == input.is_safe(weight, item_count)
+  }
+
+  input.weight_limit(item_count)
+}
 
 fn unpaired_of<Item: Key + Copy>(items: [Item], pairs: [Pair<Item>]) -> List<Item> {
   claim result == items.filter(item => not is_paired(pairs, item))

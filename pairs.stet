@@ -27,6 +27,16 @@ pub spec fn uses_no_item_twice<Item: Key>(pairs: [Pair<Item>]) -> Bool {
   }
 }
 
+// Whether each pair has an item that comes before both items of every later pair.
+pub spec fn are_ordered_by<Item: Key>(items: [Item], pairs: [Pair<Item>]) -> Bool {
+  every i in 1..pairs.size { place_of(items, pairs[i - 1]) < place_of(items, pairs[i]) }
+}
+
+// Where a pair's earlier item is among the items.
+pub spec fn place_of<Item: Key>(items: [Item], pair: Pair<Item>) -> Int {
+  items.find_where(item => has_item(pair, item)) else items.size
+}
+
 pub spec fn is_better<Item: Key>(goal: Goal, a: [Pair<Item>], b: [Pair<Item>]) -> Bool {
   if goal == :most_pairs and a.size != b.size {
     a.size > b.size
