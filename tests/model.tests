@@ -90,18 +90,31 @@ test "it's exact with weights at the limit" (seed: u64, goal: Goal) {
   expect_best(count, random_pairs(edit rng, count, [limit, limit - 1, 1, 1 - limit, -limit]), goal)
 }
 
+fn turned(pair: Pair<Int>) -> Pair<Int> { Pair { ..pair, first: pair.second, second: pair.first } }
+
 test "the choice among ties ignores the order of the allowed pairs" (seed: u64, goal: Goal) {
   var rng = random.new(seed)
   allowed = random_pairs(edit rng, 12, [1, 2])
-  var turned = allowed.map(pair => Pair { ..pair, first: pair.second, second: pair.first })
-  rng.shuffle(edit turned)
+  var shuffled = allowed.map(turned)
+  rng.shuffle(edit shuffled)
 
   solution = pairings.solve(numbers(12), allowed, goal)
-  other = pairings.solve(numbers(12), turned, goal)
-  expect other.pairs.map(pair => Pair { ..pair, first: pair.second, second: pair.first })
-    == solution.pairs
+  other = pairings.solve(numbers(12), shuffled, goal)
+  expect other.pairs.map(turned) == solution.pairs
   expect other.certificate == solution.certificate
   expect pairings.solve(numbers(12), allowed, goal) == solution
+}
+
+// The lists are long, since a sort may treat a short one differently.
+test "listing every pair twice changes only which copy is chosen" (seed: u64, goal: Goal) {
+  var rng = random.new(seed)
+  allowed = random_pairs(edit rng, 40, [1, 2])
+  var twice = allowed + allowed.map(turned)
+  rng.shuffle(edit twice)
+
+  chosen = pairings.solve(numbers(40), allowed, goal).pairs
+  earliest = chosen.map(pair => twice.filter(other => other == pair or other == turned(pair))[0])
+  expect pairings.solve(numbers(40), twice, goal).pairs == earliest
 }
 
 // A number that changes if any of 200 answers does. Their inputs are full of ties and blossoms.
