@@ -170,7 +170,6 @@ fn positions_of<Item: Key + Copy>(items: [ItemValue<Item>]) -> Map<Item, Size> f
   var positions = Map<Item, Size>()
   for position, entry in items {
     invariant are_positions(positions, items[..position])
-    invariant has_every_position(positions, items[..position])
 
     if positions.put(entry.item, position) is not none { fail :repeated_item(position) }
   }
@@ -298,6 +297,7 @@ fn innermost(sets: [OddSet], nests: [Nest], start: Int, end: Int) -> Size? {
 
   var index = try Size.of(sets.partition_point(set => set.start <= start) - 1)
   while sets[index].end < end {
+    // No set that has been passed over holds the items.
     invariant sets[index].start <= start and is_last_around(sets, sets.size, index, start, end)
     decreases index
 

@@ -348,8 +348,6 @@ proof fn shrinking_keeps_nesting(was: Blossoms, now: Blossoms, blossom: Node, pe
   } by {
     stays_made_of(was, now, blossom, node)
   }
-
-  prove now.holds(blossom, now.shapes[blossom].leader)
 }
 
 proof fn shrinking_keeps_tops(was: Blossoms, now: Blossoms, blossom: Node, petals: [Petal]) {

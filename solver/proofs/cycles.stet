@@ -81,7 +81,6 @@ proof fn inside_stays(was: Cycles, now: Cycles, blossom: Int) {
   }
 
   unfold was.was_sound_at_birth(blossom)
-  unfold now.was_sound_at_birth(blossom)
 }
 
 proof fn shrinking_keeps_cycles(was: Cycles, now: Cycles, blossom: Node, petals: [Petal]) {

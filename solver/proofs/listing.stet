@@ -178,8 +178,6 @@ proof fn stacking_keeps_listing(was: Listing, now: Listing, top: Node) {
   require now.starts == was.starts.set(top, was.entries.size)
   claim now.is_sound()
 
-  was.forest.blossoms.describe(top)
-
   prove now.is_laid_out()
   prove every a in 0..was.count() {
     every b in 0..was.count() { was.value_with(a, b) <= now.value_with(a, b) }
@@ -230,7 +228,7 @@ proof fn entry_keeps_listing(was: Listing, now: Listing, vertex: Vertex) {
 
   prove is_stacked(now.forest.blossoms, now.starts, now.stack, now.entries.size)
   prove now.is_laid_out()
-  prove every edge in was.forest.graph.edges { now.covers(edge) } by { unfold was.covers(edge) }
+  prove every edge in was.forest.graph.edges { now.covers(edge) }
 
   prove every v in 0..was.count() { now.pays_for(v) }
 }
@@ -458,9 +456,6 @@ proof fn opening_keeps_layout(
   }
 
   prove is_stacked(now.forest.blossoms, now.starts, now.stack, now.entries.size)
-  prove every set in now.sets {
-    every node in now.stack { set.end <= now.start(node) or now.end(node) <= set.end }
-  }
 
   prove every node in 0..now.forest.blossoms.node_count() {
     if now.forest.blossoms.is_top(node) {
@@ -567,10 +562,9 @@ proof fn Listing.ends_with_duals(self) {
   claim @forest.pairs_vertices()
 
   @describe_entries()
-  unfold @is_laid_out()
   entries_count_once(@duals.first(@count()).list, @entries)
   pigeonhole_in_range(@entries, entry => entry.0, 0, @count())
-  prove every v in 0..@count() { @end(v) == @start(v) + 1 } by { @forest.blossoms.describe(v) }
+  prove every v in 0..@count() { @end(v) == @start(v) + 1 }
   prove every edge in @forest.graph.edges {
     is_covered_at(@entries, @sets, edge, @start(edge.low), @start(edge.high))
   }

@@ -117,8 +117,6 @@ proof fn Forest.trails_meet(
   require sides.of(base) == side or sides.of(base) == 3 - side
   claim @leads_to(sides, start, base) and @leads_to(sides, other, base)
   claim start == base or other == base or sides.of(start) != sides.of(other)
-
-  prove sides.of(base) == 3 - side and sides.of(other) == 3 - side
 }
 
 // The path's nodes alternate between even and odd, from `start` up to just below `end`.
