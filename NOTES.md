@@ -5,6 +5,9 @@
   and records or variants of them. Items need no order. Floats can't be items.
 - The spec doesn't say which weights "risk overflow". The limit here shrinks as the number of items
   grows, and is the same for both goals, so that changing the goal never gets an input refused.
+- The spec asks only for cubic time. Do large sparse inputs have to be faster than quadratic? Some
+  aren't (README.md, under Speed). That would take a redesign of the search, which might change the
+  choice among ties.
 
 ## Rules that must always hold
 1. Nobody is paired twice, and only pairs that I allowed are used.
@@ -23,6 +26,7 @@
   range, and then for a bad pair. Of each kind it names the earliest, and an unknown item that's
   paired with itself counts as unknown.
 - A weight beyond the limit is refused even if its pair could never be chosen.
-- `verify` has no limit on weights, and accepts any best pairing with the certificate of another.
+- `verify` accepts any best pairing with the certificate of another. It has no limit on weights,
+  except that for `:most_pairs` the bonus has to fit in an Int.
 - `verify` rejects odd sets that overlap or are out of order as a `bad_odd_set`, even if the
   certificate's sums hold.

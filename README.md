@@ -75,7 +75,8 @@ The first two make that sum a bound on every pairing, and the third says that th
 
 ## Speed
 
-These are times for `solve`, including its check, on one core. bench/ has the inputs.
+These are times for `solve`, including its check, on one core. A slower machine took twice as long.
+bench/ has the inputs.
 
 | Input | Items | Allowed pairs | Time | Memory |
 |-|-:|-:|-:|-:|
@@ -91,6 +92,9 @@ weight says how square a quadrilateral would be. With `:most_pairs` its time gro
 square of its size: about 1 s for 125,000 triangles, and 13 s for 500,000. So the time depends on the
 weights as well as the size, and these rows aren't a limit. If a few triangles may be left over (1%
 here), `:most_weight` is much faster.
+
+A sparse input can take quadratic time with either goal. A chain of triangles that share corners,
+each lighter than the one before, takes 1.5 s for 10,001 items and 6 s for 20,001.
 
 `verify` took at most 1.5 s on these. However deeply a certificate's sets nest, each pair and each
 set costs it only logarithmic time.
@@ -116,6 +120,9 @@ record and variant (proved.stet). They assume that Stet's own library does what 
 type of item, `solve` also passes its answer to `verify` on every call, and would panic rather than
 return a wrong one.
 
+A program that calls `solve` can say `must only panic explicitly`, or put `claim never panics` on its
+own function. It can't be released with `must not panic`, which doesn't accept `solve`'s claim.
+
 **Only tested:**
 - The cubic bound, which is argued in solver/search.stet. test/growth.stet counts the work on four
   dense shapes of up to 513 items, one of them built as a worst case, and fails if twice the items
@@ -123,9 +130,10 @@ return a wrong one.
 - The choice among ties: that it repeats, ignores the order of the allowed pairs, and doesn't change
   from one version to the next.
 - Which of two equal entries is copied.
+- The speed of `verify`. test/growth.stet counts its work on six kinds of deeply nested certificate.
 
 The tests also compare `solve` with trying every pairing on up to 9 items, and solve inputs of up to
 100,001. The times under Speed were measured by hand.
 
-The proofs' words are defined in pairs.stet, input.stet and conditions.stet. Their reasoning is in
-proofs/ and solver/proofs/, and the top of solver/search.stet says where to start.
+The proofs' words are defined in pairs.stet, input.stet, conditions.stet and faults.stet. Their
+reasoning is in proofs/ and solver/proofs/, and the top of solver/search.stet says where to start.
