@@ -8,12 +8,12 @@ import ./conditions {
   lists_no_item_twice, meets_conditions, reaches_bound, value_of_sets_with,
 }
 import ./pairs {
-  Goal, Pair, has_item, is_best, is_better, is_paired, is_pairing, is_same_pair, uses_no_item_twice,
-  weight_of,
+  Cost, Goal, Pair, Terms, cost_of, gain_of, has_item, has_no_repeated_cost, is_best, is_better,
+  is_paired, is_pairing, is_repeated_cost, is_same_pair, pairs_all, uses_no_item_twice,
 }
 import ./proofs/duality {
   Link, are_apart, are_valid, bound_of, bound_of_sets, half_fit_inside, is_covered,
-  score_is_bounded, value_around,
+  score_is_bounded, use_every_negative, value_around,
 }
 
 // Why a pairing or its certificate was rejected. Each number is an index into the list named there.
@@ -45,32 +45,57 @@ Rejection is Shown {
   }
 }
 
-// Succeeds only if `pairs` is a best pairing for the goal.
+// The rejections that only required items or costs can cause. They're a type of their own, so that
+// a caller without terms doesn't have to handle them.
+pub type TermsRejection =
+  | required_item_left_out(Size)  // terms.required
+  | repeated_cost(Size)           // terms.costs
+
+TermsRejection is Shown {
+  fn text(self) -> Text {
+    match self {
+      :required_item_left_out(index) => "the pairing leaves out required item {index}"
+      :repeated_cost(index) => "cost {index} is for an item that already has one"
+    }
+  }
+}
+
+// Succeeds only if `pairs` is a best pairing for the goal and the terms.
 pub fn verify<Item: Key + Copy>(
   allowed: [Pair<Item>],
   goal: Goal,
   pairs: [Pair<Item>],
   certificate: Certificate<Item>,
-) fails Rejection {
+  terms: Terms<Item> = Terms<Item> {},
+) fails Rejection | TermsRejection {
   // No certificate gets an inferior pairing accepted, or makes the checker crash or hang.
-  claim if succeeds { is_best(allowed, goal, pairs) }
+  claim if succeeds { is_best(allowed, goal, terms, pairs) }
   claim never panics
   claim terminates
 
   // An honest certificate is never rejected, and a rejection tells the truth.
-  claim succeeds == meets_conditions(allowed, goal, pairs, certificate)
-  claim if fails rejection { is_real_fault(allowed, goal, pairs, certificate, rejection) }
+  claim succeeds == meets_conditions(allowed, goal, terms, pairs, certificate)
+  claim if fails failure {
+    match failure {
+      Rejection(rejection) => is_real_fault(allowed, goal, terms, pairs, certificate, rejection)
+      TermsRejection(rejection) => is_real_terms_fault(terms, pairs, rejection)
+    }
+  }
 
   check_pairing(allowed, pairs)
-  check_values(certificate)
-  check_bonus(allowed, goal, certificate)
+  check_required(terms.required, pairs)
+  prices = Prices.new(terms.costs)
+  check_values(certificate, terms.required)
+  check_bonus(allowed, goal, prices, certificate)
   positions = positions_of(certificate.items)
-  check_covered(allowed, certificate, positions)
-  check_bound(pairs, certificate)
+  check_covered(allowed, prices, certificate, positions)
+  check_bound(prices, pairs, certificate)
   prove every rival: List<Pair<Item>> {
-    if is_pairing(allowed, rival) { not is_better(goal, rival, pairs) }
+    if is_pairing(allowed, rival) and pairs_all(rival, terms.required) {
+      not is_better(goal, terms.costs, rival, pairs)
+    }
   } by {
-    rival_is_no_better(allowed, goal, certificate, positions, pairs, rival)
+    rival_is_no_better(allowed, goal, terms, certificate, positions, pairs, rival)
   }
 }
 
@@ -121,19 +146,65 @@ fn index_by_item<Item: Key + Copy>(pairs: [Pair<Item>]) -> Map<Item, Size> fails
   pair_of
 }
 
-fn check_values<Item: Key>(certificate: Certificate<Item>) fails Rejection {
-  claim if succeeds { are_valid(values_of(certificate), certificate.odd_sets) }
-  claim succeeds == (has_no_negative_value(certificate) and has_odd_sets(certificate))
+fn check_required<Item: Key + Copy>(required: [Item], pairs: [Pair<Item>]) fails TermsRejection {
+  claim succeeds == pairs_all(pairs, required)
+  claim if fails rejection {
+    rejection is :required_item_left_out(index) and is_left_out(required, pairs, index)
+  }
+
+  if required.is_empty() { return }
+  var paired = Set<Item>()
+  for done, pair in pairs {
+    invariant every item: Item { paired.has(item) == is_paired(pairs[..done], item) }
+
+    paired.add(pair.first)
+    paired.add(pair.second)
+  }
+
+  if required.find_where(item => not paired.has(item)) is some(index) {
+    fail :required_item_left_out(index)
+  }
+}
+
+// The caller's costs, by item.
+type Prices<Item: Key> { amounts: Map<Item, Int>, costs: ProofOnly<List<Cost<Item>>> }
+  claim every item: Item { (@amounts.get(item) else 0) == cost_of(@costs, item) }
+
+fn Prices.new<Item: Key + Copy>(costs: [Cost<Item>]) -> Prices<Item> fails TermsRejection {
+  claim succeeds == has_no_repeated_cost(costs)
+  claim if succeeds { result.costs == costs }
+  claim if fails rejection {
+    rejection is :repeated_cost(index) and is_repeated_cost(costs, index)
+  }
+
+  var amounts = Map<Item, Int>()
+  for index, cost in costs {
+    if amounts.put(cost.item, cost.amount) is not none { fail :repeated_cost(index) }
+  }
+
+  Prices { amounts, costs: proof_only(costs) }
+}
+
+fn Prices.gain(self, pair: Pair<Item>) -> i128 {
+  claim result == gain_of(@costs, pair)
+
+  i128(pair.weight) + (@amounts.get(pair.first) else 0) + (@amounts.get(pair.second) else 0)
+}
+
+fn check_values<Item: Key + Copy>(certificate: Certificate<Item>, required: [Item])
+    fails Rejection {
+  claim succeeds == (has_no_negative_value(certificate, required) and has_odd_sets(certificate))
   claim if fails rejection {
     match rejection {
-      :negative_item_value(index) => is_negative(certificate.items, index)
+      :negative_item_value(index) => is_negative(certificate.items, required, index)
       :bad_odd_set(index) => is_malformed(certificate, index)
       else => false
     }
   }
 
+  may_be_negative = Set.of(required)
   for index, entry in certificate.items {
-    if entry.value < 0 { fail :negative_item_value(index) }
+    if entry.value < 0 and not may_be_negative.has(entry.item) { fail :negative_item_value(index) }
   }
 
   for index, set in certificate.odd_sets {
@@ -144,14 +215,22 @@ fn check_values<Item: Key>(certificate: Certificate<Item>) fails Rejection {
   }
 }
 
-fn check_bonus<Item: Key>(allowed: [Pair<Item>], goal: Goal, certificate: Certificate<Item>)
-    fails Rejection {
-  claim if is_right_bonus(allowed, goal, certificate) { succeeds } else { fails :wrong_bonus }
+fn check_bonus<Item: Key>(
+  allowed: [Pair<Item>],
+  goal: Goal,
+  prices: Prices<Item>,
+  certificate: Certificate<Item>,
+) fails Rejection {
+  claim if is_right_bonus(allowed, goal, prices.costs, certificate) {
+    succeeds
+  } else {
+    fails :wrong_bonus
+  }
 
   bonus = certificate.pair_bonus
   is_right = match goal {
     :most_weight => bonus == 0
-    :most_pairs => allowed.all(pair => i128(pair.weight).abs() * certificate.items.size < bonus)
+    :most_pairs => allowed.all(pair => prices.gain(pair).abs() * certificate.items.size < bonus)
   }
 
   if not is_right { fail :wrong_bonus }
@@ -179,36 +258,37 @@ fn positions_of<Item: Key + Copy>(items: [ItemValue<Item>]) -> Map<Item, Size> f
 
 fn check_covered<Item: Key>(
   allowed: [Pair<Item>],
+  prices: Prices<Item>,
   certificate: Certificate<Item>,
   positions: Map<Item, Size>,
 ) fails Rejection {
   proved require are_positions(positions, certificate.items)
   proved require has_every_position(positions, certificate.items)
-  proved require are_valid(values_of(certificate), certificate.odd_sets), has_odd_sets(certificate)
+  proved require are_valid(certificate.odd_sets, certificate.items.size), has_odd_sets(certificate)
   claim if succeeds {
-    every pair in allowed { covers(certificate, positions, pair) }
+    every pair in allowed { covers(certificate, positions, prices.costs, pair) }
   }
 
   claim succeeds
     == (are_in_order(certificate.odd_sets)
-      and every pair in allowed { has_enough_for(certificate, pair) })
+      and every pair in allowed { has_enough_for(certificate, prices.costs, pair) })
 
   claim if fails rejection {
     match rejection {
       :bad_odd_set(index) => is_misplaced(certificate.odd_sets, index)
       :item_has_no_value(index) => lacks_item(allowed, certificate, index)
-      :pair_not_covered(index) => is_uncovered(allowed, certificate, index)
+      :pair_not_covered(index) => is_uncovered(allowed, prices.costs, certificate, index)
       else => false
     }
   }
 
   nests = nests_of(certificate.odd_sets)
   for index, pair in allowed {
-    invariant every i in 0..index { covers(certificate, positions, allowed[i]) }
+    invariant every i in 0..index { covers(certificate, positions, prices.costs, allowed[i]) }
 
     a = positions.get(pair.first) else fail :item_has_no_value(index)
     b = positions.get(pair.second) else fail :item_has_no_value(index)
-    score = i128(pair.weight) + certificate.pair_bonus
+    score = prices.gain(pair) + certificate.pair_bonus
     shortfall = 2 * score - certificate.items[a].value - certificate.items[b].value
     if shortfall <= 0 { continue }
 
@@ -218,20 +298,25 @@ fn check_covered<Item: Key>(
   }
 }
 
-fn check_bound<Item: Key>(pairs: [Pair<Item>], certificate: Certificate<Item>) fails Rejection {
-  proved require are_valid(values_of(certificate), certificate.odd_sets)
+fn check_bound<Item: Key>(prices: Prices<Item>, pairs: [Pair<Item>], certificate: Certificate<Item>)
+    fails Rejection {
+  proved require are_valid(certificate.odd_sets, certificate.items.size)
   claim if succeeds {
-    2 * score_of(pairs, certificate.pair_bonus)
+    2 * score_of(prices.costs, pairs, certificate.pair_bonus)
       >= bound_of(values_of(certificate), certificate.odd_sets)
   }
 
-  claim if reaches_bound(pairs, certificate) { succeeds } else { fails :bound_not_reached }
+  claim if reaches_bound(prices.costs, pairs, certificate) {
+    succeeds
+  } else {
+    fails :bound_not_reached
+  }
 
   var left: i128 = 0
   for done, pair in pairs {
-    invariant left == 2 * score_of(pairs[..done], certificate.pair_bonus)
+    invariant left == 2 * score_of(prices.costs, pairs[..done], certificate.pair_bonus)
 
-    left += 2 * (i128(pair.weight) + certificate.pair_bonus)
+    left += 2 * (prices.gain(pair) + certificate.pair_bonus)
   }
 
   for entry in certificate.items { left -= entry.value }

@@ -126,3 +126,68 @@ test "a deeply nested certificate is checked quickly" {
   values = certificate(List.filled(count, 0), sets)
   expect verify(chosen + spokes, :most_weight, chosen, values) succeeds
 }
+
+fn costs_of(amounts: [(Int, Int)]) -> Terms<Int> {
+  Terms { costs: amounts.map(((item, amount)) => Cost<Int> { item, amount }) }
+}
+
+test "only a required item's value may be negative" {
+  ends = [pair(0, 1, 2), pair(2, 3, 2)]
+  values = certificate([-1, 5, 5, -1])
+  verify(path(), :most_weight, ends, values, Terms { required: [3, 0, 3] })
+  expect verify(path(), :most_weight, ends, values) fails :negative_item_value(0)
+  expect verify(path(), :most_weight, ends, values, Terms {
+    required: [0],
+  }) fails :negative_item_value(3)
+}
+
+test "a required item that's left out is named, whatever the certificate holds" {
+  values = each(certificate([0, 5, 5, 0]), certificate([]))
+  terms = Terms<Int> { required: [1, each(0, 9)] }
+  expect verify(path(), :most_weight, [pair(1, 2, 5)], values, terms) fails :required_item_left_out(
+    1
+  )
+}
+
+test "a pair's score includes the costs that it saves" {
+  terms = costs_of([(0, 1), (3, 1)])
+  values = certificate([1, 5, 5, 1])
+  verify(path(), :most_weight, [pair(0, 1, 2), pair(2, 3, 2)], values, terms)
+  expect verify(path(), :most_weight, [pair(1, 2, 5)], values, terms) fails :bound_not_reached
+  without_costs = certificate([0, 5, 5, 0])
+  expect verify(
+    path(),
+    :most_weight,
+    [pair(1, 2, 5)],
+    without_costs,
+    terms,
+  ) fails :pair_not_covered(0)
+}
+
+test "the bonus for the most pairs has to outweigh the costs too" {
+  terms = costs_of([(0, -100)])
+  values = certificate([0, 0], pair_bonus: 3)
+  expect verify([pair(0, 1, 1)], :most_pairs, [], values, terms) fails :wrong_bonus
+}
+
+test "two costs for one item are rejected" {
+  terms = costs_of([(0, 0), (3, 0), (0, 0)])
+  expect verify(
+    path(),
+    :most_weight,
+    [pair(1, 2, 5)],
+    certificate([0, 5, 5, 0]),
+    terms,
+  ) fails :repeated_cost(2)
+}
+
+test "costs that would add up to 0 in 64 bits don't certify an empty pairing" {
+  terms = costs_of([(0, Int.max_value()), (1, Int.max_value())])
+  expect verify(
+    [pair(0, 1, 2)],
+    :most_weight,
+    [],
+    certificate([0, 0]),
+    terms,
+  ) fails :pair_not_covered(0)
+}

@@ -5,6 +5,7 @@ part of checker
 pub spec fn is_real_fault<Item: Key>(
   allowed: [Pair<Item>],
   goal: Goal,
+  terms: Terms<Item>,
   pairs: [Pair<Item>],
   certificate: Certificate<Item>,
   rejection: Rejection,
@@ -13,14 +14,29 @@ pub spec fn is_real_fault<Item: Key>(
     :item_used_twice(index) => reuses_item(pairs, index)
     :pair_not_allowed(index) => is_not_allowed(allowed, pairs, index)
     :repeated_item(index) => is_repeat(certificate.items, index)
-    :negative_item_value(index) => is_negative(certificate.items, index)
+    :negative_item_value(index) => is_negative(certificate.items, terms.required, index)
     :bad_odd_set(index) =>
       is_malformed(certificate, index) or is_misplaced(certificate.odd_sets, index)
-    :wrong_bonus => not is_right_bonus(allowed, goal, certificate)
+    :wrong_bonus => not is_right_bonus(allowed, goal, terms.costs, certificate)
     :item_has_no_value(index) => lacks_item(allowed, certificate, index)
-    :pair_not_covered(index) => is_uncovered(allowed, certificate, index)
-    :bound_not_reached => not reaches_bound(pairs, certificate)
+    :pair_not_covered(index) => is_uncovered(allowed, terms.costs, certificate, index)
+    :bound_not_reached => not reaches_bound(terms.costs, pairs, certificate)
   }
+}
+
+pub spec fn is_real_terms_fault<Item: Key>(
+  terms: Terms<Item>,
+  pairs: [Pair<Item>],
+  rejection: TermsRejection,
+) -> Bool {
+  match rejection {
+    :required_item_left_out(index) => is_left_out(terms.required, pairs, index)
+    :repeated_cost(index) => is_repeated_cost(terms.costs, index)
+  }
+}
+
+spec fn is_left_out<Item: Key>(required: [Item], pairs: [Pair<Item>], index: Size) -> Bool {
+  index < required.size and not is_paired(pairs, required[index])
 }
 
 spec fn reuses_item<Item: Key>(pairs: [Pair<Item>], index: Size) -> Bool {
@@ -38,8 +54,8 @@ spec fn is_repeat<Item: Key>(items: [ItemValue<Item>], index: Size) -> Bool {
   index < items.size and lists(items[..index], items[index].item)
 }
 
-spec fn is_negative<Item: Key>(items: [ItemValue<Item>], index: Size) -> Bool {
-  index < items.size and items[index].value < 0
+spec fn is_negative<Item: Key>(items: [ItemValue<Item>], required: [Item], index: Size) -> Bool {
+  index < items.size and items[index].value < 0 and not required.has(items[index].item)
 }
 
 spec fn is_malformed<Item: Key>(certificate: Certificate<Item>, index: Size) -> Bool {
@@ -65,12 +81,13 @@ spec fn lacks_item<Item: Key>(
 
 spec fn is_uncovered<Item: Key>(
   allowed: [Pair<Item>],
+  costs: [Cost<Item>],
   certificate: Certificate<Item>,
   index: Size,
 ) -> Bool {
   index < allowed.size
     and not lacks_item(allowed, certificate, index)
-    and not has_enough_for(certificate, allowed[index])
+    and not has_enough_for(certificate, costs, allowed[index])
 }
 
 spec fn lists<Item: Key>(items: [ItemValue<Item>], item: Item) -> Bool {

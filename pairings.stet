@@ -20,11 +20,14 @@ import ./solver/search { Optimum }
 
 pub type Pair<Item> = words.Pair<Item>
 pub type Goal = words.Goal
+pub type Terms<Item> = words.Terms<Item>
+pub type Cost<Item> = words.Cost<Item>
 pub type Certificate<Item> = layout.Certificate<Item>
 pub type ItemValue<Item> = layout.ItemValue<Item>
 pub type OddSet = layout.OddSet
 pub type Refusal = input.Refusal
 pub type Rejection = checker.Rejection
+pub type TermsRejection = checker.TermsRejection
 
 pub data Solution<Item> {
   // Copies of the chosen pairs, ordered by where their earlier item is among the items.
@@ -48,9 +51,9 @@ pub fn solve<Item: Key + Copy>(
   claim never panics
   claim terminates
 
-  claim if succeeds { is_best(allowed, goal, result.pairs) }
+  claim if succeeds { is_best(allowed, goal, Terms<Item> {}, result.pairs) }
   claim if succeeds {
-    meets_conditions(allowed, goal, result.pairs, result.certificate)
+    meets_conditions(allowed, goal, Terms<Item> {}, result.pairs, result.certificate)
   }
 
   claim if succeeds {
@@ -112,16 +115,42 @@ pub fn verify<Item: Key + Copy>(
   pairs: [Pair<Item>],
   certificate: Certificate<Item>,
 ) fails Rejection uses nothing {
-  claim if succeeds { is_best(allowed, goal, pairs) }
-  claim succeeds == meets_conditions(allowed, goal, pairs, certificate)
+  claim if succeeds { is_best(allowed, goal, Terms<Item> {}, pairs) }
+  claim succeeds == meets_conditions(allowed, goal, Terms<Item> {}, pairs, certificate)
   claim if fails rejection {
-    checker.is_real_fault(allowed, goal, pairs, certificate, rejection)
+    checker.is_real_fault(allowed, goal, Terms<Item> {}, pairs, certificate, rejection)
   }
 
   claim never panics
   claim terminates
 
-  checker.verify(allowed, goal, pairs, certificate)
+  checker.verify(allowed, goal, pairs, certificate) catch checker.TermsRejection(_) {
+    panic("there are no terms to break")
+  }
+}
+
+// Succeeds only if `pairs` pairs every required item, and no other pairing that does so is better.
+pub fn verify_with<Item: Key + Copy>(
+  allowed: [Pair<Item>],
+  goal: Goal,
+  terms: Terms<Item>,
+  pairs: [Pair<Item>],
+  certificate: Certificate<Item>,
+) fails Rejection | TermsRejection uses nothing {
+  claim if succeeds { is_best(allowed, goal, terms, pairs) }
+  claim succeeds == meets_conditions(allowed, goal, terms, pairs, certificate)
+  claim if fails failure {
+    match failure {
+      Rejection(rejection) =>
+        checker.is_real_fault(allowed, goal, terms, pairs, certificate, rejection)
+      TermsRejection(rejection) => checker.is_real_terms_fault(terms, pairs, rejection)
+    }
+  }
+
+  claim never panics
+  claim terminates
+
+  checker.verify(allowed, goal, pairs, certificate, terms)
 }
 
 // With this many items, `solve` accepts weights from minus this number up to it.

@@ -3,14 +3,34 @@
 // Two items that may go together. Which one comes first makes no difference.
 pub data Pair<Item> { first: Item, second: Item, weight: Int }
 
-// With `most_pairs`, weight only decides among the pairings that have as many pairs as possible.
+// With `most_pairs`, the net only decides among the pairings that have as many pairs as possible.
 pub type Goal = most_weight | most_pairs
 
-// Whether `pairs` is a pairing, and no other pairing is better.
-pub spec fn is_best<Item: Key>(allowed: [Pair<Item>], goal: Goal, pairs: [Pair<Item>]) -> Bool {
-  is_pairing(allowed, pairs) and every rival: List<Pair<Item>> {
-    if is_pairing(allowed, rival) { not is_better(goal, rival, pairs) }
-  }
+// Who may be left out. A pairing counts only if it pairs every required item, and its net is its
+// weight minus the costs of the items that it leaves unpaired.
+pub data Terms<Item> { required: List<Item> = [], costs: List<Cost<Item>> = [] }
+
+// What's paid if an item is left unpaired. It may be negative.
+pub data Cost<Item> { item: Item, amount: Int }
+
+// Whether `pairs` is a pairing that counts, and no other that counts is better.
+pub spec fn is_best<Item: Key>(
+  allowed: [Pair<Item>],
+  goal: Goal,
+  terms: Terms<Item>,
+  pairs: [Pair<Item>],
+) -> Bool {
+  is_pairing(allowed, pairs)
+    and pairs_all(pairs, terms.required)
+    and every rival: List<Pair<Item>> {
+      if is_pairing(allowed, rival) and pairs_all(rival, terms.required) {
+        not is_better(goal, terms.costs, rival, pairs)
+      }
+    }
+}
+
+pub spec fn pairs_all<Item: Key>(pairs: [Pair<Item>], required: [Item]) -> Bool {
+  every item in required { is_paired(pairs, item) }
 }
 
 pub spec fn is_pairing<Item: Key>(allowed: [Pair<Item>], pairs: [Pair<Item>]) -> Bool {
@@ -37,15 +57,41 @@ pub spec fn place_of<Item: Key>(items: [Item], pair: Pair<Item>) -> Int {
   items.find_where(item => has_item(pair, item)) else items.size
 }
 
-pub spec fn is_better<Item: Key>(goal: Goal, a: [Pair<Item>], b: [Pair<Item>]) -> Bool {
+pub spec fn is_better<Item: Key>(
+  goal: Goal,
+  costs: [Cost<Item>],
+  a: [Pair<Item>],
+  b: [Pair<Item>],
+) -> Bool {
   if goal == :most_pairs and a.size != b.size {
     a.size > b.size
   } else {
-    weight_of(a) > weight_of(b)
+    weight_of(a) - cost_paid(costs, a) > weight_of(b) - cost_paid(costs, b)
   }
 }
 
 pub spec fn weight_of<Item: Key>(pairs: [Pair<Item>]) -> Int { pairs.sum(pair => pair.weight) }
+
+pub spec fn cost_paid<Item: Key>(costs: [Cost<Item>], pairs: [Pair<Item>]) -> Int {
+  costs.sum(cost => if is_paired(pairs, cost.item) { 0 } else { cost.amount })
+}
+
+// What choosing a pair adds to the net: its weight, and the costs that it saves.
+pub spec fn gain_of<Item: Key>(costs: [Cost<Item>], pair: Pair<Item>) -> Int {
+  pair.weight + cost_of(costs, pair.first) + cost_of(costs, pair.second)
+}
+
+pub spec fn cost_of<Item: Key>(costs: [Cost<Item>], item: Item) -> Int {
+  costs.sum(cost => if cost.item == item { cost.amount } else { 0 })
+}
+
+pub spec fn has_no_repeated_cost<Item: Key>(costs: [Cost<Item>]) -> Bool {
+  every index in 0..costs.size { not is_repeated_cost(costs, index) }
+}
+
+pub spec fn is_repeated_cost<Item: Key>(costs: [Cost<Item>], index: Int) -> Bool {
+  0 <= index < costs.size and any j in 0..index { costs[j].item == costs[index].item }
+}
 
 pub spec fn is_paired<Item: Key>(pairs: [Pair<Item>], item: Item) -> Bool {
   any pair in pairs { has_item(pair, item) }

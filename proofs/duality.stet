@@ -17,9 +17,14 @@ pub spec fn are_apart(links: [Link], count: Int) -> Bool {
   }
 }
 
-pub spec fn are_valid(values: [Int], sets: [OddSet]) -> Bool {
-  (every value in values { value >= 0 })
-    and every set in sets { set.start <= set.end <= values.size and set.value >= 0 }
+pub spec fn are_valid(sets: [OddSet], count: Int) -> Bool {
+  every set in sets { set.start <= set.end <= count and set.value >= 0 }
+}
+
+pub spec fn use_every_negative(links: [Link], values: [Int]) -> Bool {
+  every at, value in values {
+    value >= 0 or any link in links { link.low == at or link.high == at }
+  }
 }
 
 pub spec fn is_covered(values: [Int], sets: [OddSet], link: Link) -> Bool {
@@ -43,7 +48,9 @@ pub spec fn value_around(sets: [OddSet], start: Int, end: Int) -> Int {
 
 // No pairing of covered links scores more than the bound.
 pub proof fn score_is_bounded(values: [Int], sets: [OddSet], links: [Link]) {
-  require are_valid(values, sets), are_apart(links, values.size)
+  require are_valid(sets, values.size),
+    are_apart(links, values.size),
+    use_every_negative(links, values)
   require every link in links { is_covered(values, sets, link) }
   claim 2 * links.sum(link => link.score) <= bound_of(values, sets)
 
@@ -51,9 +58,9 @@ pub proof fn score_is_bounded(values: [Int], sets: [OddSet], links: [Link]) {
   sets_count_by_halves(sets, links, values.size)
 }
 
-// Each item's value is counted by at most one link.
+// Each item's value is counted by at most one link, and a negative one by exactly one.
 proof fn items_count_once(values: [Int], links: [Link]) {
-  require are_apart(links, values.size), every value in values { value >= 0 }
+  require are_apart(links, values.size), use_every_negative(links, values)
   decreases links.size
   claim links.sum(link => value_at_ends(values, link)) <= values.sum()
 

@@ -30,10 +30,10 @@ proof fn answer_meets_conditions<Item: Key>(
   require search.is_optimum_of(problem.graph, optimum),
     is_answer(items, allowed, optimum, pairs, certificate)
   require certificate.pair_bonus == problem.pair_bonus
-  claim meets_conditions(allowed, goal, pairs, certificate)
+  claim meets_conditions(allowed, goal, Terms<Item> {}, pairs, certificate)
 
   prove is_pairing(allowed, pairs)
-  prove every pair in allowed { has_enough_for(certificate, pair) } by {
+  prove every pair in allowed { has_enough_for(certificate, [], pair) } by {
     pair_has_enough(items, problem, optimum, certificate, pair)
   }
 
@@ -71,7 +71,7 @@ proof fn pair_has_enough<Item: Key>(
     certificate.pair_bonus == problem.pair_bonus
   require input.has_edge_for(items, pair, problem.pair_bonus, problem.graph.edges)
 
-  claim has_enough_for(certificate, pair)
+  claim has_enough_for(certificate, [], pair)
 }
 
 // A pairing has no more pairs than items, so no sum of some of its weights overflows.

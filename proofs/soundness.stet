@@ -9,15 +9,21 @@ spec fn are_positions<Item: Key>(positions: Map<Item, Size>, items: [ItemValue<I
   every item, at in positions { at < items.size and items[at].item == item }
 }
 
-spec fn link_of<Item: Key>(pair: Pair<Item>, positions: Map<Item, Size>, bonus: Int) -> Link {
+spec fn link_of<Item: Key>(
+  pair: Pair<Item>,
+  positions: Map<Item, Size>,
+  costs: [Cost<Item>],
+  bonus: Int,
+) -> Link {
   a = positions.get(pair.first) else 0
   b = positions.get(pair.second) else 0
-  Link { low: min(a, b), high: max(a, b), score: pair.weight + bonus }
+  Link { low: min(a, b), high: max(a, b), score: gain_of(costs, pair) + bonus }
 }
 
 spec fn covers<Item: Key>(
   certificate: Certificate<Item>,
   positions: Map<Item, Size>,
+  costs: [Cost<Item>],
   pair: Pair<Item>,
 ) -> Bool {
   positions.has(pair.first)
@@ -25,76 +31,87 @@ spec fn covers<Item: Key>(
     and is_covered(
       values_of(certificate),
       certificate.odd_sets,
-      link_of(pair, positions, certificate.pair_bonus),
+      link_of(pair, positions, costs, certificate.pair_bonus),
     )
 }
 
-spec fn score_of<Item: Key>(pairs: [Pair<Item>], bonus: Int) -> Int {
-  weight_of(pairs) + bonus * pairs.size
+spec fn score_of<Item: Key>(costs: [Cost<Item>], pairs: [Pair<Item>], bonus: Int) -> Int {
+  pairs.sum(pair => gain_of(costs, pair)) + bonus * pairs.size
 }
 
 proof fn pairing_is_bounded<Item: Key>(
   allowed: [Pair<Item>],
+  terms: Terms<Item>,
   certificate: Certificate<Item>,
   positions: Map<Item, Size>,
   pairs: [Pair<Item>],
 ) {
-  require is_pairing(allowed, pairs), are_positions(positions, certificate.items)
-  require are_valid(values_of(certificate), certificate.odd_sets)
-  require every pair in allowed { covers(certificate, positions, pair) }
+  require is_pairing(allowed, pairs), pairs_all(pairs, terms.required)
+  require are_positions(positions, certificate.items),
+    has_every_position(positions, certificate.items)
+  require has_odd_sets(certificate), has_no_negative_value(certificate, terms.required)
+  require every pair in allowed { covers(certificate, positions, terms.costs, pair) }
   claim 2 * pairs.size <= certificate.items.size
-  claim 2 * score_of(pairs, certificate.pair_bonus)
+  claim 2 * score_of(terms.costs, pairs, certificate.pair_bonus)
     <= bound_of(values_of(certificate), certificate.odd_sets)
 
   count = certificate.items.size
-  links = pairs.map(pair => link_of(pair, positions, certificate.pair_bonus))
+  links = pairs.map(pair => link_of(pair, positions, terms.costs, certificate.pair_bonus))
 
   // Different items have different positions, so the links share none.
   prove are_apart(links, count)
+  prove use_every_negative(links, values_of(certificate))
   half_fit_inside(links, count, 0, count)
   score_is_bounded(values_of(certificate), certificate.odd_sets, links)
-  prove links.sum(link => link.score) == score_of(pairs, certificate.pair_bonus)
+  prove links.sum(link => link.score) == score_of(terms.costs, pairs, certificate.pair_bonus)
 }
 
-// A pairing has at most half as many pairs as items, so its weight is within half a bonus of 0.
-proof fn weight_is_under_half_a_bonus<Item: Key>(
+// A pairing has at most half as many pairs as items, so its gain is within half a bonus of 0.
+proof fn gain_is_under_half_a_bonus<Item: Key>(
   allowed: [Pair<Item>],
+  costs: [Cost<Item>],
   certificate: Certificate<Item>,
   pairs: [Pair<Item>],
 ) {
-  require is_pairing(allowed, pairs), is_right_bonus(allowed, :most_pairs, certificate)
+  require is_pairing(allowed, pairs), is_right_bonus(allowed, :most_pairs, costs, certificate)
   require 2 * pairs.size <= certificate.items.size, allowed.size > 0
-  claim -certificate.pair_bonus < 2 * weight_of(pairs) < certificate.pair_bonus
+  claim -certificate.pair_bonus
+    < 2 * pairs.sum(pair => gain_of(costs, pair))
+    < certificate.pair_bonus
 
   if pairs.size > 0 {
     count = certificate.items.size
     limit = (certificate.pair_bonus - 1) / count
-    sum_bounds(pairs, pair => pair.weight, -limit, limit)
+    sum_bounds(pairs, pair => gain_of(costs, pair), -limit, limit)
   }
 }
 
 proof fn rival_is_no_better<Item: Key>(
   allowed: [Pair<Item>],
   goal: Goal,
+  terms: Terms<Item>,
   certificate: Certificate<Item>,
   positions: Map<Item, Size>,
   pairs: [Pair<Item>],
   rival: [Pair<Item>],
 ) {
   require is_pairing(allowed, pairs), is_pairing(allowed, rival)
-  require are_positions(positions, certificate.items), is_right_bonus(allowed, goal, certificate)
-  require are_valid(values_of(certificate), certificate.odd_sets)
-  require every pair in allowed { covers(certificate, positions, pair) }
-  require 2 * score_of(pairs, certificate.pair_bonus)
+  require pairs_all(pairs, terms.required), pairs_all(rival, terms.required)
+  require are_positions(positions, certificate.items),
+    has_every_position(positions, certificate.items)
+  require is_right_bonus(allowed, goal, terms.costs, certificate)
+  require has_odd_sets(certificate), has_no_negative_value(certificate, terms.required)
+  require every pair in allowed { covers(certificate, positions, terms.costs, pair) }
+  require 2 * score_of(terms.costs, pairs, certificate.pair_bonus)
     >= bound_of(values_of(certificate), certificate.odd_sets)
-  claim not is_better(goal, rival, pairs)
+  claim not is_better(goal, terms.costs, rival, pairs)
 
-  pairing_is_bounded(allowed, certificate, positions, rival)
+  pairing_is_bounded(allowed, terms, certificate, positions, rival)
   if goal == :most_pairs and rival.size > pairs.size {
-    weight_is_under_half_a_bonus(allowed, certificate, pairs)
-    weight_is_under_half_a_bonus(allowed, certificate, rival)
+    gain_is_under_half_a_bonus(allowed, terms.costs, certificate, pairs)
+    gain_is_under_half_a_bonus(allowed, terms.costs, certificate, rival)
 
-    // The rival's extra bonus is more than the weights can differ by, so it would beat the bound.
+    // The rival's extra bonus is more than the gains can differ by, so it would beat the bound.
     prove certificate.pair_bonus * rival.size >= certificate.pair_bonus * (pairs.size + 1)
   }
 }
