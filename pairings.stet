@@ -15,6 +15,7 @@ import ./conditions {
 import ./input { Input }
 import ./pairs as words { are_ordered_by, is_best, is_paired, is_pairing, weight_of }
 import ./proofs/duality { value_around }
+import ./reasons
 import ./solver/graph { Edge }
 import ./solver/search { Optimum }
 
@@ -28,6 +29,8 @@ pub type OddSet = layout.OddSet
 pub type Refusal = input.Refusal
 pub type Rejection = checker.Rejection
 pub type TermsRejection = checker.TermsRejection
+pub type Reason<Item> = reasons.Reason<Item>
+pub type ReasonRejection = reasons.ReasonRejection
 
 pub data Solution<Item> {
   // Copies of the chosen pairs, ordered by where their earlier item is among the items.
@@ -151,6 +154,21 @@ pub fn verify_with<Item: Key + Copy>(
   claim terminates
 
   checker.verify(allowed, goal, pairs, certificate, terms)
+}
+
+// Succeeds only if no pairing pairs every required item. The reason may come from anyone.
+pub fn verify_reason<Item: Key + Copy>(
+  allowed: [Pair<Item>],
+  required: [Item],
+  reason: Reason<Item>,
+) fails ReasonRejection uses nothing {
+  claim if succeeds { reasons.is_impossible(allowed, required) }
+  claim succeeds == reasons.is_reason(allowed, required, reason)
+  claim if fails rejection { reasons.is_real_fault(allowed, required, reason, rejection) }
+  claim never panics
+  claim terminates
+
+  reasons.verify(allowed, required, reason)
 }
 
 // With this many items, `solve` accepts weights from minus this number up to it.
