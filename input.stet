@@ -1,5 +1,5 @@
-// Checks a caller's items and pairs, and turns them into the solver's graph.
-import ./pairs { Goal, Pair }
+// Checks a caller's items, pairs and terms, and turns them into the solver's graph.
+import ./pairs { Cost, Goal, Pair, Terms, is_repeated_cost }
 import ./solver/graph { Edge, Graph, max_score }
 
 // Why an input was refused. Each index is into the list named there.
@@ -21,38 +21,134 @@ Refusal is Shown {
   }
 }
 
+// The refusals that only required items or costs can cause. They're a type of their own, so that a
+// caller without terms doesn't have to handle them.
+pub type TermsRefusal =
+  | unknown_required_item(Size)   // terms.required
+  | cost_for_unknown_item(Size)   // terms.costs
+  | repeated_cost(Size)           // terms.costs
+  | cost_out_of_range(Size, Int)  // terms.costs, and then the limit
+
+TermsRefusal is Shown {
+  fn text(self) -> Text {
+    match self {
+      :unknown_required_item(index) => "required item {index} isn't among the items"
+      :cost_for_unknown_item(index) => "cost {index} is for an item that isn't among the items"
+      :repeated_cost(index) => "cost {index} is for an item that already has one"
+      :cost_out_of_range(index, limit) =>
+        "cost {index} risks overflow, since it isn't between -{limit} and {limit}"
+    }
+  }
+}
+
 // The largest weight that's safe, ignoring its sign. With the bonus for the most pairs, a score can
 // be `item_count + 1` times the weight, plus 1.
 pub fn weight_limit(item_count: Size) -> Int {
-  claim every weight: Int { (-result <= weight <= result) == is_safe(weight, item_count) }
+  claim every weight: Int {
+    (-result <= weight <= result) == is_safe(weight, item_count, false)
+  }
 
   (max_score - 1) / (item_count + 1)
 }
 
-// The items all differ, and each allowed pair has two of them and a weight within the limit.
-pub spec fn is_acceptable<Item: Key>(items: [Item], allowed: [Pair<Item>]) -> Bool {
-  are_distinct(items) and every pair in allowed {
-    joins_two_of(items, pair) and is_safe(pair.weight, items.size)
+// The same for weights and costs, when there are terms. A pair's gain can be 3 times this, and with
+// the bonuses for a pair and two required items, its score can be `5 * (item_count + 1)` times
+// that.
+pub fn limit_with_terms(item_count: Size) -> Int {
+  claim every number: Int {
+    (-result <= number <= result) == is_safe(number, item_count, true)
+  }
+
+  (max_score / 16 - 1) / (item_count + 1)
+}
+
+// The items all differ, and the terms are about them. Each allowed pair has two of them and a
+// weight within the limit.
+pub spec fn is_acceptable<Item: Key>(
+  items: [Item],
+  allowed: [Pair<Item>],
+  terms: Terms<Item>,
+) -> Bool {
+  are_distinct(items) and are_terms_for(items, terms) and every pair in allowed {
+    joins_two_of(items, pair) and is_safe(pair.weight, items.size, has_any(terms))
   }
 }
 
-// Whether a refusal names a real fault, and the first one. A repeated item comes before any weight,
-// and a weight before any bad pair. Within each kind, the earliest in its list comes first.
+spec fn has_any<Item: Key>(terms: Terms<Item>) -> Bool {
+  terms.required.size + terms.costs.size > 0
+}
+
+spec fn are_terms_for<Item: Key>(items: [Item], terms: Terms<Item>) -> Bool {
+  (every item in terms.required { items.has(item) })
+    and every index in 0..terms.costs.size { is_good_cost(items, terms.costs, index) }
+}
+
+spec fn is_good_cost<Item: Key>(items: [Item], costs: [Cost<Item>], index: Int) -> Bool {
+  cost = costs.get(index) else return false
+  items.has(cost.item)
+    and not is_repeated_cost(costs, index)
+    and is_safe(cost.amount, items.size, true)
+}
+
+// Whether a refusal names a real fault, and the first one. A repeated item comes before the terms,
+// those before any weight, and a weight before any bad pair. Within each kind, the earliest in its
+// list comes first.
 pub spec fn is_first_fault<Item: Key>(
   items: [Item],
   allowed: [Pair<Item>],
+  terms: Terms<Item>,
   refusal: Refusal,
 ) -> Bool {
   match refusal {
     :repeated_item(index) => is_first_repeat(items, index)
-    :weight_out_of_range(index, limit) =>
-      are_distinct(items) and is_first_unsafe(allowed, items.size, index, limit)
-    :unknown_item(index) => is_first_bad_pair(items, allowed, index)
+    :weight_out_of_range(index, limit) => are_distinct(items)
+      and are_terms_for(items, terms)
+      and is_first_unsafe(allowed, items.size, has_any(terms), index)
+      and is_limit(limit, items.size, has_any(terms))
+    :unknown_item(index) => is_first_bad_pair(items, allowed, terms, index)
       and not (items.has(allowed[index].first) and items.has(allowed[index].second))
-    :paired_with_itself(index) => is_first_bad_pair(items, allowed, index)
+    :paired_with_itself(index) => is_first_bad_pair(items, allowed, terms, index)
       and items.has(allowed[index].first)
       and allowed[index].first == allowed[index].second
   }
+}
+
+// The same for the terms, where the required items come before the costs.
+pub spec fn is_first_terms_fault<Item: Key>(
+  items: [Item],
+  terms: Terms<Item>,
+  refusal: TermsRefusal,
+) -> Bool {
+  are_distinct(items)
+    and if refusal is :unknown_required_item(index) {
+      terms.required.find_where(item => not items.has(item)) == index
+    } else {
+      (every item in terms.required { items.has(item) })
+        and is_first_bad_cost(items, terms.costs, refusal)
+    }
+}
+
+spec fn is_first_bad_cost<Item: Key>(
+  items: [Item],
+  costs: [Cost<Item>],
+  refusal: TermsRefusal,
+) -> Bool {
+  match refusal {
+    :unknown_required_item(_) => false
+    :cost_for_unknown_item(index) =>
+      follows_good_costs(items, costs, index) and not items.has(costs[index].item)
+    :repeated_cost(index) =>
+      follows_good_costs(items, costs, index) and is_repeated_cost(costs, index)
+    :cost_out_of_range(index, limit) => follows_good_costs(items, costs, index)
+      and items.has(costs[index].item)
+      and not is_repeated_cost(costs, index)
+      and not is_safe(costs[index].amount, items.size, true)
+      and is_limit(limit, items.size, true)
+  }
+}
+
+spec fn follows_good_costs<Item: Key>(items: [Item], costs: [Cost<Item>], index: Size) -> Bool {
+  index < costs.size and every i in 0..index { is_good_cost(items, costs, i) }
 }
 
 spec fn is_first_repeat<Item: Key>(items: [Item], index: Size) -> Bool {
@@ -62,19 +158,27 @@ spec fn is_first_repeat<Item: Key>(items: [Item], index: Size) -> Bool {
 spec fn is_first_unsafe<Item: Key>(
   allowed: [Pair<Item>],
   item_count: Int,
+  has_terms: Bool,
   index: Size,
-  limit: Int,
 ) -> Bool {
   index < allowed.size
-    and not is_safe(allowed[index].weight, item_count)
-    and (every i in 0..index { is_safe(allowed[i].weight, item_count) })
-    and is_safe(limit, item_count)
-    and not is_safe(limit + 1, item_count)
+    and not is_safe(allowed[index].weight, item_count, has_terms)
+    and every i in 0..index { is_safe(allowed[i].weight, item_count, has_terms) }
 }
 
-spec fn is_first_bad_pair<Item: Key>(items: [Item], allowed: [Pair<Item>], index: Size) -> Bool {
+spec fn is_limit(limit: Int, item_count: Int, has_terms: Bool) -> Bool {
+  is_safe(limit, item_count, has_terms) and not is_safe(limit + 1, item_count, has_terms)
+}
+
+spec fn is_first_bad_pair<Item: Key>(
+  items: [Item],
+  allowed: [Pair<Item>],
+  terms: Terms<Item>,
+  index: Size,
+) -> Bool {
   are_distinct(items)
-    and (every pair in allowed { is_safe(pair.weight, items.size) })
+    and are_terms_for(items, terms)
+    and (every pair in allowed { is_safe(pair.weight, items.size, has_any(terms)) })
     and index < allowed.size
     and not joins_two_of(items, allowed[index])
     and every i in 0..index { joins_two_of(items, allowed[i]) }
@@ -90,18 +194,19 @@ spec fn joins_two_of<Item: Key>(items: [Item], pair: Pair<Item>) -> Bool {
   items.has(pair.first) and items.has(pair.second) and pair.first != pair.second
 }
 
-pub spec fn is_safe(weight: Int, item_count: Int) -> Bool {
-  max(weight, -weight) * (item_count + 1) < 1 << 60
+pub spec fn is_safe(number: Int, item_count: Int, has_terms: Bool) -> Bool {
+  max(number, -number) * (item_count + 1) < if has_terms { 1 << 56 } else { 1 << 60 }
 }
 
 // A vertex is an index into the items, and an edge's source is an index into the allowed pairs. An
-// edge's score is its weight plus the bonus.
-pub data Input { graph: Graph, pair_bonus: Int }
+// edge's score is its pair's gain, plus the bonus for a pair and one for each required end.
+pub data Input { graph: Graph, is_required: List<Bool>, pair_bonus: Int, required_bonus: Int }
 
 pub spec fn is_input_for<Item: Key>(
   items: [Item],
   allowed: [Pair<Item>],
   goal: Goal,
+  terms: Terms<Item>,
   input: Input,
 ) -> Bool {
   input.graph.vertex_count == items.size
@@ -158,31 +263,54 @@ spec fn has_ends_of<Item: Key>(items: [Item], pair: Pair<Item>, edge: Edge) -> B
       or (items[edge.low] == pair.second and items[edge.high] == pair.first))
 }
 
-pub fn read_input<Item: Key + Copy>(items: [Item], allowed: [Pair<Item>], goal: Goal) -> Input
-    fails Refusal {
-  claim succeeds == is_acceptable(items, allowed)
-  claim if fails refusal { is_first_fault(items, allowed, refusal) }
-  claim if succeeds { is_input_for(items, allowed, goal, result) }
+pub fn read_input<Item: Key + Copy>(
+  items: [Item],
+  allowed: [Pair<Item>],
+  goal: Goal,
+  terms: Terms<Item>,
+) -> Input fails Refusal | TermsRefusal {
+  claim succeeds == is_acceptable(items, allowed, terms)
+  claim if fails failure {
+    match failure {
+      Refusal(refusal) => is_first_fault(items, allowed, terms, refusal)
+      TermsRefusal(refusal) => is_first_terms_fault(items, terms, refusal)
+    }
+  }
+
+  claim if succeeds { is_input_for(items, allowed, goal, terms, result) }
 
   vertex_of = number_items(items)
-  pair_bonus = bonus_for(allowed, goal, items.size)
+  has_terms = not terms.required.is_empty() or not terms.costs.is_empty()
+  limit = if has_terms { limit_with_terms(items.size) } else { weight_limit(items.size) }
+  is_required = mark_required(vertex_of, items.size, terms.required)
+  costs = read_costs(vertex_of, items.size, terms.costs, limit)
+  largest = largest_gain(allowed, terms.costs, limit)
+  pair_bonus = if goal == :most_pairs { items.size * largest + 1 } else { 0 }
+
+  // This only has to outweigh the gains, and not the bonus for a pair. If one more required item
+  // can be paired, it can be without losing a pair.
+  required_bonus = 2 * (items.size + 1) * largest + 1
+  prizes = List.filled_by(
+    items.size,
+    vertex => (costs[vertex] else 0) + if is_required[vertex] { required_bonus } else { 0 },
+  )
+
   var edges = List<Edge>()
   for source, pair in allowed {
     invariant every i in 0..source { joins_two_of(items, allowed[i]) }
-    invariant are_edges_for(items, allowed[..source], pair_bonus, edges)
 
-    a = vertex_of.get(pair.first) else fail :unknown_item(source)
-    b = vertex_of.get(pair.second) else fail :unknown_item(source)
-    if a == b { fail :paired_with_itself(source) }
+    a = vertex_of.get(pair.first) else fail Refusal.unknown_item(source)
+    b = vertex_of.get(pair.second) else fail Refusal.unknown_item(source)
+    if a == b { fail Refusal.paired_with_itself(source) }
 
     // A pair that adds nothing to the score is never needed, and any certificate covers it.
-    score = pair.weight + pair_bonus
+    score = pair.weight + pair_bonus + prizes[a] + prizes[b]
     if score > 0 {
       edges.push(Edge { low: min(a, b), high: max(a, b), score, source })
     }
   }
 
-  Input { graph: Graph.new(items.size, edges), pair_bonus }
+  Input { graph: Graph.new(items.size, edges), is_required, pair_bonus, required_bonus }
 }
 
 fn number_items<Item: Key + Copy>(items: [Item]) -> Map<Item, Size> fails Refusal {
@@ -207,30 +335,45 @@ spec fn is_numbering<Item: Key>(vertex_of: Map<Item, Size>, items: [Item]) -> Bo
     and every item, vertex in vertex_of { vertex < items.size and items[vertex] == item }
 }
 
-fn bonus_for<Item: Key>(allowed: [Pair<Item>], goal: Goal, item_count: Size) -> Int fails Refusal {
-  claim succeeds == every pair in allowed { is_safe(pair.weight, item_count) }
-  claim if fails refusal {
-    refusal is :weight_out_of_range(index, most)
-      and is_first_unsafe(allowed, item_count, index, most)
+fn mark_required<Item: Key>(vertex_of: Map<Item, Size>, count: Size, required: [Item]) -> List<Bool>
+    fails TermsRefusal {
+  var is_required = List.filled(count, false)
+  for index, item in required {
+    vertex = vertex_of.get(item) else fail :unknown_required_item(index)
+    is_required[vertex] = true
   }
 
-  claim if succeeds { is_bonus_for(allowed, goal, item_count, result) }
-  claim if succeeds {
-    0 <= result <= max_score and every pair in allowed { pair.weight + result <= max_score }
+  is_required
+}
+
+// Returns each vertex's cost, if it has one.
+fn read_costs<Item: Key>(
+  vertex_of: Map<Item, Size>,
+  count: Size,
+  costs: [Cost<Item>],
+  limit: Int,
+) -> List<Int?> fails TermsRefusal {
+  var amounts = List<Int?>.filled(count, none)
+  for index, cost in costs {
+    vertex = vertex_of.get(cost.item) else fail :cost_for_unknown_item(index)
+    if amounts[vertex] is not none { fail :repeated_cost(index) }
+    if not -limit <= cost.amount <= limit { fail :cost_out_of_range(index, limit) }
+    amounts[vertex] = cost.amount
   }
 
-  limit = weight_limit(item_count)
-  var largest = 0
+  amounts
+}
+
+// Ignoring their signs, no pair's gain is larger than this.
+fn largest_gain<Item: Key>(allowed: [Pair<Item>], costs: [Cost<Item>], limit: Int) -> Int
+    fails Refusal {
+  var weight = 0, amount = 0
   for index, pair in allowed {
-    invariant 0 <= largest <= limit
-      and every i in 0..index { -largest <= allowed[i].weight <= largest }
-
     if not -limit <= pair.weight <= limit { fail :weight_out_of_range(index, limit) }
-    largest = max(largest, pair.weight.abs())
+    weight = max(weight, pair.weight.abs())
   }
 
-  match goal {
-    :most_weight => 0
-    :most_pairs => item_count * largest + 1
-  }
+  for cost in costs { amount = max(amount, cost.amount.abs()) }
+
+  weight + 2 * amount
 }

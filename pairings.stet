@@ -18,6 +18,7 @@ import ./proofs/duality { value_around }
 import ./reasons
 import ./solver/graph { Edge }
 import ./solver/search { Optimum }
+import ./solver/shortage
 
 pub type Pair<Item> = words.Pair<Item>
 pub type Goal = words.Goal
@@ -27,6 +28,7 @@ pub type Certificate<Item> = layout.Certificate<Item>
 pub type ItemValue<Item> = layout.ItemValue<Item>
 pub type OddSet = layout.OddSet
 pub type Refusal = input.Refusal
+pub type TermsRefusal = input.TermsRefusal
 pub type Rejection = checker.Rejection
 pub type TermsRejection = checker.TermsRejection
 pub type Reason<Item> = reasons.Reason<Item>
@@ -41,6 +43,25 @@ pub data Solution<Item> {
   certificate: Certificate<Item>,
 }
 
+// A Solution, and the total of its unpaired items' costs. Its net is its weight minus that.
+pub data NetSolution<Item> {
+  pairs: List<Pair<Item>>,
+  unpaired: List<Item>,
+  total_weight: Int,
+  total_cost: Int,
+  certificate: Certificate<Item>,
+}
+
+// No pairing pairs every required item. `verify_reason` accepts the reason.
+pub data Impossible<Item> { reason: Reason<Item> }
+
+Impossible<Item: Shown> is Shown {
+  fn text(self) -> Text {
+    "the required items can't all be paired, since each of the groups {@reason.groups} "
+      + "needs one of the shared partners {@reason.shared_partners}"
+  }
+}
+
 // Returns a best pairing, in at worst cubic time. If two items are allowed more than once, the
 // heaviest of those pairs counts. The choice among equally good pairings is repeatable. It depends
 // on the order of `items`, but not on the order of `allowed`.
@@ -49,8 +70,11 @@ pub fn solve<Item: Key + Copy>(
   allowed: [Pair<Item>],
   goal: Goal = :most_weight,
 ) -> Solution<Item> fails Refusal uses nothing {
-  claim succeeds == input.is_acceptable(items, allowed)
-  claim if fails refusal { input.is_first_fault(items, allowed, refusal) }
+  claim succeeds == input.is_acceptable(items, allowed, Terms<Item> {})
+  claim if fails refusal {
+    input.is_first_fault(items, allowed, Terms<Item> {}, refusal)
+  }
+
   claim never panics
   claim terminates
 
@@ -84,30 +108,53 @@ pub fn solve<Item: Key + Copy>(
   // This call protects the types of item that the proofs aren't checked for.
   claim if succeeds { verify returned _ }
 
-  problem = input.read_input(items, allowed, goal)
-  optimum = search.find_optimum(problem.graph)
-  spec found = optimum
-  pairs = optimum.matched.map(index => allowed[index])
-  certificate = Certificate<Item> {
-    items: optimum.duals.map(((vertex, value)) => ItemValue<Item> { item: items[vertex], value }),
-    odd_sets: optimum.odd_sets,
-    pair_bonus: problem.pair_bonus,
+  terms = Terms<Item> {}
+  problem = input.read_input(items, allowed, goal, terms) catch input.TermsRefusal(_) {
+    panic("there are no terms to refuse")
   }
 
-  proof answer_meets_conditions(items, allowed, goal, problem, found, pairs, certificate)
-  proof weights_fit(items, allowed, pairs)
+  NetSolution { pairs, unpaired, total_weight, total_cost: _, certificate } =
+    solve_input(items, allowed, terms, problem)
 
   // This is proved to pass. It stays as a second line of defense, since it's cheap.
   verify(allowed, goal, pairs, certificate) catch rejection {
     panic("the solver has a bug: {rejection}")
   }
 
-  Solution {
-    pairs,
-    unpaired: unpaired_of(items, pairs),
-    total_weight: pairs.sum(pair => pair.weight),
-    certificate,
+  Solution { pairs, unpaired, total_weight, certificate }
+}
+
+// Like `solve`, but the terms say who may be left out. If the input is good and no pairing pairs
+// every required item, it fails with `Impossible`. The order within the terms makes no difference.
+pub fn solve_with<Item: Key + Copy + Owned>(
+  items: [Item],
+  allowed: [Pair<Item>],
+  goal: Goal,
+  terms: Terms<Item>,
+) -> NetSolution<Item> fails Refusal | TermsRefusal | Impossible<Item> uses nothing {
+  problem = input.read_input(items, allowed, goal, terms)
+  solution = solve_input(items, allowed, terms, problem)
+  required = Set.of(terms.required)
+  missed = solution.unpaired.count(item => required.has(item))
+  if missed > 0 {
+    found = shortage.find_reason(problem.graph, problem.is_required, missed)
+    reason = Reason<Item> {
+      groups: found.groups.map(group => group.map(vertex => items[vertex])),
+      shared_partners: found.shared_partners.map(vertex => items[vertex]),
+    }
+
+    verify_reason(allowed, terms.required, reason) catch rejection {
+      panic("the solver has a bug: {rejection}")
+    }
+
+    fail Impossible { reason }
   }
+
+  verify_with(allowed, goal, terms, solution.pairs, solution.certificate) catch rejection {
+    panic("the solver has a bug: {rejection}")
+  }
+
+  solution
 }
 
 // Succeeds only if `pairs` is a best pairing for the goal. It shares no code with the solver, and
@@ -174,14 +221,53 @@ pub fn verify_reason<Item: Key + Copy>(
 // With this many items, `solve` accepts weights from minus this number up to it.
 pub fn weight_limit(item_count: Size) -> Int {
   claim every weight: Int {
-    (-result <= weight <= result) == input.is_safe(weight, item_count)
+    (-result <= weight <= result) == input.is_safe(weight, item_count, false)
   }
 
   input.weight_limit(item_count)
 }
 
-fn unpaired_of<Item: Key + Copy>(items: [Item], pairs: [Pair<Item>]) -> List<Item> {
-  claim result == items.filter(item => not is_paired(pairs, item))
+// The same for both weights and costs, when `solve_with` is given any required items or costs.
+pub fn limit_with_terms(item_count: Size) -> Int {
+  claim every number: Int {
+    (-result <= number <= result) == input.is_safe(number, item_count, true)
+  }
+
+  input.limit_with_terms(item_count)
+}
+
+// Finds the pairing that scores the most. It leaves out a required item only if every pairing does.
+fn solve_input<Item: Key + Copy>(
+  items: [Item],
+  allowed: [Pair<Item>],
+  terms: Terms<Item>,
+  problem: Input,
+) -> NetSolution<Item> {
+  optimum = search.find_optimum(problem.graph)
+  pairs = optimum.matched.map(index => allowed[index])
+
+  // The certificate's scores don't have the bonus for a required item, so it comes off the value.
+  certificate = Certificate<Item> {
+    items: optimum.duals.map(((vertex, dual)) => ItemValue<Item> {
+      item: items[vertex],
+      value: if problem.is_required[vertex] { dual - 2 * problem.required_bonus } else { dual },
+    }),
+    odd_sets: optimum.odd_sets,
+    pair_bonus: problem.pair_bonus,
+  }
+
+  paired = items_in(pairs)
+  NetSolution {
+    pairs,
+    unpaired: items.filter(item => not paired.has(item)),
+    total_weight: pairs.sum(pair => pair.weight),
+    total_cost: terms.costs.sum(cost => if paired.has(cost.item) { 0 } else { cost.amount }),
+    certificate,
+  }
+}
+
+fn items_in<Item: Key + Copy>(pairs: [Pair<Item>]) -> Set<Item> {
+  claim every item: Item { result.has(item) == is_paired(pairs, item) }
 
   var paired = Set<Item>()
   for done, pair in pairs {
@@ -191,5 +277,5 @@ fn unpaired_of<Item: Key + Copy>(items: [Item], pairs: [Pair<Item>]) -> List<Ite
     paired.add(pair.second)
   }
 
-  items.filter(item => not paired.has(item))
+  paired
 }

@@ -98,3 +98,77 @@ test "a refused weight is reported with its limit" {
   refusal = Refusal.weight_out_of_range(3, 99)
   expect "{refusal}" == "allowed pair 3 risks overflow, since its weight isn't between -99 and 99"
 }
+
+fn cost(item: Int, amount: Int) -> Cost<Int> { Cost { item, amount } }
+
+test "a required item is paired even at a loss, and naming it twice counts once" {
+  solution = solve_with([0, 1, 2, 3], path(), :most_weight, Terms { required: each([0], [0, 0]) })
+  expect solution.pairs == [pair(0, 1, 2), pair(2, 3, 2)] and solution.total_weight == 4
+}
+
+test "an unpaired item's cost is paid, and a required item may have one" {
+  terms = Terms<Int> { required: [0], costs: [cost(0, -50), cost(2, 1), cost(3, -4)] }
+  solution = solve_with([0, 1, 2, 3], path(), :most_weight, terms)
+  expect solution.unpaired == [2, 3] and solution.total_weight == 2 and solution.total_cost == -3
+}
+
+test "an impossible demand fails with its reason" {
+  _ = solve_with([0, 1, 2], path()[..2], each(Goal.all), Terms {
+    required: [2, 0],
+  }) catch Impossible(failure) {
+    expect failure.reason == Reason<Int> { groups: [[0], [2]], shared_partners: [1] }
+    expect "{failure}"
+      == "the required items can't all be paired, since each of the groups [[0], [2]] "
+        + "needs one of the shared partners [1]"
+    return
+  }
+
+  expect false
+}
+
+// A good cost, one that's too large, and one for an unknown item.
+fn second_cost(item: Int) -> Terms<Int> {
+  Terms { costs: [cost(0, 1), cost(item, limit_with_terms(2) + 1), cost(9, 1)] }
+}
+
+test "a refusal names a repeated item, a required item, a cost, a weight and a pair, in that order" {
+  (goal, limit) = (each(Goal.all), limit_with_terms(2))
+  faults = [pair(1, 1, 1), pair(0, 1, limit + 1)]
+  all_bad = Terms<Int> { required: [0, 8, 9], costs: [cost(9, 1)] }
+  expect solve_with([0, 0], faults, goal, all_bad) fails Refusal.repeated_item(1)
+  expect solve_with([0, 1], faults, goal, all_bad) fails TermsRefusal.unknown_required_item(1)
+
+  expect solve_with([0, 1], faults, goal, second_cost(9)) fails TermsRefusal.cost_for_unknown_item(
+    1
+  )
+  expect solve_with([0, 1], faults, goal, second_cost(0)) fails TermsRefusal.repeated_cost(1)
+  expect solve_with([0, 1], faults, goal, second_cost(1)) fails TermsRefusal.cost_out_of_range(
+    1,
+    limit,
+  )
+
+  // These terms can't be met, but bad input comes first.
+  good = Terms<Int> { required: [0] }
+  expect solve_with([0, 1], faults, goal, good) fails Refusal.weight_out_of_range(1, limit)
+  expect solve_with([0, 1], faults[..1], goal, good) fails Refusal.paired_with_itself(0)
+}
+
+test "the limit is lower only when there are terms" {
+  expect limit_with_terms(3) == (1 << 54) - 1 and limit_with_terms(1_000_000) >= 10_000_000_000
+  (goal, allowed) = (each(Goal.all), [pair(0, 1, weight_limit(2))])
+  expect solve_with([0, 1], allowed, goal, Terms {}).pairs == allowed
+
+  terms = each(Terms<Int> { required: [0] }, Terms<Int> { costs: [cost(0, 0)] })
+  expect solve_with([0, 1], allowed, goal, terms) fails Refusal.weight_out_of_range(
+    0,
+    limit_with_terms(2),
+  )
+}
+
+test "the most extreme costs are refused without overflow" {
+  terms = Terms<Int> { costs: [cost(0, each(Int.min_value(), Int.max_value()))] }
+  expect solve_with([0], [], :most_pairs, terms) fails TermsRefusal.cost_out_of_range(
+    0,
+    limit_with_terms(1),
+  )
+}

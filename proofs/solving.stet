@@ -26,7 +26,8 @@ proof fn answer_meets_conditions<Item: Key>(
   pairs: [Pair<Item>],
   certificate: Certificate<Item>,
 ) {
-  require input.is_acceptable(items, allowed), input.is_input_for(items, allowed, goal, problem)
+  require input.is_acceptable(items, allowed, Terms<Item> {}),
+    input.is_input_for(items, allowed, goal, Terms<Item> {}, problem)
   require search.is_optimum_of(problem.graph, optimum),
     is_answer(items, allowed, optimum, pairs, certificate)
   require certificate.pair_bonus == problem.pair_bonus
@@ -78,7 +79,9 @@ proof fn pair_has_enough<Item: Key>(
 proof fn weights_fit<Item: Key>(items: [Item], allowed: [Pair<Item>], pairs: [Pair<Item>]) {
   spec limit = ((1 << 60) - 1) / (items.size + 1)
 
-  require input.is_acceptable(items, allowed), is_pairing(allowed, pairs), pairs.size <= items.size
+  require input.is_acceptable(items, allowed, Terms<Item> {}),
+    is_pairing(allowed, pairs),
+    pairs.size <= items.size
 
   claim every n in 0..=pairs.size { -(1 << 60) <= weight_of(pairs[..n]) <= 1 << 60 } by {
     sum_bounds(pairs[..n], pair => pair.weight, -limit, limit)
