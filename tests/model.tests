@@ -1,12 +1,18 @@
 // Compares the package with a model that tries every pairing. It sees only what a user would.
-import pairings { Goal, Pair }
+import pairings { Cost, Goal, Impossible, Pair, Reason, Terms }
 import random
 
 type Item = Int where 0 <= it < 8
 
 // How good a pairing is. A greater rank is better.
-fn rank(goal: Goal, pairs: [Pair<Int>]) -> (Int, Int) {
-  (if goal == :most_pairs { pairs.size } else { 0 }, pairs.sum(pair => pair.weight))
+fn rank(goal: Goal, pairs: [Pair<Int>], costs: [Cost<Int>] = []) -> (Int, Int) {
+  net = pairs.sum(pair => pair.weight) - paid(costs, pairs)
+  (if goal == :most_pairs { pairs.size } else { 0 }, net)
+}
+
+fn paid(costs: [Cost<Int>], pairs: [Pair<Int>]) -> Int {
+  used = ends(pairs)
+  costs.filter(cost => not used.has(cost.item)).sum(cost => cost.amount)
 }
 
 fn ends(pairs: [Pair<Int>]) -> List<Int> {
@@ -160,6 +166,205 @@ test "a certificate has every item, and its odd sets in order" (seed: u64, goal:
   for index, later in certificate.odd_sets {
     for set in certificate.odd_sets[..index] {
       expect set.end <= later.start or (set.start <= later.start and later.end <= set.end)
+    }
+  }
+}
+
+// The required items that a pairing leaves out, each once and in order.
+fn missed(required: [Int], pairs: [Pair<Int>]) -> List<Int> {
+  used = ends(pairs)
+  Set.of(required.filter(item => not used.has(item))).keys().sorted()
+}
+
+fn is_reason(allowed: [Pair<Int>], required: [Int], reason: Reason<Int>) -> Bool {
+  everyone = reason.groups.flat_map(group => group) + reason.shared_partners
+  reason.groups.all(group => group.size % 2 == 1 and group.all(item => required.has(item)))
+    and reason.groups.all(
+      group => partners_of(allowed, group).all(item => reason.shared_partners.has(item))
+    )
+    and Set.of(everyone).size == everyone.size
+    and reason.groups.size > reason.shared_partners.size
+}
+
+// The items outside a group that its members may go with.
+fn partners_of(allowed: [Pair<Int>], group: [Int]) -> List<Int> {
+  ends(allowed.filter(pair => group.has(pair.first) or group.has(pair.second)))
+    .filter(item => not group.has(item))
+}
+
+fn expect_best_with(count: Size, allowed: [Pair<Int>], goal: Goal, terms: Terms<Int>) {
+  all = every_pairing(allowed)
+  solution = pairings.solve_with(numbers(count), allowed, goal, terms) catch Impossible(failure) {
+    misses = all.map(pairs => missed(terms.required, pairs))
+    fewest = misses.map(items => items.size).min()
+    expect fewest != 0 and is_reason(allowed, terms.required, failure.reason)
+
+    // The reason has nobody in it that it doesn't need.
+    members = failure.reason.groups.flat_map(group => group)
+    expect Set.of(members)
+      == Set.of(misses.filter(items => items.size == fewest).flat_map(items => items))
+    expect Set.of(failure.reason.shared_partners) == Set.of(partners_of(allowed, members))
+    return
+  }
+
+  pairs = solution.pairs
+  expect pairs.all(pair => allowed.has(pair)) and missed(terms.required, pairs).is_empty()
+  expect (ends(pairs) + solution.unpaired).sorted() == numbers(count)
+  expect pairs.map(pair => min(pair.first, pair.second)).is_sorted()
+  expect solution.total_weight == pairs.sum(pair => pair.weight)
+  expect solution.total_cost == paid(terms.costs, pairs)
+
+  best = rank(goal, pairs, terms.costs)
+  for rival in all {
+    if not missed(terms.required, rival).is_empty() {
+      expect pairings.verify_with(
+        allowed, goal, terms, rival, solution.certificate,
+      ) fails :required_item_left_out(_)
+    } else if rank(goal, rival, terms.costs) == best {
+      expect pairings.verify_with(allowed, goal, terms, rival, solution.certificate) succeeds
+
+      // No pair can be dropped for nothing.
+      expect not (rival.size < pairs.size and rival.all(pair => pairs.has(pair)))
+    } else {
+      expect rank(goal, rival, terms.costs) < best
+      expect pairings.verify_with(
+        allowed, goal, terms, rival, solution.certificate,
+      ) fails :bound_not_reached
+    }
+  }
+}
+
+// Anything from none to all of the items are required, and about two thirds have a cost.
+fn random_terms(edit rng: random.Rng, count: Size, amounts: [Int]) -> Terms<Int> {
+  share = rng.below(5)
+  required = numbers(count).filter(_ => rng.below(4) < share)
+  costly = numbers(count).filter(_ => rng.below(3) > 0)
+  Terms {
+    required,
+    costs: costly.map(item => Cost<Int> { item, amount: amounts[rng.below(amounts.size)] }),
+  }
+}
+
+// Every pairing goes to the checker, and repeated pairs multiply the pairings.
+type FewRows = List<(Item, Item, i8)> where it.size <= 32
+
+test "with terms, it does as well as every pairing" (
+  rows: FewRows,
+  required: List<Item>,
+  amounts: [i8; 8],
+  goal: Goal,
+) {
+  costs = List.filled_by(8, item => Cost<Int> { item, amount: amounts[item] })
+  expect_best_with(8, allowed_of(rows), goal, Terms {
+    required: required.map(item => Int(item)),
+    costs,
+  })
+}
+
+test "it's right on every graph of five items, with any number of them required" {
+  (goal, required) = (each(Goal.all), numbers(each(1..=5)))
+  possible = numbers(25)
+    .filter(at => at / 5 < at % 5)
+    .map(at => Pair<Int> { first: at / 5, second: at % 5, weight: at % 4 - 2 })
+  for code in 0..1024 {
+    allowed = numbers(10).filter(at => (code >> at) % 2 == 1).map(at => possible[at])
+    expect_best_with(5, allowed, goal, Terms { required })
+  }
+}
+
+test "with terms, it's right on sparse graphs, where they often can't be met" (
+  seed: u64,
+  goal: Goal,
+) {
+  var rng = random.new(seed)
+  count = 6 + rng.below(7)
+  allowed = random_pairs(edit rng, count, [-2, 0, 1, 2]).filter(_ => rng.below(count) < 3)
+  expect_best_with(count, allowed, goal, random_terms(edit rng, count, [-2, 0, 1, 3]))
+}
+
+test "it's exact with weights and costs at their limit" (seed: u64, goal: Goal) {
+  var rng = random.new(seed)
+  count = 2 + rng.below(7)
+  limit = pairings.limit_with_terms(count)
+  extremes = [limit, limit - 1, 1, 1 - limit, -limit]
+  allowed = random_pairs(edit rng, count, extremes)
+  expect_best_with(count, allowed, goal, random_terms(edit rng, count, extremes))
+}
+
+test "one required item can overturn every pair of a long path" {
+  (goal, count) = (each(Goal.all), each(100, 101))
+  limit = pairings.limit_with_terms(count)
+  path = List.filled_by(count - 1, first => Pair<Int> {
+    first,
+    second: first + 1,
+    weight: if first % 2 == 0 { -limit } else { limit },
+  })
+
+  costs = [Cost<Int> { item: 0, amount: -limit }, Cost<Int> { item: count - 1, amount: limit }]
+  solution =
+    pairings.solve_with(numbers(count), path, goal, Terms { required: numbers(100), costs })
+  expect solution.pairs == path.filter(pair => pair.weight < 0)
+}
+
+test "with no terms, or only costs of 0, the answer is the one that solve gives" (
+  seed: u64,
+  goal: Goal,
+) {
+  var rng = random.new(seed)
+  allowed = random_pairs(edit rng, 25, [0, 7, 8, 8, 9]).filter(_ => rng.below(4) == 0)
+  plain = pairings.solve(numbers(25), allowed, goal)
+  for costs in [[], numbers(25).map(item => Cost<Int> { item, amount: 0 })] {
+    solution = pairings.solve_with(numbers(25), allowed, goal, Terms { costs })
+    expect solution.pairs == plain.pairs and solution.certificate == plain.certificate
+  }
+}
+
+type Outcome = paired(List<Pair<Int>>) | impossible(Reason<Int>)
+
+fn outcome(count: Size, allowed: [Pair<Int>], goal: Goal, terms: Terms<Int>) -> Outcome {
+  solution = pairings.solve_with(numbers(count), allowed, goal, terms) catch Impossible(failure) {
+    return :impossible(failure.reason)
+  }
+
+  :paired(solution.pairs)
+}
+
+test "the pairs and the reason ignore the order of the terms and the allowed pairs" (
+  seed: u64,
+  goal: Goal,
+) {
+  var rng = random.new(seed)
+  var allowed = random_pairs(edit rng, 40, [1, 2]).filter(_ => rng.below(8) == 0)
+  var terms = random_terms(edit rng, 40, [-1, 0, 1])
+  expected = outcome(40, allowed, goal, terms)
+
+  terms.required = terms.required + terms.required.first_items(3)
+  rng.shuffle(edit terms.required)
+  rng.shuffle(edit terms.costs)
+  rng.shuffle(edit allowed)
+  expect outcome(40, allowed, goal, terms) == expected
+}
+
+test "a made-up reason is accepted only if it meets the conditions, and is then true" (seed: u64) {
+  var rng = random.new(seed)
+  allowed = random_pairs(edit rng, 6, [1]).filter(_ => rng.below(3) == 0)
+  required = numbers(6).filter(_ => rng.below(6) > 0)
+  is_possible = every_pairing(allowed).any(pairs => missed(required, pairs).is_empty())
+  for _ in 0..100 {
+    groups = List.filled_by(
+      rng.below(4),
+      _ => List.filled_by([0, 1, 1, 1, 2, 3, 3][rng.below(7)], _ => rng.below(6)),
+    )
+    reason = Reason<Int> {
+      groups,
+      shared_partners: List.filled_by(rng.below(3), _ => rng.below(6)),
+    }
+
+    if is_reason(allowed, required, reason) {
+      expect pairings.verify_reason(allowed, required, reason) succeeds
+      expect not is_possible
+    } else {
+      expect pairings.verify_reason(allowed, required, reason) fails _
     }
   }
 }
