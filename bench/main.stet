@@ -1,9 +1,12 @@
-// Times one large input. Its arguments are a shape, a number of items and a spread of weights.
+// Times one large input. Its arguments are a shape, a number of items, a spread of weights and
+// perhaps a demand.
 import pairings { Goal }
+import ./demands { Demand }
 import ./shapes { Shape }
 
 fn main() -> u8 {
-  [name, count_text, spread_text] = Env.args() else return usage()
+  args = Env.args()
+  [name, count_text, spread_text, ..] = args else return usage()
   shape = Shape.from_name(name.utf8_lossy()) else return usage()
   count = count_text.to_int() else return usage()
   spread = spread_text.to_int() else return usage()
@@ -13,6 +16,13 @@ fn main() -> u8 {
   allowed = shapes.allowed_pairs(shape, count, spread)
   for goal in Goal.all {
     start = Clock.monotonic()
+    if args.get(3) is some(word) {
+      demand = Demand.from_name(word.utf8_lossy()) else return usage()
+      outcome = demands.solve_under(demand, count, allowed, goal, spread)
+      Console.print("{goal}: {outcome} in {Clock.monotonic() - start}")
+      continue
+    }
+
     solution = pairings.solve(items, allowed, goal)
     solved = Clock.monotonic()
     pairings.verify(allowed, goal, solution.pairs, solution.certificate)
@@ -25,6 +35,8 @@ fn main() -> u8 {
 }
 
 fn usage() -> u8 {
-  Log.line("usage: bench SHAPE ITEMS SPREAD, where SHAPE is one of {Shape.all}")
+  Log.line(
+    "usage: bench SHAPE ITEMS SPREAD [DEMAND], where SHAPE is one of {Shape.all} and DEMAND of {Demand.all}"
+  )
   2
 }

@@ -1,5 +1,6 @@
-// Checks how the work of `solve` and `verify` grows with their input. `stet eval --cost` counts all
-// the work that a call does, and gives the same count on any machine, however busy it is.
+// Checks how the work of `solve`, `solve_with` and `verify` grows with their input.
+// `stet eval --cost` counts all the work that a call does, and gives the same count on any machine,
+// however busy it is.
 import exec { any_argument }
 import json
 import pairings { Goal }
@@ -22,6 +23,10 @@ fn main() -> u8 {
         if not grows_slowly("bench/shapes.stet", line) { is_ok = false }
       }
     }
+
+    // This solves with required items and costs, and then searches again for a reason.
+    line = "solve_shape(:{shape}, :impossible, each({counts}))"
+    if not grows_slowly("bench/demands.stet", line) { is_ok = false }
   }
 
   for nesting in Nesting.all {
