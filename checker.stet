@@ -185,9 +185,11 @@ fn Prices.new<Item: Key + Copy>(costs: [Cost<Item>]) -> Prices<Item> fails Terms
   Prices { amounts, costs: proof_only(costs) }
 }
 
-fn Prices.gain(self, pair: Pair<Item>) -> i128 {
+// Most calls have no costs, and this keeps them from paying for the lookups.
+inline fn Prices.gain(self, pair: Pair<Item>) -> i128 {
   claim result == gain_of(@costs, pair)
 
+  if @amounts.is_empty() { return pair.weight }
   i128(pair.weight) + (@amounts.get(pair.first) else 0) + (@amounts.get(pair.second) else 0)
 }
 
