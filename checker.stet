@@ -8,8 +8,9 @@ import ./conditions {
   lists_no_item_twice, meets_conditions, reaches_bound, value_of_sets_with,
 }
 import ./pairs {
-  Cost, Goal, Pair, Terms, cost_of, gain_of, has_item, has_no_repeated_cost, is_best, is_better,
-  is_paired, is_pairing, is_repeated_cost, is_same_pair, pairs_all, uses_no_item_twice,
+  Cost, Goal, Pair, Terms, cost_of, cost_paid, gain_of, has_item, has_no_repeated_cost, is_best,
+  is_better, is_paired, is_pairing, is_repeated_cost, is_same_pair, pairs_all, uses_no_item_twice,
+  weight_of,
 }
 import ./proofs/duality {
   Link, are_apart, are_valid, bound_of, bound_of_sets, half_fit_inside, is_covered,
@@ -179,6 +180,12 @@ fn Prices.new<Item: Key + Copy>(costs: [Cost<Item>]) -> Prices<Item> fails Terms
 
   var amounts = Map<Item, Int>()
   for index, cost in costs {
+    invariant every i in 0..index { not is_repeated_cost(costs, i) }
+    invariant every item: Item {
+      amounts.has(item) == (any i in 0..index { costs[i].item == item })
+        and (amounts.get(item) else 0) == cost_of(costs[..index], item)
+    }
+
     if amounts.put(cost.item, cost.amount) is not none { fail :repeated_cost(index) }
   }
 

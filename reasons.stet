@@ -1,6 +1,8 @@
 // A reason why the required items can't all be paired, and its check. Like the checker, it imports
 // nothing from the solver, and trusts nothing about what it's given.
-import ./pairs { Pair, is_pairing, pairs_all }
+part proofs/reasons
+
+import ./pairs { Pair, is_paired, is_pairing, pairs_all, uses_no_item_twice }
 
 // A group has an odd number of members, so one of them needs a partner from outside. Only a shared
 // partner will do, and there are fewer of those than groups.
@@ -90,15 +92,26 @@ pub spec fn is_real_fault<Item: Key>(
   rejection: ReasonRejection,
 ) -> Bool {
   match rejection {
-    :even_group(group) => reason.groups.get(group) is some(members) and members.size % 2 == 0
-    :member_not_required(group, index) => reason.groups.get(group) is some(members)
-      and members.get(index) is some(item)
-      and not required.has(item)
+    :even_group(group) => is_even(reason.groups, group)
+    :member_not_required(group, index) => is_not_required(reason.groups, required, group, index)
     :repeated_member(group, index) => repeats_member(reason, group, index)
     :repeated_partner(index) => repeats_partner(reason, index)
     :pair_leaves_group(index) => index < allowed.size and leaves_group(reason, allowed[index])
     :too_few_groups => reason.groups.size <= reason.shared_partners.size
   }
+}
+
+spec fn is_even<Item: Key>(groups: [List<Item>], group: Size) -> Bool {
+  group < groups.size and groups[group].size % 2 == 0
+}
+
+spec fn is_not_required<Item: Key>(
+  groups: [List<Item>],
+  required: [Item],
+  group: Size,
+  index: Size,
+) -> Bool {
+  group < groups.size and index < groups[group].size and not required.has(groups[group][index])
 }
 
 // Succeeds only if no pairing pairs every required item.
@@ -114,6 +127,8 @@ pub fn verify<Item: Key + Copy>(allowed: [Pair<Item>], required: [Item], reason:
   group_of = index_by_member(reason)
   partners = partners_of(reason, group_of)
   for index, pair in allowed {
+    invariant every i in 0..index { not leaves_group(reason, allowed[i]) }
+
     (a, b) = (group_of.get(pair.first), group_of.get(pair.second))
     if a != b and not partners.has(pair.first) and not partners.has(pair.second) {
       fail :pair_leaves_group(index)
@@ -121,9 +136,23 @@ pub fn verify<Item: Key + Copy>(allowed: [Pair<Item>], required: [Item], reason:
   }
 
   if reason.groups.size <= reason.shared_partners.size { fail :too_few_groups }
+  prove every pairs: List<Pair<Item>> {
+    if is_pairing(allowed, pairs) { not pairs_all(pairs, required) }
+  } by {
+    reason_rules_out(allowed, required, reason, pairs)
+  }
 }
 
 fn check_groups<Item: Key + Copy>(groups: [List<Item>], required: [Item]) fails ReasonRejection {
+  claim succeeds == are_odd_and_required(groups, required)
+  claim if fails rejection {
+    match rejection {
+      :even_group(group) => is_even(groups, group)
+      :member_not_required(group, index) => is_not_required(groups, required, group, index)
+      else => false
+    }
+  }
+
   is_required = Set.of(required)
   for group, members in groups {
     if members.size % 2 == 0 { fail :even_group(group) }
@@ -136,9 +165,24 @@ fn check_groups<Item: Key + Copy>(groups: [List<Item>], required: [Item]) fails 
 // Returns the index of the one group that each member is in.
 fn index_by_member<Item: Key + Copy>(reason: Reason<Item>) -> Map<Item, Size>
     fails ReasonRejection {
+  claim succeeds == has_no_member_twice(reason, reason.groups.size)
+  claim if succeeds {
+    is_index_up_to(result, reason.groups, reason.groups.size, [])
+  }
+
+  claim if fails rejection {
+    rejection is :repeated_member(group, index) and repeats_member(reason, group, index)
+  }
+
   var group_of = Map<Item, Size>()
   for group, members in reason.groups {
+    invariant has_no_member_twice(reason, group)
+      and is_index_up_to(group_of, reason.groups, group, [])
+
     for index, item in members {
+      invariant every i in 0..index { not repeats_member(reason, group, i) }
+      invariant is_index_up_to(group_of, reason.groups, group, members[..index])
+
       if group_of.put(item, group) is not none { fail :repeated_member(group, index) }
     }
   }
@@ -148,8 +192,28 @@ fn index_by_member<Item: Key + Copy>(reason: Reason<Item>) -> Map<Item, Size>
 
 fn partners_of<Item: Key + Copy>(reason: Reason<Item>, group_of: Map<Item, Size>) -> Set<Item>
     fails ReasonRejection {
+  proved require is_index_up_to(group_of, reason.groups, reason.groups.size, [])
+  claim succeeds
+    == every index in 0..reason.shared_partners.size { not repeats_partner(reason, index) }
+  claim if succeeds {
+    every item: Item { result.has(item) == reason.shared_partners.has(item) }
+  }
+
+  claim if succeeds {
+    every item in reason.shared_partners { not group_of.has(item) }
+  }
+
+  claim if fails rejection {
+    rejection is :repeated_partner(index) and repeats_partner(reason, index)
+  }
+
   var partners = Set<Item>()
   for index, item in reason.shared_partners {
+    invariant every i in 0..index { not repeats_partner(reason, i) }
+    invariant every other: Item {
+      partners.has(other) == reason.shared_partners[..index].has(other)
+    }
+
     if group_of.has(item) or partners.has(item) { fail :repeated_partner(index) }
     partners.add(item)
   }

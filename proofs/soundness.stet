@@ -107,11 +107,28 @@ proof fn rival_is_no_better<Item: Key>(
   claim not is_better(goal, terms.costs, rival, pairs)
 
   pairing_is_bounded(allowed, terms, certificate, positions, rival)
+  gains_follow_net(terms.costs, pairs)
+  gains_follow_net(terms.costs, rival)
   if goal == :most_pairs and rival.size > pairs.size {
     gain_is_under_half_a_bonus(allowed, terms.costs, certificate, pairs)
     gain_is_under_half_a_bonus(allowed, terms.costs, certificate, rival)
 
     // The rival's extra bonus is more than the gains can differ by, so it would beat the bound.
     prove certificate.pair_bonus * rival.size >= certificate.pair_bonus * (pairs.size + 1)
+  }
+}
+
+// A pairing's gains add up to its net, plus a total that's the same for every pairing.
+proof fn gains_follow_net<Item: Key>(costs: [Cost<Item>], pairs: [Pair<Item>]) {
+  require uses_no_item_twice(pairs)
+  decreases pairs.size
+  claim pairs.sum(pair => gain_of(costs, pair))
+    == weight_of(pairs) - cost_paid(costs, pairs) + costs.sum(cost => cost.amount)
+
+  if pairs.last() is some(last) {
+    rest = pairs[..pairs.size - 1]
+    gains_follow_net(costs, rest)
+    prove cost_paid(costs, rest)
+      == cost_paid(costs, pairs) + cost_of(costs, last.first) + cost_of(costs, last.second)
   }
 }
