@@ -1,5 +1,5 @@
 // Checks a caller's items, pairs and terms, and turns them into the solver's graph.
-import ./pairs { Cost, Goal, Pair, Terms, is_repeated_cost }
+import ./pairs { Cost, Goal, Pair, Terms, cost_of, gain_of, has_no_repeated_cost, is_repeated_cost }
 import ./solver/graph { Edge, Graph, max_score }
 
 // Why an input was refused. Each index is into the list named there.
@@ -83,7 +83,7 @@ spec fn are_terms_for<Item: Key>(items: [Item], terms: Terms<Item>) -> Bool {
     and every index in 0..terms.costs.size { is_good_cost(items, terms.costs, index) }
 }
 
-spec fn is_good_cost<Item: Key>(items: [Item], costs: [Cost<Item>], index: Int) -> Bool {
+pub spec fn is_good_cost<Item: Key>(items: [Item], costs: [Cost<Item>], index: Int) -> Bool {
   cost = costs.get(index) else return false
   items.has(cost.item)
     and not is_repeated_cost(costs, index)
@@ -184,7 +184,7 @@ spec fn is_first_bad_pair<Item: Key>(
     and every i in 0..index { joins_two_of(items, allowed[i]) }
 }
 
-spec fn are_distinct<Item: Key>(items: [Item]) -> Bool {
+pub spec fn are_distinct<Item: Key>(items: [Item]) -> Bool {
   every i, item in items {
     every j in 0..i { items[j] != item }
   }
@@ -200,7 +200,13 @@ pub spec fn is_safe(number: Int, item_count: Int, has_terms: Bool) -> Bool {
 
 // A vertex is an index into the items, and an edge's source is an index into the allowed pairs. An
 // edge's score is its pair's gain, plus the bonus for a pair and one for each required end.
-pub data Input { graph: Graph, is_required: List<Bool>, pair_bonus: Int, required_bonus: Int }
+pub data Input {
+  graph: Graph,
+  is_required: List<Bool>,
+  pair_bonus: Int,
+  required_bonus: Int,
+  largest_gain: ProofOnly<Int>,
+}
 
 pub spec fn is_input_for<Item: Key>(
   items: [Item],
@@ -210,54 +216,73 @@ pub spec fn is_input_for<Item: Key>(
   input: Input,
 ) -> Bool {
   input.graph.vertex_count == items.size
-    and is_bonus_for(allowed, goal, items.size, input.pair_bonus)
-    and are_edges_for(items, allowed, input.pair_bonus, input.graph.edges)
+    and marks(input.is_required, items, terms.required)
+    and bounds_gains(allowed, terms.costs, input.largest_gain)
+    and input.pair_bonus
+      == (if goal == :most_pairs { items.size * input.largest_gain + 1 } else { 0 })
+    and input.required_bonus == 2 * (items.size + 1) * input.largest_gain + 1
+    and input.required_bonus <= 2 * max_score
+    and are_edges_for(items, allowed, scoring_of(terms, input), input.graph.edges)
 }
 
-spec fn is_bonus_for<Item: Key>(
-  allowed: [Pair<Item>],
-  goal: Goal,
-  item_count: Int,
-  bonus: Int,
-) -> Bool {
-  match goal {
-    :most_weight => bonus == 0
-    :most_pairs => every pair in allowed { max(pair.weight, -pair.weight) * item_count < bonus }
-  }
+spec fn marks<Item: Key>(is_marked: [Bool], items: [Item], marked: [Item]) -> Bool {
+  is_marked.size == items.size
+    and every vertex, item in items { is_marked[vertex] == marked.has(item) }
+}
+
+spec fn bounds_gains<Item: Key>(allowed: [Pair<Item>], costs: [Cost<Item>], largest: Int) -> Bool {
+  largest >= 0 and every pair in allowed { -largest <= gain_of(costs, pair) <= largest }
+}
+
+// How a pair's score is worked out.
+pub spec data Scoring<Item> { terms: Terms<Item>, pair_bonus: Int, required_bonus: Int }
+
+pub spec fn scoring_of<Item: Key>(terms: Terms<Item>, input: Input) -> Scoring<Item> {
+  Scoring { terms, pair_bonus: input.pair_bonus, required_bonus: input.required_bonus }
+}
+
+pub spec fn score_of<Item: Key>(scoring: Scoring<Item>, pair: Pair<Item>) -> Int {
+  gain_of(scoring.terms.costs, pair)
+    + scoring.pair_bonus
+    + bonus_of(scoring, pair.first)
+    + bonus_of(scoring, pair.second)
+}
+
+pub spec fn bonus_of<Item: Key>(scoring: Scoring<Item>, item: Item) -> Int {
+  if scoring.terms.required.has(item) { scoring.required_bonus } else { 0 }
 }
 
 spec fn are_edges_for<Item: Key>(
   items: [Item],
   allowed: [Pair<Item>],
-  bonus: Int,
+  scoring: Scoring<Item>,
   edges: [Edge],
 ) -> Bool {
   (every edge in edges {
-    allowed.get(edge.source) is some(pair) and is_edge_for(items, pair, bonus, edge)
-  }) and every pair in allowed { has_edge_for(items, pair, bonus, edges) }
+    allowed.get(edge.source) is some(pair)
+      and is_edge_for(items, pair, score_of(scoring, pair), edge)
+  }) and every pair in allowed { has_edge_for(items, pair, score_of(scoring, pair), edges) }
 }
 
 pub spec fn is_edge_for<Item: Key>(
   items: [Item],
   pair: Pair<Item>,
-  bonus: Int,
+  score: Int,
   edge: Edge,
 ) -> Bool {
-  has_ends_of(items, pair, edge) and edge.score == pair.weight + bonus
+  has_ends_of(items, pair, edge) and edge.score == score
 }
 
 pub spec fn has_edge_for<Item: Key>(
   items: [Item],
   pair: Pair<Item>,
-  bonus: Int,
+  score: Int,
   edges: [Edge],
 ) -> Bool {
-  pair.weight + bonus <= 0 or any edge in edges {
-    has_ends_of(items, pair, edge) and edge.score >= pair.weight + bonus
-  }
+  score <= 0 or any edge in edges { has_ends_of(items, pair, edge) and edge.score >= score }
 }
 
-spec fn has_ends_of<Item: Key>(items: [Item], pair: Pair<Item>, edge: Edge) -> Bool {
+pub spec fn has_ends_of<Item: Key>(items: [Item], pair: Pair<Item>, edge: Edge) -> Bool {
   edge.high < items.size
     and ((items[edge.low] == pair.first and items[edge.high] == pair.second)
       or (items[edge.low] == pair.second and items[edge.high] == pair.first))
@@ -280,11 +305,22 @@ pub fn read_input<Item: Key + Copy>(
   claim if succeeds { is_input_for(items, allowed, goal, terms, result) }
 
   vertex_of = number_items(items)
+  is_required = mark_required(items, vertex_of, terms.required)
+  costs = read_costs(items, vertex_of, terms.costs)
   has_terms = not terms.required.is_empty() or not terms.costs.is_empty()
-  limit = if has_terms { limit_with_terms(items.size) } else { weight_limit(items.size) }
-  is_required = mark_required(vertex_of, items.size, terms.required)
-  costs = read_costs(vertex_of, items.size, terms.costs, limit)
-  largest = largest_gain(allowed, terms.costs, limit)
+  weight = largest_weight(allowed, items.size, has_terms)
+  prove every index, cost in terms.costs {
+    is_good_cost(items, terms.costs, index) and is_safe(cost.amount, items.size, true)
+  }
+
+  amount = largest_cost(terms.costs, items.size)
+  prove every item: Item { -amount <= cost_of(terms.costs, item) <= amount } by {
+    cost_is_bounded(terms.costs, item, amount)
+  }
+
+  // No pair's gain is larger than this, ignoring its sign.
+  largest = weight + 2 * amount
+  prove (items.size + 1) * largest < if has_terms { 3 << 56 } else { 1 << 60 }
   pair_bonus = if goal == :most_pairs { items.size * largest + 1 } else { 0 }
 
   // This only has to outweigh the gains, and not the bonus for a pair. If one more required item
@@ -295,9 +331,15 @@ pub fn read_input<Item: Key + Copy>(
     vertex => (costs[vertex] else 0) + if is_required[vertex] { required_bonus } else { 0 },
   )
 
+  spec scoring = Scoring<Item> { terms, pair_bonus, required_bonus }
+  prove every vertex, item in items {
+    prizes[vertex] == cost_of(terms.costs, item) + bonus_of(scoring, item)
+  }
+
   var edges = List<Edge>()
   for source, pair in allowed {
     invariant every i in 0..source { joins_two_of(items, allowed[i]) }
+    invariant are_edges_for(items, allowed[..source], scoring, edges)
 
     a = vertex_of.get(pair.first) else fail Refusal.unknown_item(source)
     b = vertex_of.get(pair.second) else fail Refusal.unknown_item(source)
@@ -310,7 +352,13 @@ pub fn read_input<Item: Key + Copy>(
     }
   }
 
-  Input { graph: Graph.new(items.size, edges), is_required, pair_bonus, required_bonus }
+  Input {
+    graph: Graph.new(items.size, edges),
+    is_required,
+    pair_bonus,
+    required_bonus,
+    largest_gain: proof_only(largest),
+  }
 }
 
 fn number_items<Item: Key + Copy>(items: [Item]) -> Map<Item, Size> fails Refusal {
@@ -335,10 +383,24 @@ spec fn is_numbering<Item: Key>(vertex_of: Map<Item, Size>, items: [Item]) -> Bo
     and every item, vertex in vertex_of { vertex < items.size and items[vertex] == item }
 }
 
-fn mark_required<Item: Key>(vertex_of: Map<Item, Size>, count: Size, required: [Item]) -> List<Bool>
-    fails TermsRefusal {
-  var is_required = List.filled(count, false)
+fn mark_required<Item: Key>(
+  items: [Item],
+  vertex_of: Map<Item, Size>,
+  required: [Item],
+) -> List<Bool> fails TermsRefusal {
+  proved require is_numbering(vertex_of, items)
+  claim succeeds == every item in required { items.has(item) }
+  claim if succeeds { marks(result, items, required) }
+  claim if fails refusal {
+    refusal is :unknown_required_item(index)
+      and required.find_where(item => not items.has(item)) == index
+  }
+
+  var is_required = List.filled(items.size, false)
   for index, item in required {
+    invariant every i in 0..index { items.has(required[i]) }
+    invariant marks(is_required, items, required[..index])
+
     vertex = vertex_of.get(item) else fail :unknown_required_item(index)
     is_required[vertex] = true
   }
@@ -348,13 +410,21 @@ fn mark_required<Item: Key>(vertex_of: Map<Item, Size>, count: Size, required: [
 
 // Returns each vertex's cost, if it has one.
 fn read_costs<Item: Key>(
+  items: [Item],
   vertex_of: Map<Item, Size>,
-  count: Size,
   costs: [Cost<Item>],
-  limit: Int,
 ) -> List<Int?> fails TermsRefusal {
-  var amounts = List<Int?>.filled(count, none)
+  proved require is_numbering(vertex_of, items)
+  claim succeeds == every index in 0..costs.size { is_good_cost(items, costs, index) }
+  claim if succeeds { are_amounts_of(result, items, costs) }
+  claim if fails refusal { is_first_bad_cost(items, costs, refusal) }
+
+  limit = limit_with_terms(items.size)
+  var amounts = List<Int?>.filled(items.size, none)
   for index, cost in costs {
+    invariant every i in 0..index { is_good_cost(items, costs, i) }
+    invariant are_amounts_of(amounts, items, costs[..index])
+
     vertex = vertex_of.get(cost.item) else fail :cost_for_unknown_item(index)
     if amounts[vertex] is not none { fail :repeated_cost(index) }
     if not -limit <= cost.amount <= limit { fail :cost_out_of_range(index, limit) }
@@ -364,16 +434,73 @@ fn read_costs<Item: Key>(
   amounts
 }
 
-// Ignoring their signs, no pair's gain is larger than this.
-fn largest_gain<Item: Key>(allowed: [Pair<Item>], costs: [Cost<Item>], limit: Int) -> Int
+spec fn are_amounts_of<Item: Key>(amounts: [Int?], items: [Item], costs: [Cost<Item>]) -> Bool {
+  amounts.size == items.size and every vertex, item in items {
+    (amounts[vertex] else 0) == cost_of(costs, item)
+      and (amounts[vertex] is not none) == any cost in costs { cost.item == item }
+  }
+}
+
+// This ignores signs, and so does the next.
+fn largest_weight<Item: Key>(allowed: [Pair<Item>], item_count: Size, has_terms: Bool) -> Int
     fails Refusal {
-  var weight = 0, amount = 0
-  for index, pair in allowed {
-    if not -limit <= pair.weight <= limit { fail :weight_out_of_range(index, limit) }
-    weight = max(weight, pair.weight.abs())
+  claim succeeds == every pair in allowed { is_safe(pair.weight, item_count, has_terms) }
+  claim if fails refusal {
+    refusal is :weight_out_of_range(index, most)
+      and is_first_unsafe(allowed, item_count, has_terms, index)
+      and is_limit(most, item_count, has_terms)
   }
 
-  for cost in costs { amount = max(amount, cost.amount.abs()) }
+  claim if succeeds {
+    result >= 0
+      and is_safe(result, item_count, has_terms)
+      and every pair in allowed { -result <= pair.weight <= result }
+  }
 
-  weight + 2 * amount
+  limit = if has_terms { limit_with_terms(item_count) } else { weight_limit(item_count) }
+  var largest = 0
+  for index, pair in allowed {
+    invariant 0 <= largest <= limit
+      and every i in 0..index { -largest <= allowed[i].weight <= largest }
+
+    if not -limit <= pair.weight <= limit { fail :weight_out_of_range(index, limit) }
+    largest = max(largest, pair.weight.abs())
+  }
+
+  largest
+}
+
+fn largest_cost<Item: Key>(costs: [Cost<Item>], item_count: Size) -> Int {
+  proved require every cost in costs { is_safe(cost.amount, item_count, true) }
+  claim result >= 0 and is_safe(result, item_count, true) and (costs.size > 0 or result == 0)
+  claim every cost in costs { -result <= cost.amount <= result }
+
+  var largest = 0
+  for done, cost in costs {
+    invariant largest >= 0 and is_safe(largest, item_count, true) and (done > 0 or largest == 0)
+    invariant every i in 0..done { -largest <= costs[i].amount <= largest }
+
+    largest = max(largest, cost.amount.abs())
+  }
+
+  largest
+}
+
+proof fn cost_is_bounded<Item: Key>(costs: [Cost<Item>], item: Item, largest: Int) {
+  require has_no_repeated_cost(costs),
+    largest >= 0,
+    every cost in costs { -largest <= cost.amount <= largest }
+  decreases costs.size
+  claim -largest <= cost_of(costs, item) <= largest
+
+  if costs.last() is some(last) {
+    rest = costs[..costs.size - 1]
+    prove every index in 0..rest.size {
+      not is_repeated_cost(costs, index) and not is_repeated_cost(rest, index)
+    }
+
+    cost_is_bounded(rest, item, largest)
+    prove not is_repeated_cost(costs, rest.size)
+    if last.item == item { prove cost_of(rest, item) == 0 }
+  }
 }

@@ -9,14 +9,18 @@ part proofs/solving
 import ./certificate as layout
 import ./checker
 import ./conditions {
-  has_enough_for, is_right_bonus, lists_no_item_twice, meets_conditions, reaches_bound,
-  value_of_sets_with,
+  has_enough_for, has_no_negative_value, is_right_bonus, lists_no_item_twice, meets_conditions,
+  reaches_bound, value_of_sets_with,
 }
-import ./input { Input }
-import ./pairs as words { are_ordered_by, is_best, is_paired, is_pairing, weight_of }
+import ./input { Input, Scoring, bonus_of, score_of, scoring_of }
+import ./pairs as words {
+  are_ordered_by, cost_paid, gain_of, has_no_repeated_cost, is_best, is_paired, is_pairing,
+  pairs_all, uses_no_item_twice, weight_of,
+}
 import ./proofs/duality { value_around }
 import ./reasons
 import ./solver/graph { Edge }
+import ./solver/proofs/covering { Scale, cannot_cover, touches }
 import ./solver/search { Optimum }
 import ./solver/shortage
 
@@ -114,7 +118,7 @@ pub fn solve<Item: Key + Copy>(
   }
 
   NetSolution { pairs, unpaired, total_weight, total_cost: _, certificate } =
-    solve_input(items, allowed, terms, problem)
+    solve_input(items, allowed, goal, terms, problem)
 
   // This is proved to pass. It stays as a second line of defense, since it's cheap.
   verify(allowed, goal, pairs, certificate) catch rejection {
@@ -132,8 +136,35 @@ pub fn solve_with<Item: Key + Copy + Owned>(
   goal: Goal,
   terms: Terms<Item>,
 ) -> NetSolution<Item> fails Refusal | TermsRefusal | Impossible<Item> uses nothing {
+  claim succeeds
+    == (input.is_acceptable(items, allowed, terms)
+      and not reasons.is_impossible(allowed, terms.required))
+  claim if fails failure {
+    match failure {
+      input.Refusal(refusal) => input.is_first_fault(items, allowed, terms, refusal)
+      input.TermsRefusal(refusal) => input.is_first_terms_fault(items, terms, refusal)
+      Impossible(it) => input.is_acceptable(items, allowed, terms)
+        and reasons.is_impossible(allowed, terms.required)
+        and reasons.is_reason(allowed, terms.required, it.reason)
+    }
+  }
+
+  claim never panics
+  claim terminates
+
+  claim if succeeds { is_best(allowed, goal, terms, result.pairs) }
+  claim if succeeds {
+    meets_conditions(allowed, goal, terms, result.pairs, result.certificate)
+  }
+
+  claim if succeeds { is_faithful(items, allowed, goal, terms, result) }
+
+  // These calls protect the types of item that the proofs aren't checked for.
+  claim if succeeds { verify_with returned _ }
+  claim if fails Impossible(_) { verify_reason returned _ }
+
   problem = input.read_input(items, allowed, goal, terms)
-  solution = solve_input(items, allowed, terms, problem)
+  solution = solve_input(items, allowed, goal, terms, problem)
   required = Set.of(terms.required)
   missed = solution.unpaired.count(item => required.has(item))
   if missed > 0 {
@@ -143,6 +174,7 @@ pub fn solve_with<Item: Key + Copy + Owned>(
       shared_partners: found.shared_partners.map(vertex => items[vertex]),
     }
 
+    proof reason_carries_over(items, allowed, goal, terms, problem, found, reason)
     verify_reason(allowed, terms.required, reason) catch rejection {
       panic("the solver has a bug: {rejection}")
     }
@@ -155,6 +187,31 @@ pub fn solve_with<Item: Key + Copy + Owned>(
   }
 
   solution
+}
+
+// What an answer promises, besides being the best.
+pub spec fn is_faithful<Item: Key>(
+  items: [Item],
+  allowed: [Pair<Item>],
+  goal: Goal,
+  terms: Terms<Item>,
+  solution: NetSolution<Item>,
+) -> Bool {
+  pairs = solution.pairs
+  (every pair in pairs {
+    allowed.has(pair)
+      and (goal == :most_pairs
+        or gain_of(terms.costs, pair) > 0
+        or terms.required.has(pair.first)
+        or terms.required.has(pair.second))
+  })
+    and are_ordered_by(items, pairs)
+    and solution.unpaired == items.filter(item => not is_paired(pairs, item))
+    and solution.total_weight == weight_of(pairs)
+    and solution.total_cost == cost_paid(terms.costs, pairs)
+    and every item: Item {
+      items.has(item) == any entry in solution.certificate.items { entry.item == item }
+    }
 }
 
 // Succeeds only if `pairs` is a best pairing for the goal. It shares no code with the solver, and
@@ -240,10 +297,21 @@ pub fn limit_with_terms(item_count: Size) -> Int {
 fn solve_input<Item: Key + Copy>(
   items: [Item],
   allowed: [Pair<Item>],
+  goal: Goal,
   terms: Terms<Item>,
   problem: Input,
 ) -> NetSolution<Item> {
+  proved require input.is_acceptable(items, allowed, terms),
+    input.is_input_for(items, allowed, goal, terms, problem)
+  claim is_faithful(items, allowed, goal, terms, result)
+  claim if pairs_all(result.pairs, terms.required) {
+    meets_conditions(allowed, goal, terms, result.pairs, result.certificate)
+  } else {
+    cannot_cover(problem.graph, problem.is_required)
+  }
+
   optimum = search.find_optimum(problem.graph)
+  spec found = optimum
   pairs = optimum.matched.map(index => allowed[index])
 
   // The certificate's scores don't have the bonus for a required item, so it comes off the value.
@@ -256,6 +324,17 @@ fn solve_input<Item: Key + Copy>(
     pair_bonus: problem.pair_bonus,
   }
 
+  proof answer_is_pairing(items, allowed, goal, terms, problem, found, pairs)
+  proof {
+    if pairs_all(pairs, terms.required) {
+      answer_meets_conditions(items, allowed, goal, terms, problem, found, pairs, certificate)
+    } else {
+      nothing_covers(items, allowed, goal, terms, problem, found, pairs)
+    }
+  }
+
+  proof weights_fit(items, allowed, terms, pairs)
+  proof costs_fit(items, allowed, terms, pairs)
   paired = items_in(pairs)
   NetSolution {
     pairs,

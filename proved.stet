@@ -1,5 +1,5 @@
 // A generic function is proved only for the types that it's given, so this file gives it some.
-import ./pairings { Goal, Pair, Solution }
+import ./pairings { Goal, NetSolution, Pair, Solution, Terms }
 
 pub data Record { name: Text, number: Int }
 pub type Variant = numbered(Int) | named(Text)
@@ -26,4 +26,49 @@ pub fn solve_tuples(
 
 pub fn solve_variants(items: [Variant], allowed: [Pair<Variant>], goal: Goal) -> Solution<Variant> {
   pairings.solve(items, allowed, goal)
+}
+
+pub fn solve_ints_with(
+  items: [Int],
+  allowed: [Pair<Int>],
+  goal: Goal,
+  terms: Terms<Int>,
+) -> NetSolution<Int> {
+  pairings.solve_with(items, allowed, goal, terms)
+}
+
+pub fn solve_texts_with(
+  items: [Text],
+  allowed: [Pair<Text>],
+  goal: Goal,
+  terms: Terms<Text>,
+) -> NetSolution<Text> {
+  pairings.solve_with(items, allowed, goal, terms)
+}
+
+pub fn solve_records_with(
+  items: [Record],
+  allowed: [Pair<Record>],
+  goal: Goal,
+  terms: Terms<Record>,
+) -> NetSolution<Record> {
+  pairings.solve_with(items, allowed, goal, terms)
+}
+
+pub fn solve_tuples_with(
+  items: [(Int, Int)],
+  allowed: [Pair<(Int, Int)>],
+  goal: Goal,
+  terms: Terms<(Int, Int)>,
+) -> NetSolution<(Int, Int)> {
+  pairings.solve_with(items, allowed, goal, terms)
+}
+
+pub fn solve_variants_with(
+  items: [Variant],
+  allowed: [Pair<Variant>],
+  goal: Goal,
+  terms: Terms<Variant>,
+) -> NetSolution<Variant> {
+  pairings.solve_with(items, allowed, goal, terms)
 }

@@ -49,13 +49,13 @@ pub spec fn is_impossible<Item: Key>(allowed: [Pair<Item>], required: [Item]) ->
   }
 }
 
-spec fn are_odd_and_required<Item: Key>(groups: [List<Item>], required: [Item]) -> Bool {
+pub spec fn are_odd_and_required<Item: Key>(groups: [List<Item>], required: [Item]) -> Bool {
   every members in groups {
     members.size % 2 == 1 and every item in members { required.has(item) }
   }
 }
 
-spec fn leaves_group<Item: Key>(reason: Reason<Item>, pair: Pair<Item>) -> Bool {
+pub spec fn leaves_group<Item: Key>(reason: Reason<Item>, pair: Pair<Item>) -> Bool {
   any members in reason.groups {
     (members.has(pair.first)
         and not members.has(pair.second)
@@ -66,7 +66,7 @@ spec fn leaves_group<Item: Key>(reason: Reason<Item>, pair: Pair<Item>) -> Bool 
   }
 }
 
-spec fn has_no_item_twice<Item: Key>(reason: Reason<Item>) -> Bool {
+pub spec fn has_no_item_twice<Item: Key>(reason: Reason<Item>) -> Bool {
   (every group, members in reason.groups {
     every index in 0..members.size { not repeats_member(reason, group, index) }
   }) and every index in 0..reason.shared_partners.size { not repeats_partner(reason, index) }

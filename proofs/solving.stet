@@ -1,89 +1,345 @@
-// Why the solver's answer for the graph is a pairing of the caller's items, with a certificate.
+// Why the solver's answer for the graph is a pairing of the caller's items with a certificate, or
+// else a reason in those items.
 part of pairings
 
-spec fn is_answer<Item: Key>(
-  items: [Item],
+spec fn are_pairs_of<Item: Key>(
   allowed: [Pair<Item>],
   optimum: Optimum,
   pairs: [Pair<Item>],
-  certificate: Certificate<Item>,
 ) -> Bool {
   pairs.size == optimum.edges.size
-    and (every i, edge in optimum.edges { allowed.get(edge.source) == pairs[i] })
-    and certificate.odd_sets == optimum.odd_sets
+    and every i, edge in optimum.edges { allowed.get(edge.source) == pairs[i] }
+}
+
+spec fn lists_duals<Item: Key>(
+  items: [Item],
+  scoring: Scoring<Item>,
+  optimum: Optimum,
+  certificate: Certificate<Item>,
+) -> Bool {
+  certificate.odd_sets == optimum.odd_sets
+    and certificate.pair_bonus == scoring.pair_bonus
     and certificate.items.size == optimum.duals.size
     and every at, entry in certificate.items {
-      items.get(optimum.duals[at].0) == entry.item and entry.value == optimum.duals[at].1
+      items.get(optimum.duals[at].0) == entry.item
+        and entry.value == optimum.duals[at].1 - 2 * bonus_of(scoring, entry.item)
     }
+}
+
+proof fn answer_is_pairing<Item: Key>(
+  items: [Item],
+  allowed: [Pair<Item>],
+  goal: Goal,
+  terms: Terms<Item>,
+  problem: Input,
+  optimum: Optimum,
+  pairs: [Pair<Item>],
+) {
+  require input.are_distinct(items), input.is_input_for(items, allowed, goal, terms, problem)
+  require search.is_matching_of(problem.graph, optimum.edges), are_pairs_of(allowed, optimum, pairs)
+  claim every i, edge in optimum.edges {
+    input.is_edge_for(items, pairs[i], score_of(scoring_of(terms, problem), pairs[i]), edge)
+  }
+
+  claim is_pairing(allowed, pairs)
+  claim are_ordered_by(items, pairs)
+
+  prove every i, edge in optimum.edges {
+    input.is_edge_for(items, pairs[i], score_of(scoring_of(terms, problem), pairs[i]), edge)
+  }
+
+  prove every i, edge in optimum.edges { words.place_of(items, pairs[i]) == edge.low }
 }
 
 proof fn answer_meets_conditions<Item: Key>(
   items: [Item],
   allowed: [Pair<Item>],
   goal: Goal,
+  terms: Terms<Item>,
   problem: Input,
   optimum: Optimum,
   pairs: [Pair<Item>],
   certificate: Certificate<Item>,
 ) {
-  require input.is_acceptable(items, allowed, Terms<Item> {}),
-    input.is_input_for(items, allowed, goal, Terms<Item> {}, problem)
-  require search.is_optimum_of(problem.graph, optimum),
-    is_answer(items, allowed, optimum, pairs, certificate)
-  require certificate.pair_bonus == problem.pair_bonus
-  claim meets_conditions(allowed, goal, Terms<Item> {}, pairs, certificate)
+  spec scoring = scoring_of(terms, problem)
 
-  prove is_pairing(allowed, pairs)
-  prove every pair in allowed { has_enough_for(certificate, [], pair) } by {
-    pair_has_enough(items, problem, optimum, certificate, pair)
+  require input.is_acceptable(items, allowed, terms),
+    input.is_input_for(items, allowed, goal, terms, problem)
+  require search.is_optimum_of(problem.graph, optimum),
+    lists_duals(items, scoring, optimum, certificate)
+  require pairs.size == optimum.edges.size,
+    every i, edge in optimum.edges { edge.score == score_of(scoring, pairs[i]) }
+  require is_pairing(allowed, pairs), pairs_all(pairs, terms.required)
+
+  claim meets_conditions(allowed, goal, terms, pairs, certificate)
+
+  prove every index in 0..terms.costs.size {
+    input.is_good_cost(items, terms.costs, index) and not words.is_repeated_cost(terms.costs, index)
   }
 
-  scores_add_up(pairs, optimum.edges, problem.pair_bonus)
+  prove lists_no_item_twice(certificate.items)
+  prove has_no_negative_value(certificate, terms.required)
+  prove is_right_bonus(allowed, goal, terms.costs, certificate)
+  prove every pair in allowed { has_enough_for(certificate, terms.costs, pair) } by {
+    pair_has_enough(items, scoring, problem, optimum, certificate, pair)
+  }
+
+  scores_add_up(scoring, pairs, optimum.edges)
+  prove every item in items {
+    any entry in certificate.items { entry.item == item }
+  }
+
+  bonuses_count_once(scoring, certificate.items, pairs)
+  values_add_up(scoring, certificate.items, optimum.duals)
+  prove certificate.items.sum(entry => if is_paired(pairs, entry.item) {
+    bonus_of(scoring, entry.item)
+  } else {
+    0
+  }) == certificate.items.sum(entry => bonus_of(scoring, entry.item))
+
+  prove reaches_bound(terms.costs, pairs, certificate)
 }
 
-proof fn scores_add_up<Item: Key>(pairs: [Pair<Item>], edges: [Edge], bonus: Int) {
-  require pairs.size == edges.size, every i, edge in edges { edge.score == pairs[i].weight + bonus }
+spec fn bonuses_of<Item: Key>(scoring: Scoring<Item>, pairs: [Pair<Item>]) -> Int {
+  pairs.sum(pair => bonus_of(scoring, pair.first) + bonus_of(scoring, pair.second))
+}
+
+proof fn scores_add_up<Item: Key>(scoring: Scoring<Item>, pairs: [Pair<Item>], edges: [Edge]) {
+  require pairs.size == edges.size,
+    every i, edge in edges { edge.score == score_of(scoring, pairs[i]) }
   decreases pairs.size
-  claim edges.sum(edge => edge.score) == weight_of(pairs) + bonus * pairs.size
+  claim edges.sum(edge => edge.score)
+    == pairs.sum(pair => gain_of(scoring.terms.costs, pair))
+      + scoring.pair_bonus * pairs.size
+      + bonuses_of(scoring, pairs)
 
   if pairs.size > 0 {
-    scores_add_up(pairs[..pairs.size - 1], edges[..edges.size - 1], bonus)
+    scores_add_up(scoring, pairs[..pairs.size - 1], edges[..edges.size - 1])
   }
+}
+
+proof fn values_add_up<Item: Key>(
+  scoring: Scoring<Item>,
+  entries: [ItemValue<Item>],
+  duals: [(Size, Int)],
+) {
+  require entries.size == duals.size,
+    every at, entry in entries {
+      entry.value == duals[at].1 - 2 * bonus_of(scoring, entry.item)
+    }
+
+  decreases entries.size
+  claim entries.sum(entry => entry.value)
+    == duals.sum(dual => dual.1) - 2 * entries.sum(entry => bonus_of(scoring, entry.item))
+
+  if entries.size > 0 {
+    values_add_up(scoring, entries[..entries.size - 1], duals[..duals.size - 1])
+  }
+}
+
+// What the pairs gained from the required items' bonuses came off those items' values.
+proof fn bonuses_count_once<Item: Key>(
+  scoring: Scoring<Item>,
+  entries: [ItemValue<Item>],
+  pairs: [Pair<Item>],
+) {
+  require uses_no_item_twice(pairs), scoring.required_bonus >= 0
+  require every item in scoring.terms.required {
+    any entry in entries { entry.item == item }
+  }
+
+  decreases pairs.size
+  claim bonuses_of(scoring, pairs) <= entries.sum(entry => if is_paired(pairs, entry.item) {
+    bonus_of(scoring, entry.item)
+  } else {
+    0
+  })
+
+  if pairs.last() is some(last) {
+    rest = pairs[..pairs.size - 1]
+    bonuses_count_once(scoring, entries, rest)
+    prove entries.sum(entry => if is_paired(pairs, entry.item) {
+      bonus_of(scoring, entry.item)
+    } else {
+      0
+    })
+      == entries.sum(entry => if is_paired(rest, entry.item) {
+        bonus_of(scoring, entry.item)
+      } else {
+        0
+      })
+        + entries.sum(entry => if entry.item == last.first {
+          bonus_of(scoring, entry.item)
+        } else {
+          0
+        })
+        + entries.sum(entry => if entry.item == last.second {
+          bonus_of(scoring, entry.item)
+        } else {
+          0
+        })
+
+    bonus_is_listed(scoring, entries, last.first)
+    bonus_is_listed(scoring, entries, last.second)
+  }
+}
+
+proof fn bonus_is_listed<Item: Key>(
+  scoring: Scoring<Item>,
+  entries: [ItemValue<Item>],
+  item: Item,
+) {
+  require scoring.required_bonus >= 0
+  decreases entries.size
+  claim entries.sum(entry => if entry.item == item { bonus_of(scoring, entry.item) } else { 0 })
+    >= if any entry in entries { entry.item == item } { bonus_of(scoring, item) } else { 0 }
+
+  if entries.size > 0 { bonus_is_listed(scoring, entries[..entries.size - 1], item) }
 }
 
 proof fn pair_has_enough<Item: Key>(
   items: [Item],
+  scoring: Scoring<Item>,
   problem: Input,
   optimum: Optimum,
   certificate: Certificate<Item>,
   pair: Pair<Item>,
 ) {
-  spec duals = optimum.duals
-
-  require search.are_duals_of(problem.graph, duals, certificate.odd_sets),
+  require search.are_duals_of(problem.graph, optimum.duals, certificate.odd_sets),
     problem.graph.vertex_count == items.size
-  require lists_no_item_twice(certificate.items), certificate.items.size == duals.size
-  require every at, entry in certificate.items {
-    items.get(duals[at].0) == entry.item and entry.value == duals[at].1
+  require lists_no_item_twice(certificate.items), lists_duals(items, scoring, optimum, certificate)
+  require items.has(pair.first), items.has(pair.second)
+  require input.has_edge_for(items, pair, score_of(scoring, pair), problem.graph.edges)
+
+  claim has_enough_for(certificate, scoring.terms.costs, pair)
+}
+
+// If the best-scoring pairing leaves out a required item, every matching does.
+proof fn nothing_covers<Item: Key>(
+  items: [Item],
+  allowed: [Pair<Item>],
+  goal: Goal,
+  terms: Terms<Item>,
+  problem: Input,
+  optimum: Optimum,
+  pairs: [Pair<Item>],
+) {
+  require input.is_input_for(items, allowed, goal, terms, problem),
+    search.is_optimum_of(problem.graph, optimum)
+  require pairs.size == optimum.edges.size,
+    every i, edge in optimum.edges { input.has_ends_of(items, pairs[i], edge) }
+  require every item in terms.required { items.has(item) }
+  require not pairs_all(pairs, terms.required)
+  claim cannot_cover(problem.graph, problem.is_required)
+
+  scale = Scale {
+    base: problem.pair_bonus,
+    spread: problem.largest_gain,
+    prize: problem.required_bonus,
   }
 
-  require items.has(pair.first),
-    items.has(pair.second),
-    certificate.pair_bonus == problem.pair_bonus
-  require input.has_edge_for(items, pair, problem.pair_bonus, problem.graph.edges)
+  prove covering.are_scored_by(problem.graph, problem.is_required, scale)
+  if items.find_where(item => terms.required.has(item) and not is_paired(pairs, item))
+      is some(vertex) {
+    covering.optimum_covers_if_any_does(problem.graph, problem.is_required, scale, optimum, vertex)
+  }
+}
 
-  claim has_enough_for(certificate, [], pair)
+// A pair with a required item always scores more than 0, so the graph has all that a reason is
+// about.
+proof fn reason_carries_over<Item: Key>(
+  items: [Item],
+  allowed: [Pair<Item>],
+  goal: Goal,
+  terms: Terms<Item>,
+  problem: Input,
+  found: Reason<Size>,
+  reason: Reason<Item>,
+) {
+  require input.are_distinct(items), input.is_input_for(items, allowed, goal, terms, problem)
+  require shortage.is_reason_in(problem.graph, problem.is_required, found),
+    found.groups.size > found.shared_partners.size
+  require reason.groups.size == found.groups.size,
+    every group, members in reason.groups { are_named(items, found.groups[group], members) }
+  require are_named(items, found.shared_partners, reason.shared_partners)
+  claim reasons.is_reason(allowed, terms.required, reason)
+
+  prove every group, members in reason.groups {
+    every vertex, item in items { members.has(item) == found.groups[group].has(vertex) }
+  }
+
+  prove every vertex, item in items {
+    reason.shared_partners.has(item) == found.shared_partners.has(vertex)
+  }
+
+  prove reasons.are_odd_and_required(reason.groups, terms.required)
+  prove reasons.has_no_item_twice(reason)
+  prove problem.required_bonus > problem.largest_gain and problem.pair_bonus >= 0
+  prove every pair in allowed { not reasons.leaves_group(reason, pair) } by {
+    if terms.required.has(pair.first) or terms.required.has(pair.second) {
+      prove score_of(scoring_of(terms, problem), pair) > 0
+      if problem.graph.edges.first_where(edge => input.has_ends_of(items, pair, edge))
+          is some(edge) {
+        prove every members in found.groups {
+          shortage.keeps_in(members, found.shared_partners, edge.low, edge.high)
+        }
+      }
+    }
+  }
+}
+
+spec fn are_named<Item: Key>(items: [Item], vertices: [Size], names: [Item]) -> Bool {
+  names.size == vertices.size and every i, vertex in vertices { items.get(vertex) == names[i] }
 }
 
 // A pairing has no more pairs than items, so no sum of some of its weights overflows.
-proof fn weights_fit<Item: Key>(items: [Item], allowed: [Pair<Item>], pairs: [Pair<Item>]) {
+proof fn weights_fit<Item: Key>(
+  items: [Item],
+  allowed: [Pair<Item>],
+  terms: Terms<Item>,
+  pairs: [Pair<Item>],
+) {
   spec limit = ((1 << 60) - 1) / (items.size + 1)
 
-  require input.is_acceptable(items, allowed, Terms<Item> {}),
+  require input.is_acceptable(items, allowed, terms),
     is_pairing(allowed, pairs),
     pairs.size <= items.size
 
   claim every n in 0..=pairs.size { -(1 << 60) <= weight_of(pairs[..n]) <= 1 << 60 } by {
     sum_bounds(pairs[..n], pair => pair.weight, -limit, limit)
   }
+}
+
+// Nor are there more costs than items.
+proof fn costs_fit<Item: Key>(
+  items: [Item],
+  allowed: [Pair<Item>],
+  terms: Terms<Item>,
+  pairs: [Pair<Item>],
+) {
+  spec limit = ((1 << 56) - 1) / (items.size + 1)
+  spec costs = terms.costs
+
+  require input.is_acceptable(items, allowed, terms)
+
+  claim every n in 0..=costs.size { -(1 << 56) <= cost_paid(costs[..n], pairs) <= 1 << 56 } by {
+    sum_bounds(
+      costs[..n],
+      cost => if is_paired(pairs, cost.item) { 0 } else { cost.amount },
+      -limit,
+      limit,
+    )
+  }
+
+  prove every index, cost in costs {
+    input.is_good_cost(items, costs, index)
+      and items.has(cost.item)
+      and -limit <= cost.amount <= limit
+  }
+
+  prove every i, cost in costs {
+    not words.is_repeated_cost(costs, i) and every j in 0..i { costs[j].item != cost.item }
+  }
+
+  pigeonhole(costs, cost => cost.item, items)
 }

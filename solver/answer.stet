@@ -17,8 +17,14 @@ pub spec fn is_optimum_of(graph: Graph, optimum: Optimum) -> Bool {
     and optimum.edges.size <= graph.vertex_count
     and optimum.matched == optimum.edges.map(edge => edge.source)
     and are_duals_of(graph, optimum.duals, optimum.odd_sets)
+    and are_worth_two(optimum.odd_sets)
     and optimum.duals.sum(entry => entry.1) + bound_of_sets(optimum.odd_sets)
       <= 2 * optimum.edges.sum(edge => edge.score)
+}
+
+// A blossom's dual is even, and one of 0 isn't listed.
+pub spec fn are_worth_two(sets: [OddSet]) -> Bool {
+  every set in sets { set.value >= 2 }
 }
 
 pub spec fn is_matching_of(graph: Graph, edges: [Edge]) -> Bool {
@@ -74,6 +80,7 @@ fn Search.into_optimum(edit self) -> Optimum {
   for vertex in 0..@vertices.size {
     spec listing = @listing(ledger, optimum, [])
 
+    invariant are_worth_two(optimum.odd_sets)
     invariant listing.is_sound() and is_listed.size == @vertices.size
     invariant every v, listed in is_listed {
       listed == listing.is_begun(v) and (listed or v >= vertex)
@@ -105,6 +112,7 @@ fn Search.into_optimum(edit self) -> Optimum {
 fn Search.unpack(edit self, top: Node, edit optimum: Optimum, edit ledger: ProofOnly<Ledger>) {
   spec was = (old self).listing(old ledger, old optimum, [])
   proved require was.is_sound(), @blossoms.is_top(top), was.start(top) < 0
+  claim if are_worth_two(old optimum.odd_sets) { are_worth_two(optimum.odd_sets) }
   claim @listing(ledger, optimum, []).is_sound() and (old optimum.duals).is_prefix_of(optimum.duals)
   claim every v in 0..@vertices.size {
     if was.forest.top(v) == top { @listing(ledger, optimum, []).is_begun(v) }
@@ -116,6 +124,7 @@ fn Search.unpack(edit self, top: Node, edit optimum: Optimum, edit ledger: Proof
   loop {
     spec listing = @listing(ledger, optimum, stack)
 
+    invariant if are_worth_two(old optimum.odd_sets) { are_worth_two(optimum.odd_sets) }
     invariant listing.is_sound() and (old optimum.duals).is_prefix_of(optimum.duals)
     invariant every v in 0..@vertices.size {
       if was.forest.top(v) == top { listing.is_begun(v) }
