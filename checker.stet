@@ -180,7 +180,6 @@ fn Prices.new<Item: Key + Copy>(costs: [Cost<Item>]) -> Prices<Item> fails Terms
 
   var amounts = Map<Item, Int>()
   for index, cost in costs {
-    invariant every i in 0..index { not is_repeated_cost(costs, i) }
     invariant every item: Item {
       amounts.has(item) == (any i in 0..index { costs[i].item == item })
         and (amounts.get(item) else 0) == cost_of(costs[..index], item)

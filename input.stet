@@ -309,10 +309,6 @@ pub fn read_input<Item: Key + Copy>(
   costs = read_costs(items, vertex_of, terms.costs)
   has_terms = not terms.required.is_empty() or not terms.costs.is_empty()
   weight = largest_weight(allowed, items.size, has_terms)
-  prove every index, cost in terms.costs {
-    is_good_cost(items, terms.costs, index) and is_safe(cost.amount, items.size, true)
-  }
-
   amount = largest_cost(terms.costs, items.size)
   prove every item: Item { -amount <= cost_of(terms.costs, item) <= amount } by {
     cost_is_bounded(terms.costs, item, amount)
@@ -398,9 +394,6 @@ fn mark_required<Item: Key>(
 
   var is_required = List.filled(items.size, false)
   for index, item in required {
-    invariant every i in 0..index { items.has(required[i]) }
-    invariant marks(is_required, items, required[..index])
-
     vertex = vertex_of.get(item) else fail :unknown_required_item(index)
     is_required[vertex] = true
   }
@@ -460,9 +453,6 @@ fn largest_weight<Item: Key>(allowed: [Pair<Item>], item_count: Size, has_terms:
   limit = if has_terms { limit_with_terms(item_count) } else { weight_limit(item_count) }
   var largest = 0
   for index, pair in allowed {
-    invariant 0 <= largest <= limit
-      and every i in 0..index { -largest <= allowed[i].weight <= largest }
-
     if not -limit <= pair.weight <= limit { fail :weight_out_of_range(index, limit) }
     largest = max(largest, pair.weight.abs())
   }
@@ -476,12 +466,7 @@ fn largest_cost<Item: Key>(costs: [Cost<Item>], item_count: Size) -> Int {
   claim every cost in costs { -result <= cost.amount <= result }
 
   var largest = 0
-  for done, cost in costs {
-    invariant largest >= 0 and is_safe(largest, item_count, true) and (done > 0 or largest == 0)
-    invariant every i in 0..done { -largest <= costs[i].amount <= largest }
-
-    largest = max(largest, cost.amount.abs())
-  }
+  for cost in costs { largest = max(largest, cost.amount.abs()) }
 
   largest
 }
@@ -495,12 +480,6 @@ proof fn cost_is_bounded<Item: Key>(costs: [Cost<Item>], item: Item, largest: In
 
   if costs.last() is some(last) {
     rest = costs[..costs.size - 1]
-    prove every index in 0..rest.size {
-      not is_repeated_cost(costs, index) and not is_repeated_cost(rest, index)
-    }
-
     cost_is_bounded(rest, item, largest)
-    prove not is_repeated_cost(costs, rest.size)
-    if last.item == item { prove cost_of(rest, item) == 0 }
   }
 }

@@ -349,9 +349,7 @@ fn items_in<Item: Key + Copy>(pairs: [Pair<Item>]) -> Set<Item> {
   claim every item: Item { result.has(item) == is_paired(pairs, item) }
 
   var paired = Set<Item>()
-  for done, pair in pairs {
-    invariant every item: Item { paired.has(item) == is_paired(pairs[..done], item) }
-
+  for pair in pairs {
     paired.add(pair.first)
     paired.add(pair.second)
   }

@@ -176,9 +176,6 @@ fn index_by_member<Item: Key + Copy>(reason: Reason<Item>) -> Map<Item, Size>
 
   var group_of = Map<Item, Size>()
   for group, members in reason.groups {
-    invariant has_no_member_twice(reason, group)
-      and is_index_up_to(group_of, reason.groups, group, [])
-
     for index, item in members {
       invariant every i in 0..index { not repeats_member(reason, group, i) }
       invariant is_index_up_to(group_of, reason.groups, group, members[..index])

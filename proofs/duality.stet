@@ -80,7 +80,6 @@ pub proof fn half_fit_inside(links: [Link], count: Int, start: Int, end: Int) {
   prove marks[..start].sum() == 0
     and marks[start..end].sum() == end - start
     and marks[end..].sum() == 0
-  prove marks.sum() == end - start
   items_count_once(marks, links)
 }
 

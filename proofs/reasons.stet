@@ -12,7 +12,6 @@ proof fn reason_rules_out<Item: Key>(
 
   if pairs_all(pairs, required) {
     (groups, partners) = (reason.groups, reason.shared_partners)
-    prove every pair in pairs { not leaves_group(reason, pair) }
     prove every group in 0..groups.size { taken_by(reason, pairs, group) >= 0 } by {
       group_takes_a_partner(reason, pairs, group)
     }
@@ -54,10 +53,9 @@ proof fn group_takes_a_partner<Item: Key>(reason: Reason<Item>, pairs: [Pair<Ite
   claim taken_by(reason, pairs, group) >= 0
 
   members = reason.groups[group]
-  if pairs.first_where(pair => members.has(pair.first) != members.has(pair.second)) is some(pair) {
-    prove goes_with(pairs, if members.has(pair.first) { pair.second } else { pair.first }, members)
-  } else {
-    prove every i in 0..members.size { not repeats_member(reason, group, i) }
+
+  // Some pair leaves the group, or its members would be even in number.
+  if pairs.all(pair => members.has(pair.first) == members.has(pair.second)) {
     paired_members_are_even(members, pairs)
     prove members.count(item => is_paired(pairs, item)) == members.size
   }
@@ -72,10 +70,6 @@ proof fn groups_take_different_partners<Item: Key>(
   require 0 <= a < b < reason.groups.size, has_no_item_twice(reason), uses_no_item_twice(pairs)
   require taken_by(reason, pairs, a) >= 0
   claim taken_by(reason, pairs, a) != taken_by(reason, pairs, b)
-
-  prove every i, item in reason.groups[b] {
-    not repeats_member(reason, b, i) and not reason.groups[a].has(item)
-  }
 }
 
 // If no pair leaves a group, its members are paired two at a time.

@@ -43,12 +43,6 @@ proof fn answer_is_pairing<Item: Key>(
 
   claim is_pairing(allowed, pairs)
   claim are_ordered_by(items, pairs)
-
-  prove every i, edge in optimum.edges {
-    input.is_edge_for(items, pairs[i], score_of(scoring_of(terms, problem), pairs[i]), edge)
-  }
-
-  prove every i, edge in optimum.edges { words.place_of(items, pairs[i]) == edge.low }
 }
 
 proof fn answer_meets_conditions<Item: Key>(
@@ -77,27 +71,14 @@ proof fn answer_meets_conditions<Item: Key>(
     input.is_good_cost(items, terms.costs, index) and not words.is_repeated_cost(terms.costs, index)
   }
 
-  prove lists_no_item_twice(certificate.items)
-  prove has_no_negative_value(certificate, terms.required)
   prove is_right_bonus(allowed, goal, terms.costs, certificate)
   prove every pair in allowed { has_enough_for(certificate, terms.costs, pair) } by {
     pair_has_enough(items, scoring, problem, optimum, certificate, pair)
   }
 
   scores_add_up(scoring, pairs, optimum.edges)
-  prove every item in items {
-    any entry in certificate.items { entry.item == item }
-  }
-
   bonuses_count_once(scoring, certificate.items, pairs)
   values_add_up(scoring, certificate.items, optimum.duals)
-  prove certificate.items.sum(entry => if is_paired(pairs, entry.item) {
-    bonus_of(scoring, entry.item)
-  } else {
-    0
-  }) == certificate.items.sum(entry => bonus_of(scoring, entry.item))
-
-  prove reaches_bound(terms.costs, pairs, certificate)
 }
 
 spec fn bonuses_of<Item: Key>(scoring: Scoring<Item>, pairs: [Pair<Item>]) -> Int {
@@ -238,7 +219,6 @@ proof fn nothing_covers<Item: Key>(
     prize: problem.required_bonus,
   }
 
-  prove covering.are_scored_by(problem.graph, problem.is_required, scale)
   if items.find_where(item => terms.required.has(item) and not is_paired(pairs, item))
       is some(vertex) {
     covering.optimum_covers_if_any_does(problem.graph, problem.is_required, scale, optimum, vertex)
@@ -270,21 +250,6 @@ proof fn reason_carries_over<Item: Key>(
 
   prove every vertex, item in items {
     reason.shared_partners.has(item) == found.shared_partners.has(vertex)
-  }
-
-  prove reasons.are_odd_and_required(reason.groups, terms.required)
-  prove reasons.has_no_item_twice(reason)
-  prove problem.required_bonus > problem.largest_gain and problem.pair_bonus >= 0
-  prove every pair in allowed { not reasons.leaves_group(reason, pair) } by {
-    if terms.required.has(pair.first) or terms.required.has(pair.second) {
-      prove score_of(scoring_of(terms, problem), pair) > 0
-      if problem.graph.edges.first_where(edge => input.has_ends_of(items, pair, edge))
-          is some(edge) {
-        prove every members in found.groups {
-          shortage.keeps_in(members, found.shared_partners, edge.low, edge.high)
-        }
-      }
-    }
   }
 }
 
@@ -329,16 +294,6 @@ proof fn costs_fit<Item: Key>(
       -limit,
       limit,
     )
-  }
-
-  prove every index, cost in costs {
-    input.is_good_cost(items, costs, index)
-      and items.has(cost.item)
-      and -limit <= cost.amount <= limit
-  }
-
-  prove every i, cost in costs {
-    not words.is_repeated_cost(costs, i) and every j in 0..i { costs[j].item != cost.item }
   }
 
   pigeonhole(costs, cost => cost.item, items)

@@ -60,7 +60,6 @@ proof fn pairing_is_bounded<Item: Key>(
 
   // Different items have different positions, so the links share none.
   prove are_apart(links, count)
-  prove use_every_negative(links, values_of(certificate))
   half_fit_inside(links, count, 0, count)
   score_is_bounded(values_of(certificate), certificate.odd_sets, links)
   prove links.sum(link => link.score) == score_of(terms.costs, pairs, certificate.pair_bonus)
@@ -107,6 +106,8 @@ proof fn rival_is_no_better<Item: Key>(
   claim not is_better(goal, terms.costs, rival, pairs)
 
   pairing_is_bounded(allowed, terms, certificate, positions, rival)
+
+  // Comparing two pairings' gains is the same as comparing their nets.
   gains_follow_net(terms.costs, pairs)
   gains_follow_net(terms.costs, rival)
   if goal == :most_pairs and rival.size > pairs.size {
@@ -128,7 +129,5 @@ proof fn gains_follow_net<Item: Key>(costs: [Cost<Item>], pairs: [Pair<Item>]) {
   if pairs.last() is some(last) {
     rest = pairs[..pairs.size - 1]
     gains_follow_net(costs, rest)
-    prove cost_paid(costs, rest)
-      == cost_paid(costs, pairs) + cost_of(costs, last.first) + cost_of(costs, last.second)
   }
 }

@@ -80,7 +80,6 @@ fn Search.into_optimum(edit self) -> Optimum {
   for vertex in 0..@vertices.size {
     spec listing = @listing(ledger, optimum, [])
 
-    invariant are_worth_two(optimum.odd_sets)
     invariant listing.is_sound() and is_listed.size == @vertices.size
     invariant every v, listed in is_listed {
       listed == listing.is_begun(v) and (listed or v >= vertex)

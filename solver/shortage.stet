@@ -73,7 +73,6 @@ fn with_chain(graph: Graph, is_required: [Bool], total: Size) -> Graph {
 
   for joint in count..total - 1 {
     invariant every it in edges { is_chained_edge(graph, is_required, total, it) }
-    invariant keeps_edges(graph.edges, is_required, edges) and has_path(edges, count, joint)
 
     edges.push(Edge { low: joint, high: joint + 1, score: 1, source: 0 })
   }

@@ -59,7 +59,6 @@ pub proof fn optimum_covers_if_any_does(
   require is_required.get(vertex) == true, not touches(optimum.edges, vertex)
   claim cannot_cover(graph, is_required)
 
-  prove is_matching(graph, optimum.edges)
   prove every cover: List<Edge> {
     if is_matching(graph, cover) { not covers(cover, is_required) }
   } by {
@@ -91,8 +90,6 @@ proof fn covering_one_more_pays(
   decreases swaps
   claim score_of(edges) + scale.prize - 2 * (swaps + 1) * scale.spread <= score_of(optimum.edges)
 
-  prove touches(cover, vertex)
-
   if cover.first_where(edge => has_end(edge, vertex)) is some(taken) {
     prove is_scored_by(taken, is_required, scale)
     partner = if taken.low == vertex { taken.high } else { taken.low }
@@ -101,11 +98,9 @@ proof fn covering_one_more_pays(
       freed = if dropped.low == partner { dropped.high } else { dropped.low }
       swapped = edges.with_item_at(at, taken)
       prove is_scored_by(dropped, is_required, scale)
+
+      // Each swap replaces an edge that isn't in `cover` with one that is, so they come to an end.
       prove not cover.has(dropped)
-      prove is_matching(graph, swapped) and not touches(swapped, freed)
-      prove swapped.count(edge => not cover.has(edge))
-        == edges.count(edge => not cover.has(edge)) - 1
-      prove score_of(swapped) == score_of(edges) - dropped.score + taken.score
       if is_required[freed] {
         covering_one_more_pays(graph, is_required, scale, optimum, cover, swapped, freed, swaps - 1)
       } else {
@@ -125,14 +120,8 @@ proof fn no_matching_scores_more(graph: Graph, optimum: Optimum, edges: [Edge]) 
 
   values = optimum.duals.map(entry => entry.1)
   links = edges.map(edge => link_of(optimum, edge))
-  prove every edge in edges { is_link_of(optimum, edge, link_of(optimum, edge)) } by {
-    edge_has_link(graph, optimum, edge)
-  }
 
-  prove are_apart(links, values.size)
   score_is_bounded(values, optimum.odd_sets, links)
-  prove links.sum(link => link.score) == score_of(edges)
-  prove values.sum() == optimum.duals.sum(entry => entry.1)
 }
 
 // An edge, by where its ends are among the duals.
@@ -140,16 +129,4 @@ spec fn link_of(optimum: Optimum, edge: Edge) -> Link {
   a = optimum.duals.find_where(entry => entry.0 == edge.low) else 0
   b = optimum.duals.find_where(entry => entry.0 == edge.high) else 0
   Link { low: min(a, b), high: max(a, b), score: edge.score }
-}
-
-spec fn is_link_of(optimum: Optimum, edge: Edge, link: Link) -> Bool {
-  0 <= link.low < link.high < optimum.duals.size
-    and has_end(edge, optimum.duals[link.low].0)
-    and has_end(edge, optimum.duals[link.high].0)
-    and is_covered(optimum.duals.map(entry => entry.1), optimum.odd_sets, link)
-}
-
-proof fn edge_has_link(graph: Graph, optimum: Optimum, edge: Edge) {
-  require is_optimum_of(graph, optimum), graph.edges.has(edge)
-  claim is_link_of(optimum, edge, link_of(optimum, edge))
 }

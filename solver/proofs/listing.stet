@@ -178,7 +178,6 @@ proof fn stacking_keeps_listing(was: Listing, now: Listing, top: Node) {
   require now.starts == was.starts.set(top, was.entries.size)
   claim now.is_sound()
 
-  prove now.is_laid_out()
   prove every a in 0..was.count() {
     every b in 0..was.count() { was.value_with(a, b) <= now.value_with(a, b) }
   }

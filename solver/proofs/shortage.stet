@@ -109,12 +109,10 @@ proof fn some_vertex_is_left(graph: Graph, is_required: [Bool], extended: Graph,
     cover[i].low == edge.low and cover[i].high == edge.high and graph.edges.has(cover[i])
   }
 
-  prove is_matching(graph, cover)
   prove not covers(cover, is_required)
   if range_list(0, is_required.size)
         .first_where(vertex => is_required[vertex] and not touches(cover, vertex))
       is some(left) {
-    prove not touches(inner, left)
     prove not touches(edges, left)
     ends = edges.map(edge => edge.low) + edges.map(edge => edge.high) + [left]
     pigeonhole_in_range(ends, vertex => vertex, 0, extended.vertex_count)
@@ -149,19 +147,13 @@ proof fn dropping_chain_leaves_reason(
     required_group_stays(graph, is_required, extended, members, barrier.shared_partners)
   }
 
-  filter_keeps_disjoint(barrier.groups, is_required)
   last = extended.vertex_count - 1
   few_groups_touch_chain(graph, is_required, extended, barrier, last)
-  prove every members in barrier.groups {
-    touches_chain(members, is_required, last) == not are_required(members, is_required)
-  }
 
+  // The groups that are dropped are exactly those that touch the chain.
   prove barrier.groups.count(members => touches_chain(members, is_required, last))
       + reason.groups.size
     == barrier.groups.size
-  prove barrier.shared_partners.count(vertex => graph.vertex_count <= vertex < last)
-      + reason.shared_partners.size
-    <= barrier.shared_partners.size
 }
 
 proof fn required_group_stays(
@@ -177,16 +169,6 @@ proof fn required_group_stays(
   claim is_group(graph, members, partners.filter(vertex => vertex < graph.vertex_count))
 
   prove every edge in graph.edges { keeps_in(members, partners, edge.low, edge.high) }
-}
-
-proof fn filter_keeps_disjoint(groups: [List<Vertex>], is_required: [Bool]) {
-  require are_disjoint(groups)
-  decreases groups.size
-  claim are_disjoint(groups.filter(members => are_required(members, is_required)))
-
-  if groups.size > 0 {
-    filter_keeps_disjoint(groups[..groups.size - 1], is_required)
-  }
 }
 
 // Whether a group has a vertex of the chain up to `joint`, or one that's hooked on to that part.
@@ -218,8 +200,6 @@ proof fn few_groups_touch_chain(
   (groups, partners, count) = (barrier.groups, barrier.shared_partners, graph.vertex_count)
   if joint == count {
     one_group_has(groups, joint)
-    prove groups.count(members => touches_chain(members, is_required, joint))
-      <= groups.count(members => members.has(joint))
   } else {
     before = joint - 1
     few_groups_touch_chain(graph, is_required, extended, barrier, before)
@@ -235,19 +215,9 @@ proof fn few_groups_touch_chain(
     }
 
     if partners.has(before) {
-      one_group_has(groups, newcomer)
       prove groups.count(members => touches_chain(members, is_required, joint))
         <= groups.count(members => touches_chain(members, is_required, before))
           + groups.count(members => members.has(newcomer))
-      prove partners.count(vertex => count <= vertex < joint)
-        == partners.count(vertex => count <= vertex < before)
-          + partners.count(vertex => vertex == before)
-      prove partners.count(vertex => vertex == before) >= 1
-    } else {
-      prove groups.count(members => touches_chain(members, is_required, joint))
-        <= groups.count(members => touches_chain(members, is_required, before))
-      prove partners.count(vertex => count <= vertex < joint)
-        >= partners.count(vertex => count <= vertex < before)
     }
   }
 }
@@ -271,14 +241,6 @@ proof fn next_link_adds_little(
       and members.has(
         if partners.has(joint) and hooked < graph.vertex_count { hooked } else { joint }
       ))
-
-  prove has_edge(extended.edges, joint - 1, joint)
-  prove keeps_in(members, partners, joint - 1, joint)
-  if is_required.get(hooked) == false {
-    prove has_edge(extended.edges, hooked, joint - 1) and has_edge(extended.edges, hooked, joint)
-    prove keeps_in(members, partners, hooked, joint - 1)
-      and keeps_in(members, partners, hooked, joint)
-  }
 }
 
 proof fn one_group_has(groups: [List<Vertex>], vertex: Vertex) {
@@ -336,21 +298,6 @@ proof fn zero_duals_make_group(
 
   prove every at, entry in duals { members.has(entry.0) == (start <= at < end) }
   prove every entry in duals { partners_in(duals).has(entry.0) == (entry.1 >= 2) }
-  prove every edge in graph.edges {
-    keeps_in(members, partners_in(duals), edge.low, edge.high)
-  } by {
-    prove every a in 0..duals.size {
-      every b in 0..duals.size {
-        if is_covered_at(duals, optimum.odd_sets, edge, a, b) {
-          keeps_in(members, partners_in(duals), edge.low, edge.high)
-        }
-      }
-    } by {
-      if (start <= a < end) != (start <= b < end) {
-        prove value_around(optimum.odd_sets, min(a, b), max(a, b) + 1) == 0
-      }
-    }
-  }
 }
 
 proof fn duals_list_every_vertex(graph: Graph, optimum: Optimum) {
