@@ -32,7 +32,7 @@ fn main() {
 Ada with Ben
 Cyd with Dov
 ```
-demo/main.stet is a longer example, which draws a round of a tournament.
+demo/main.stet is a longer example, which draws a round of a tournament and chooses who has the bye.
 
 ## Calls
 
@@ -41,6 +41,12 @@ demo/main.stet is a longer example, which draws a round of a tournament.
 | `solve(items, allowed, goal)` | Returns the `pairs`, the `unpaired` items, the `total_weight` and a `certificate`. It fails with a `Refusal` if the input is bad. |
 | `verify(allowed, goal, pairs, certificate)` | Succeeds only if `pairs` is a best pairing. Otherwise it fails with a `Rejection` that says why. |
 | `weight_limit(item_count)` | Returns the largest weight that `solve` accepts, ignoring its sign. |
+| `solve_with(items, allowed, goal, terms)` | The same as `solve`, with required items and costs. Its answer also has the `total_cost`. It fails with a `Refusal` or a `TermsRefusal` if the input is bad, and with `Impossible` if the required items can't all be paired. |
+| `verify_with(allowed, goal, terms, pairs, certificate)` | Succeeds only if `pairs` is a best pairing under the terms. Otherwise it fails with a `Rejection` or a `TermsRejection`. |
+| `verify_reason(allowed, required, reason)` | Succeeds only if the reason shows that the required items can't all be paired. Otherwise it fails with a `ReasonRejection`. |
+| `limit_with_terms(item_count)` | Returns the largest weight or cost that `solve_with` accepts when it's given any required items or costs. |
+
+A refusal or a rejection names an entry by its index in the list that you passed.
 
 - **Items** can be of any type that a Map's keys can: integers, text, tuples, records or variants.
 - **The goal** is `:most_weight`, which is the default, or `:most_pairs`, where weight breaks ties.
@@ -53,25 +59,72 @@ demo/main.stet is a longer example, which draws a round of a tournament.
 - **Among equally good pairings,** the choice is repeatable. It depends on the order of the items,
   but not on the order of the allowed pairs.
 
+## Saying who may be left out
+
+```stet
+import local/pairings { Cost, Impossible, Pair, Terms }
+
+fn draw(players: [Text], allowed: [Pair<Text>]) {
+  terms = Terms<Text> { required: ["Ada"], costs: [Cost { item: "Dov", amount: -3 }] }
+  round = pairings.solve_with(players, allowed, :most_weight, terms) catch Impossible(failure) {
+    reason = failure.reason
+    Console.print("Each of {reason.groups} needs one of {reason.shared_partners}.")
+    return
+  }
+
+  Console.print("weight {round.total_weight}, cost {round.total_cost}")
+}
+```
+
+- **Required items** have to be paired. Naming one twice counts once.
+- **A cost** is paid if its item is left unpaired. It's 0 unless given, and may be negative. A
+  required item may have one.
+- **What's best.** Only pairings that pair every required item count. A pairing's *net* is its
+  `total_weight` minus its `total_cost`. `:most_weight` gives the greatest net, and chooses a pair
+  without a required item only if it raises the net. For `:most_pairs`, the net breaks ties.
+- **It also refuses** a required item or a cost for an unknown item, two costs for one item, and a
+  cost that risks overflow. With any required items or costs, each weight and each cost times
+  (n + 1) has to be less than 2^56, ignoring its sign. That allows about 7 × 10^10 for a million
+  items. Bad input is refused before anything is called impossible.
+- **The order** of the required items and of the costs makes no difference. With neither, the pairs
+  and the limit are those of `solve`.
+- **Items have to own their data,** as `Text` does and `Str` doesn't, since a failure carries them.
+
+If the required items can't all be paired, the `reason` has some `groups` and some
+`shared_partners`, perhaps none. `verify_reason` accepts it exactly when:
+1. Each group is an odd number of required items.
+2. A group's members have allowed pairs only within that group or with shared partners.
+3. No item appears twice in the reason.
+4. There are more groups than shared partners.
+
+Each group needs a shared partner, so there aren't enough.
+
 ## The certificate
 
 | Field | What it has |
 |-|-|
 | `items` | Each `item` with its `value`, ordered so that every odd set's members are together. |
 | `odd_sets` | Each set's `value`, and its members as the range `start..end` of `items`. Sets are nested or disjoint, and sorted by `start` with outer ones first. |
-| `pair_bonus` | What's added to a pair's weight to give its score. It's 0 for `:most_weight`. For `:most_pairs` it's more than n × any \|weight\|, so that an extra pair always wins. |
+| `pair_bonus` | What's added to a pair's gain to give its score. It's 0 for `:most_weight`. For `:most_pairs` it's more than n × \|gain\| for every allowed pair, so that an extra pair always wins. |
+
+A pair's *gain* is its weight plus the costs of its two items, which is what choosing it adds to the
+net. Without costs, it's just the weight.
 
 No item is listed twice, both items of each allowed pair are listed, and each set has an odd number
 of members. In the bonus, n is the number of items that are listed.
 
-Values are doubled, to keep them whole. Besides the pairing and the bonus, the checker tests that:
-1. No value is negative.
+The chosen pairs have to be allowed ones, either way round and with the same weight. They use no
+item twice, and pair every required item. No item may have two costs.
+
+Values are doubled, to keep them whole. Besides all of the above, the checker tests that:
+1. No set's value is negative, and nor is an item's, unless that item is required.
 2. For each allowed pair, the values of its items and of the sets that hold both add up to at least
    twice its score.
-3. Twice the chosen pairs' score reaches the sum of the items' values, plus k times the value of each
-   set of 2k + 1 items.
+3. Twice the chosen pairs' score reaches the sum of the items' values, plus k times the value of
+   each set of 2k + 1 items.
 
-The first two make that sum a bound on every pairing, and the third says that this one meets it.
+The first two make that sum a bound on every pairing that pairs the required items, and the third
+says that this one meets it. The required items and the costs always come from the checker's caller.
 
 ## Speed
 
@@ -89,51 +142,73 @@ bench/ has the inputs.
 
 The jittered mesh is a grid of equilateral triangles with their corners moved a little, and each
 weight says how square a quadrilateral would be. With `:most_pairs` its time grows almost with the
-square of its size: about 1 s for 125,000 triangles, and 13 s for 500,000. So the time depends on the
-weights as well as the size, and these rows aren't a limit. If a few triangles may be left over (1%
-here), `:most_weight` is much faster.
+square of its size: about 1 s for 125,000 triangles, and 13 s for 500,000. So the time depends on
+the weights as well as the size, and these rows aren't a limit. If a few triangles may be left over
+(1% here), `:most_weight` is much faster.
 
 A sparse input can take quadratic time with either goal. A chain of triangles that share corners,
 each lighter than the one before, takes 1.5 s for 10,001 items and 6 s for 20,001.
 
-`verify` took at most 1.5 s on these. However deeply a certificate's sets nest, each pair and each
-set costs it only logarithmic time.
+These are for `solve_with`, on the slower machine, with a random cost for every item that's as large
+as the weights. Costs like that make a dense input one of the hard ones. Finding a reason takes a
+second search, on twice as many items.
+
+| Input | Required | Time | Memory |
+|-|-|-:|-:|
+| Triangle mesh of 1,000,001 | About half | 4 to 8 s | 650 MB |
+| The same | Nine in ten, which is impossible | 15 to 21 s | 1.2 GB |
+| Every pair of 2,001 | Either of those | 23 to 35 s | 470 MB |
+
+`verify` took at most 1.5 s on the first table's inputs. However deeply a certificate's sets nest,
+each pair and each set costs it only logarithmic time.
 
 ## What's proved
 
 For every input, as long as memory doesn't run out:
-- `solve` always ends, and never panics or overflows.
-- It refuses exactly the inputs listed above. A refusal names a real fault, and the first one in the
-  order that NOTES.md gives. `weight_limit` returns exactly the limit on weights.
-- Otherwise its pairs are copies of allowed ones, no item is used twice, and no other pairing is
-  better. With `:most_weight`, each of them weighs more than 0.
-- Its `total_weight` is the exact sum of its pairs' weights, and `unpaired` has exactly the other items.
-- Its pairs are ordered by where their earlier item is among the items.
-- Its certificate lists exactly the items, and meets the conditions above, and `verify` accepts it.
-- If `verify` succeeds, the pairs are allowed, no item is used twice, and no other pairing is better,
-  whatever the certificate holds. It never panics or overflows, and it always ends.
-- `verify` accepts exactly the pairings whose certificate meets the conditions above, and a
-  `Rejection` names a real fault.
+- `solve` and `solve_with` always end, and never panic or overflow.
+- They refuse exactly the inputs listed above. A refusal names a real fault, and the first one in
+  the order that NOTES.md gives. `weight_limit` and `limit_with_terms` return exactly the limits.
+- `solve_with` fails with `Impossible` exactly when the input is good and no pairing pairs every
+  required item. Its reason then meets the four conditions.
+- Otherwise the pairs are copies of allowed ones, no item is used twice, every required item is
+  paired, and no other pairing that pairs them all is better. With `:most_weight`, each pair has a
+  required item or a gain of more than 0.
+- `total_weight` is the exact sum of the pairs' weights, `unpaired` has exactly the other items, and
+  `total_cost` is the exact sum of their costs.
+- The pairs are ordered by where their earlier item is among the items.
+- The certificate lists exactly the items, and meets the conditions above, so the checker accepts
+  it.
+- If `verify` or `verify_with` succeeds, the pairs are allowed, no item is used twice, every
+  required item is paired, and no other such pairing is better, whatever the certificate holds.
+- They accept exactly the pairings whose certificate meets the conditions above.
+- `verify_reason` accepts exactly the reasons that meet the four conditions, and never one when the
+  required items can all be paired.
+- All three checks always end, and never panic or overflow. A rejection names a real fault.
 
-**Where the proofs stop.** They're checked for items that are Ints, Texts, and one type each of tuple,
-record and variant (proved.stet). They assume that Stet's own library does what it claims. For any
-type of item, `solve` also passes its answer to `verify` on every call, and would panic rather than
-return a wrong one.
+**Where the proofs stop.** They're checked for items that are Ints, Texts, and one type each of
+tuple, record and variant (proved.stet). They assume that Stet's own library does what it claims.
+For any type of item, `solve` and `solve_with` also check their answer or their reason on every
+call, and would panic rather than give a wrong one.
 
-A program that calls `solve` can say `must only panic explicitly`, or put `claim never panics` on its
-own function. It can't be released with `must not panic`, which doesn't accept `solve`'s claim.
+A program that calls `solve` can say `must only panic explicitly`, or put `claim never panics` on
+its own function. It can't be released with `must not panic`, which doesn't accept `solve`'s claim.
 
 **Only tested:**
 - The cubic bound, which is argued in solver/search.stet. test/growth.stet counts the work on four
   dense shapes of up to 513 items, one of them built as a worst case, and fails if twice the items
-  take over 8 times the work. It also limits the growth on five sparse shapes.
-- The choice among ties: that it repeats, ignores the order of the allowed pairs, and doesn't change
-  from one version to the next.
+  take over 8 times the work. It also limits the growth on five sparse shapes, and does the same for
+  `solve_with` on all nine, with terms that make it search twice.
+- The choice among ties: that it repeats, ignores the order of the allowed pairs and of the terms,
+  and doesn't change from one version to the next. Empty terms give `solve`'s choice.
+- The choice of reason: that it repeats, ignores those orders, and names only the items that
+  NOTES.md says.
 - Which of two equal entries is copied.
 - The speed of `verify`. test/growth.stet counts its work on six kinds of deeply nested certificate.
 
-The tests also compare `solve` with trying every pairing on up to 9 items, and solve inputs of up to
-100,001. The times under Speed were measured by hand.
+The tests also compare `solve` with trying every pairing on up to 9 items, and `solve_with` on up to
+12. They solve inputs of up to 100,001 items, or 40,002 with terms. The times under Speed were
+measured by hand.
 
-The proofs' words are defined in pairs.stet, input.stet, conditions.stet and faults.stet. Their
-reasoning is in proofs/ and solver/proofs/, and the top of solver/search.stet says where to start.
+The proofs' words are defined in pairs.stet, input.stet, conditions.stet, faults.stet and
+reasons.stet. Their reasoning is in proofs/ and solver/proofs/, and the tops of solver/search.stet
+and solver/shortage.stet say where to start.
