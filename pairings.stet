@@ -168,6 +168,8 @@ pub fn solve_with<Item: Key + Copy + Owned>(
   required = Set.of(terms.required)
   missed = solution.unpaired.count(item => required.has(item))
   if missed > 0 {
+    prove not pairs_all(solution.pairs, terms.required)
+    prove cannot_cover(problem.graph, problem.is_required)
     found = shortage.find_reason(problem.graph, problem.is_required, missed)
     reason = Reason<Item> {
       groups: found.groups.map(group => group.map(vertex => items[vertex])),

@@ -17,9 +17,9 @@ import ./search { Optimum, are_duals_of, is_covered_at, is_optimum_of }
 // `missed` is how many required vertices have to be left out. It only affects how short the reason
 // is.
 pub fn find_reason(graph: Graph, is_required: [Bool], missed: Size) -> Reason<Vertex> {
-  proved require is_required.size == graph.vertex_count, cannot_cover(graph, is_required)
+  require is_required.size == graph.vertex_count
   claim is_reason_in(graph, is_required, result)
-    and result.groups.size > result.shared_partners.size
+  claim if cannot_cover(graph, is_required) { result.groups.size > result.shared_partners.size }
 
   // If the chain's own vertices can't come out even, it competes for the shared partners, and the
   // reason may take in groups that aren't short of one. So its length follows `missed`. A reason
@@ -33,9 +33,9 @@ pub fn find_reason(graph: Graph, is_required: [Bool], missed: Size) -> Reason<Ve
 }
 
 fn reason_with_chain(graph: Graph, is_required: [Bool], length: Size) -> Reason<Vertex> {
-  proved require is_required.size == graph.vertex_count < length, cannot_cover(graph, is_required)
+  proved require is_required.size == graph.vertex_count < length
   claim is_reason_in(graph, is_required, result)
-  claim if (graph.vertex_count + length) % 2 == 0 {
+  claim if cannot_cover(graph, is_required) and (graph.vertex_count + length) % 2 == 0 {
     result.groups.size > result.shared_partners.size
   }
 
@@ -48,7 +48,12 @@ fn reason_with_chain(graph: Graph, is_required: [Bool], length: Size) -> Reason<
     shared_partners: barrier.shared_partners.filter(vertex => vertex < graph.vertex_count),
   }
 
-  proof some_vertex_is_left(graph, is_required, extended, optimum.edges)
+  proof {
+    if cannot_cover(graph, is_required) {
+      some_vertex_is_left(graph, is_required, extended, optimum.edges)
+    }
+  }
+
   proof dropping_chain_leaves_reason(graph, is_required, extended, barrier, reason)
   reason
 }
