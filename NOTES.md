@@ -14,9 +14,13 @@ None.
    accepted when the required items can all be paired.
 5. The checker accepts every answer that the solver gives.
 6. My weights and costs are either refused or handled exactly. Nothing overflows or is rounded.
-7. The same input always gives the same answer, or the same reason. The order of the required items
-   and of the costs makes no difference.
+7. The same input always gives the same answer, or the same reason. The order of the required items,
+   of the costs and of the earlier pairs makes no difference.
 8. Solving takes at worst cubic time in the number of items.
+9. Earlier pairs only settle ties. Of the pairings that I could be given, none keeps more of them
+   than the one I get.
+10. If an answer's pairs are given back as the earlier pairs, and nothing else has changed, I get
+    the same pairs again.
 
 ## Other rules
 - Floats can't be items. Both goals share one limit, and sparse inputs need only the cubic bound.
@@ -36,3 +40,5 @@ None.
   two costs for one item. It isn't given the items, so it can't tell that a cost's item is unknown.
 - A reason's groups hold just the required items that could be the ones to miss out, when as many
   of them as possible are paired. Its shared partners are just the items that those could go with.
+- Earlier pairs are never refused, and don't lower the limit on weights or costs. One that pairs an
+  item with itself is ignored. Adding or removing an ignored one doesn't change the answer.
