@@ -1,12 +1,13 @@
 // Verifies a pairing against a certificate. It imports nothing from the solver, and trusts nothing
 // about the certificate. Sums are in 128 bits, so a forger gains nothing from huge numbers.
-part faults, proofs/soundness, proofs/completeness
+part faults, proofs/soundness
 
 import ./certificate { Certificate, ItemValue, OddSet }
 import ./conditions {
   are_in_order, has_enough_for, has_no_negative_value, has_odd_sets, is_right_bonus,
   lists_no_item_twice, meets_conditions, reaches_bound, value_of_sets_with,
 }
+import ./nests { Nests, is_misplaced }
 import ./pairs {
   Cost, Goal, Pair, Terms, cost_of, cost_paid, gain_of, has_item, has_no_repeated_cost, is_best,
   is_better, is_paired, is_pairing, is_repeated_cost, is_same_pair, pairs_all, uses_no_item_twice,
@@ -290,7 +291,7 @@ fn check_covered<Item: Key>(
     }
   }
 
-  nests = nests_of(certificate.odd_sets)
+  nesting = Nests.new(certificate.odd_sets) catch misplaced { fail :bad_odd_set(misplaced.index) }
   for index, pair in allowed {
     invariant every i in 0..index { covers(certificate, positions, prices.costs, allowed[i]) }
 
@@ -300,9 +301,7 @@ fn check_covered<Item: Key>(
     shortfall = 2 * score - certificate.items[a].value - certificate.items[b].value
     if shortfall <= 0 { continue }
 
-    around = innermost(certificate.odd_sets, nests, min(a, b), max(a, b) + 1)
-    proof total_is_around(certificate.odd_sets, around, min(a, b), max(a, b) + 1)
-    if total_of(nests, around) < shortfall { fail :pair_not_covered(index) }
+    if nesting.value_with(a, b) < shortfall { fail :pair_not_covered(index) }
   }
 }
 
@@ -335,80 +334,6 @@ fn check_bound<Item: Key>(prices: Prices<Item>, pairs: [Pair<Item>], certificate
   }
 
   if left < 0 { fail :bound_not_reached }
-}
-
-// An odd set's parent is the smallest set around it, and its total adds the values of all the sets
-// around it to its own. They save adding up every set for every pair. Its shortcut is another set
-// around it, and its depth is how many are around it.
-type Nest { parent: Size?, shortcut: Size?, depth: Size, total: i128 }
-
-// Fails unless the sets are sorted, and any two of them are nested or disjoint.
-fn nests_of(sets: [OddSet]) -> List<Nest> fails Rejection {
-  proved require every set in sets { set.value >= 0 and set.start < set.end }
-  claim succeeds == are_in_order(sets)
-  claim if succeeds { result.size == sets.size and are_nests(result, sets) }
-  claim if fails rejection {
-    rejection is :bad_odd_set(index) and is_misplaced(sets, index)
-  }
-
-  var nests = List<Nest>()
-  for index, set in sets {
-    invariant nests.size == index and are_in_order(sets[..index]) and are_nests(nests, sets)
-
-    if index > 0 and set.start < sets[index - 1].start { fail :bad_odd_set(index) }
-
-    // An earlier set that holds its first item has to hold all of it.
-    parent = innermost(sets[..index], nests, set.start, set.start + 1)
-    if parent is some(outer) and sets[outer].end < set.end { fail :bad_odd_set(index) }
-    proof total_is_around(sets[..index], parent, set.start, set.end)
-    nests.push(Nest {
-      parent,
-      shortcut: parent.map(outer => shortcut_under(nests, outer)),
-      depth: if parent is some(outer) { nests[outer].depth + 1 } else { 0 },
-      total: total_of(nests, parent) + set.value,
-    })
-  }
-
-  nests
-}
-
-// The shortcut for a child of `parent`. Where two shortcuts of the same length follow each other,
-// it spans both. So the lengths are 1, 3, 7, 15 and so on, and a climb takes logarithmic time.
-fn shortcut_under(nests: [Nest], parent: Size) -> Size {
-  middle = nests[parent].shortcut else return parent
-  top = nests[middle].shortcut else return parent
-  lower = nests[parent].depth - nests[middle].depth
-  upper = nests[middle].depth - nests[top].depth
-  if lower == upper { top } else { parent }
-}
-
-// Finds the smallest set that holds the items from `start` up to `end`.
-fn innermost(sets: [OddSet], nests: [Nest], start: Int, end: Int) -> Size? {
-  proved require nests.size == sets.size, are_in_order(sets), are_linked(nests, sets), start < end
-  claim if result is some(i) { i < sets.size and holds(sets[i], start, end) }
-  claim is_last_around(sets, sets.size, result, start, end)
-
-  var index = try Size.of(sets.partition_point(set => set.start <= start) - 1)
-  while sets[index].end < end {
-    // No set that has been passed over holds the items.
-    invariant sets[index].start <= start and is_last_around(sets, sets.size, index, start, end)
-    decreases index
-
-    nest = nests[index]
-    index = if nest.shortcut is some(outer) and sets[outer].end < end {
-      outer
-    } else {
-      try nest.parent
-    }
-  }
-
-  index
-}
-
-fn total_of(nests: [Nest], set: Size?) -> i128 {
-  proved require if set is some(index) { index < nests.size }
-
-  if set is some(index) { nests[index].total } else { 0 }
 }
 
 spec fn is_index_of<Item: Key>(pair_of: Map<Item, Size>, pairs: [Pair<Item>]) -> Bool {

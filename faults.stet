@@ -65,11 +65,6 @@ spec fn is_malformed<Item: Key>(certificate: Certificate<Item>, index: Size) -> 
     or set.value < 0
 }
 
-// Whether a set is the first that's out of order, or that overlaps an earlier one.
-spec fn is_misplaced(sets: [OddSet], index: Size) -> Bool {
-  index < sets.size and are_in_order(sets[..index]) and not are_in_order(sets[..index + 1])
-}
-
 spec fn lacks_item<Item: Key>(
   allowed: [Pair<Item>],
   certificate: Certificate<Item>,

@@ -9,6 +9,13 @@ spec fn are_positions<Item: Key>(positions: Map<Item, Size>, items: [ItemValue<I
   every item, at in positions { at < items.size and items[at].item == item }
 }
 
+spec fn has_every_position<Item: Key>(
+  positions: Map<Item, Size>,
+  items: [ItemValue<Item>],
+) -> Bool {
+  every at, entry in items { positions.get(entry.item) == at }
+}
+
 spec fn link_of<Item: Key>(
   pair: Pair<Item>,
   positions: Map<Item, Size>,

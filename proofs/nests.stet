@@ -1,12 +1,5 @@
-// Why the checker's shortcuts give exactly the sums that the conditions ask for.
-part of checker
-
-spec fn has_every_position<Item: Key>(
-  positions: Map<Item, Size>,
-  items: [ItemValue<Item>],
-) -> Bool {
-  every at, entry in items { positions.get(entry.item) == at }
-}
+// Why the shortcuts give exactly the sum of the sets that hold two positions.
+part of nests
 
 spec fn holds(set: OddSet, start: Int, end: Int) -> Bool { set.start <= start and end <= set.end }
 
