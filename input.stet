@@ -1,6 +1,7 @@
 // Checks a caller's items, pairs and terms, and turns them into the solver's graph.
 import ./pairs { Cost, Goal, Pair, Terms, cost_of, gain_of, has_no_repeated_cost, is_repeated_cost }
 import ./solver/graph { Edge, Graph, max_score }
+import ./solver/ties { Earlier }
 
 // Why an input was refused. Each index is into the list named there.
 pub type Refusal =
@@ -355,6 +356,20 @@ pub fn read_input<Item: Key + Copy>(
     required_bonus,
     largest_gain: proof_only(largest),
   }
+}
+
+// The earlier pairs whose items are both still here.
+pub fn read_earlier<Item: Key + Copy>(items: [Item], earlier: [Pair<Item>]) -> Earlier
+    fails Refusal {
+  vertex_of = number_items(items)
+  var ends = Earlier()
+  for pair in earlier {
+    a = vertex_of.get(pair.first) else continue
+    b = vertex_of.get(pair.second) else continue
+    ends.add((min(a, b), max(a, b)))
+  }
+
+  ends
 }
 
 fn number_items<Item: Key + Copy>(items: [Item]) -> Map<Item, Size> fails Refusal {

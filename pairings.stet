@@ -23,6 +23,7 @@ import ./solver/graph { Edge }
 import ./solver/proofs/covering { Scale, cannot_cover, touches }
 import ./solver/search { Optimum }
 import ./solver/shortage
+import ./solver/ties
 
 pub type Pair<Item> = words.Pair<Item>
 pub type Goal = words.Goal
@@ -112,20 +113,11 @@ pub fn solve<Item: Key + Copy>(
   // This call protects the types of item that the proofs aren't checked for.
   claim if succeeds { verify returned _ }
 
-  terms = Terms<Item> {}
-  problem = input.read_input(items, allowed, goal, terms) catch input.TermsRefusal(_) {
+  problem = input.read_input(items, allowed, goal, Terms<Item> {}) catch input.TermsRefusal(_) {
     panic("there are no terms to refuse")
   }
 
-  NetSolution { pairs, unpaired, total_weight, total_cost: _, certificate } =
-    solve_input(items, allowed, goal, terms, problem)
-
-  // This is proved to pass. It stays as a second line of defense, since it's cheap.
-  verify(allowed, goal, pairs, certificate) catch rejection {
-    panic("the solver has a bug: {rejection}")
-  }
-
-  Solution { pairs, unpaired, total_weight, certificate }
+  checked(items, allowed, goal, problem, search.find_optimum(problem.graph))
 }
 
 // Like `solve`, but the terms say who may be left out. If the input is good and no pairing pairs
@@ -164,31 +156,36 @@ pub fn solve_with<Item: Key + Copy + Owned>(
   claim if fails Impossible(_) { verify_reason returned _ }
 
   problem = input.read_input(items, allowed, goal, terms)
-  solution = solve_input(items, allowed, goal, terms, problem)
-  required = Set.of(terms.required)
-  missed = solution.unpaired.count(item => required.has(item))
-  if missed > 0 {
-    prove not pairs_all(solution.pairs, terms.required)
-    prove cannot_cover(problem.graph, problem.is_required)
-    found = shortage.find_reason(problem.graph, problem.is_required, missed)
-    reason = Reason<Item> {
-      groups: found.groups.map(group => group.map(vertex => items[vertex])),
-      shared_partners: found.shared_partners.map(vertex => items[vertex]),
-    }
+  checked_with(items, allowed, goal, terms, problem, search.find_optimum(problem.graph))
+}
 
-    proof reason_carries_over(items, allowed, goal, terms, problem, found, reason)
-    verify_reason(allowed, terms.required, reason) catch rejection {
-      panic("the solver has a bug: {rejection}")
-    }
-
-    fail Impossible { reason }
+// Like `solve`, but of the best pairings, it returns one that keeps the most earlier pairs. Only
+// their items matter, and not their weights or their order. Any that can't be kept are ignored.
+pub fn solve_keeping<Item: Key + Copy>(
+  items: [Item],
+  allowed: [Pair<Item>],
+  goal: Goal,
+  earlier: [Pair<Item>],
+) -> Solution<Item> fails Refusal uses nothing {
+  problem = input.read_input(items, allowed, goal, Terms<Item> {}) catch input.TermsRefusal(_) {
+    panic("there are no terms to refuse")
   }
 
-  verify_with(allowed, goal, terms, solution.pairs, solution.certificate) catch rejection {
-    panic("the solver has a bug: {rejection}")
-  }
+  optimum = ties.find_optimum_keeping(problem.graph, input.read_earlier(items, earlier))
+  checked(items, allowed, goal, problem, optimum)
+}
 
-  solution
+// The same for `solve_with`.
+pub fn solve_keeping_with<Item: Key + Copy + Owned>(
+  items: [Item],
+  allowed: [Pair<Item>],
+  goal: Goal,
+  terms: Terms<Item>,
+  earlier: [Pair<Item>],
+) -> NetSolution<Item> fails Refusal | TermsRefusal | Impossible<Item> uses nothing {
+  problem = input.read_input(items, allowed, goal, terms)
+  optimum = ties.find_optimum_keeping(problem.graph, input.read_earlier(items, earlier))
+  checked_with(items, allowed, goal, terms, problem, optimum)
 }
 
 // What an answer promises, besides being the best.
@@ -216,8 +213,8 @@ pub spec fn is_faithful<Item: Key>(
     }
 }
 
-// Succeeds only if `pairs` is a best pairing for the goal. It shares no code with the solver, and
-// the pairs and the certificate may come from anyone.
+// Succeeds only if `pairs` is a best pairing for the goal. It shares no code with the search
+// that makes a certificate, and the pairs and the certificate may come from anyone.
 pub fn verify<Item: Key + Copy>(
   allowed: [Pair<Item>],
   goal: Goal,
@@ -295,16 +292,73 @@ pub fn limit_with_terms(item_count: Size) -> Int {
   input.limit_with_terms(item_count)
 }
 
-// Finds the pairing that scores the most. It leaves out a required item only if every pairing does.
-fn solve_input<Item: Key + Copy>(
+// The answer when there are no terms, once it has passed the checker.
+fn checked<Item: Key + Copy>(
+  items: [Item],
+  allowed: [Pair<Item>],
+  goal: Goal,
+  problem: Input,
+  take optimum: Optimum,
+) -> Solution<Item> {
+  NetSolution { pairs, unpaired, total_weight, total_cost: _, certificate } =
+    solution_of(items, allowed, goal, Terms<Item> {}, problem, optimum)
+
+  // This is proved to pass. It stays as a second line of defense, since it's cheap.
+  verify(allowed, goal, pairs, certificate) catch rejection {
+    panic("the solver has a bug: {rejection}")
+  }
+
+  Solution { pairs, unpaired, total_weight, certificate }
+}
+
+// The same under terms, where it may be a reason that's checked.
+fn checked_with<Item: Key + Copy + Owned>(
   items: [Item],
   allowed: [Pair<Item>],
   goal: Goal,
   terms: Terms<Item>,
   problem: Input,
+  take optimum: Optimum,
+) -> NetSolution<Item> fails Impossible<Item> {
+  solution = solution_of(items, allowed, goal, terms, problem, optimum)
+  required = Set.of(terms.required)
+  missed = solution.unpaired.count(item => required.has(item))
+  if missed > 0 {
+    prove not pairs_all(solution.pairs, terms.required)
+    prove cannot_cover(problem.graph, problem.is_required)
+    found = shortage.find_reason(problem.graph, problem.is_required, missed)
+    reason = Reason<Item> {
+      groups: found.groups.map(group => group.map(vertex => items[vertex])),
+      shared_partners: found.shared_partners.map(vertex => items[vertex]),
+    }
+
+    proof reason_carries_over(items, allowed, goal, terms, problem, found, reason)
+    verify_reason(allowed, terms.required, reason) catch rejection {
+      panic("the solver has a bug: {rejection}")
+    }
+
+    fail Impossible { reason }
+  }
+
+  verify_with(allowed, goal, terms, solution.pairs, solution.certificate) catch rejection {
+    panic("the solver has a bug: {rejection}")
+  }
+
+  solution
+}
+
+// The pairing that scores the most. It leaves out a required item only if every pairing does.
+fn solution_of<Item: Key + Copy>(
+  items: [Item],
+  allowed: [Pair<Item>],
+  goal: Goal,
+  terms: Terms<Item>,
+  problem: Input,
+  take optimum: Optimum,
 ) -> NetSolution<Item> {
   proved require input.is_acceptable(items, allowed, terms),
     input.is_input_for(items, allowed, goal, terms, problem)
+  proved require search.is_optimum_of(problem.graph, optimum)
   claim is_faithful(items, allowed, goal, terms, result)
   claim if pairs_all(result.pairs, terms.required) {
     meets_conditions(allowed, goal, terms, result.pairs, result.certificate)
@@ -312,7 +366,6 @@ fn solve_input<Item: Key + Copy>(
     cannot_cover(problem.graph, problem.is_required)
   }
 
-  optimum = search.find_optimum(problem.graph)
   spec found = optimum
   pairs = optimum.matched.map(index => allowed[index])
 
