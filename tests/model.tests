@@ -368,3 +368,150 @@ test "a made-up reason is accepted only if it meets the conditions, and is then 
     }
   }
 }
+
+fn kept(earlier: [Pair<Int>], pairs: [Pair<Int>]) -> Int {
+  pairs.count(pair => earlier.any(other => ends([other]).sorted() == ends([pair]).sorted()))
+}
+
+// For the most weight, a pair without a required item has to raise the net.
+fn is_worth_choosing(goal: Goal, terms: Terms<Int>, pair: Pair<Int>) -> Bool {
+  goal == :most_pairs
+    or ends([pair]).any(item => terms.required.has(item))
+    or rank(goal, [pair], terms.costs) > rank(goal, [], terms.costs)
+}
+
+fn outcome_keeping(
+  count: Size,
+  allowed: [Pair<Int>],
+  goal: Goal,
+  terms: Terms<Int>,
+  earlier: [Pair<Int>],
+) -> Outcome {
+  items = numbers(count)
+  solution = pairings.solve_keeping_with(
+    items, allowed, goal, terms, earlier,
+  ) catch Impossible(it) {
+    return :impossible(it.reason)
+  }
+
+  expect (ends(solution.pairs) + solution.unpaired).sorted() == items
+  expect solution.total_weight == solution.pairs.sum(pair => pair.weight)
+  expect solution.total_cost == paid(terms.costs, solution.pairs)
+  if terms == Terms<Int> {} {
+    expect pairings.solve_keeping(items, allowed, goal, earlier).pairs == solution.pairs
+  }
+
+  :paired(solution.pairs)
+}
+
+fn expect_most_kept(
+  count: Size,
+  allowed: [Pair<Int>],
+  goal: Goal,
+  terms: Terms<Int>,
+  earlier: [Pair<Int>],
+) {
+  found = outcome_keeping(count, allowed, goal, terms, earlier)
+  :paired(pairs) = found else {
+    expect found == outcome(count, allowed, goal, terms)
+    return
+  }
+
+  expect pairs.all(pair => allowed.has(pair) and is_worth_choosing(goal, terms, pair))
+  expect pairs.map(pair => min(pair.first, pair.second)).is_sorted()
+  expect missed(terms.required, pairs).is_empty()
+
+  rivals = every_pairing(allowed.filter(pair => is_worth_choosing(goal, terms, pair)))
+    .filter(rival => missed(terms.required, rival).is_empty())
+  expect rivals.map(rival => (rank(goal, rival, terms.costs), kept(earlier, rival))).max()
+    == (rank(goal, pairs, terms.costs), kept(earlier, pairs))
+  expect outcome_keeping(count, allowed, goal, terms, pairs) == found
+}
+
+// They may repeat, share items, have an item that has gone, or have the same item twice.
+fn random_earlier(edit rng: random.Rng, count: Size) -> List<Pair<Int>> {
+  List.filled_by(rng.below(count * count / 2 + 1), _ => Pair<Int> {
+    first: rng.below(count + 1),
+    second: rng.below(count + 1),
+    weight: rng.below(9),
+  })
+}
+
+fn terms_or_none(edit rng: random.Rng, count: Size, amounts: [Int]) -> Terms<Int> {
+  if rng.below(2) == 0 { Terms {} } else { random_terms(edit rng, count, amounts) }
+}
+
+test "no best pairing keeps more earlier pairs" (seed: u64, goal: Goal) {
+  var rng = random.new(seed)
+  for weights in [[1, 1, 1], [-1, 0, 1], [1, 2, 3], [4, 5, 6]] {
+    count = 4 + rng.below(6)
+    allowed = random_pairs(edit rng, count, weights).filter(_ => rng.below(count) < 6)
+    terms = terms_or_none(edit rng, count, [-1, 0, 1])
+    expect_most_kept(count, allowed, goal, terms, random_earlier(edit rng, count))
+  }
+}
+
+test "earlier pairs settle ties exactly with weights and costs at their limit" (
+  seed: u64,
+  goal: Goal,
+) {
+  var rng = random.new(seed)
+  count = 2 + rng.below(7)
+  lower = pairings.limit_with_terms(count)
+  terms = terms_or_none(edit rng, count, [lower, -lower])
+  limit = if terms == Terms<Int> {} { pairings.weight_limit(count) } else { lower }
+  allowed = random_pairs(edit rng, count, [limit, limit, limit - 1, -limit])
+  expect_most_kept(count, allowed, goal, terms, random_earlier(edit rng, count))
+}
+
+// Small weights leave room to settle ties another way, which reaches inputs with deeper odd sets.
+test "it keeps as many as scaling the weights and adding 1 would" (seed: u64, goal: Goal) {
+  var rng = random.new(seed)
+  count = 20 + rng.below(60)
+  allowed = random_pairs(edit rng, count, [5, 6, 7, 8]).filter(_ => rng.below(count) < 7)
+  earlier = allowed.filter(_ => rng.below(3) == 0)
+  scaled = allowed.map(pair => Pair { ..pair, weight: 100 * pair.weight + Int(earlier.has(pair)) })
+
+  solution = pairings.solve_keeping(numbers(count), allowed, goal, earlier)
+  expect 100 * solution.total_weight + solution.pairs.count(pair => earlier.has(pair))
+    == pairings.solve(numbers(count), scaled, goal).total_weight
+}
+
+test "a remaining tie ignores each list's order, and repeated or ignored earlier pairs" (
+  seed: u64,
+  goal: Goal,
+) {
+  var rng = random.new(seed)
+  var allowed = random_pairs(edit rng, 40, [1, 2]).filter(_ => rng.below(5) == 0)
+  terms = terms_or_none(edit rng, 40, [-1, 0, 1])
+  earlier = allowed.filter(_ => rng.below(4) == 0)
+  ignored = random_earlier(edit rng, 40).first_items(30).filter(pair => kept(allowed, [pair]) == 0)
+  expected = outcome_keeping(40, allowed, goal, terms, earlier)
+
+  var noisy = earlier.map(turned) + earlier.first_items(3) + ignored
+  rng.shuffle(edit noisy)
+  rng.shuffle(edit allowed)
+  expect outcome_keeping(40, allowed, goal, terms, noisy) == expected
+
+  plain = outcome(40, allowed, goal, terms)
+  expect outcome_keeping(40, allowed, goal, terms, []) == plain
+  expect outcome_keeping(40, allowed, goal, terms, ignored) == plain
+  if expected is :impossible(_) { expect expected == plain }
+}
+
+test "an answer that's given back is repeated, down to which copy of each pair it has" (
+  seed: u64,
+  goal: Goal,
+) {
+  var rng = random.new(seed)
+  once = random_pairs(edit rng, 40, [0, 1, 2]).filter(_ => rng.below(4) == 0)
+  var allowed = once + once.map(turned)
+  rng.shuffle(edit allowed)
+  terms = terms_or_none(edit rng, 40, [-1, 0, 1])
+  for earlier in [[], random_earlier(edit rng, 40)] {
+    found = outcome_keeping(40, allowed, goal, terms, earlier)
+    if found is :paired(pairs) {
+      expect outcome_keeping(40, allowed, goal, terms, pairs) == found
+    }
+  }
+}
