@@ -1,4 +1,5 @@
-// Checks how the work of `solve`, `solve_with` and `verify` grows with their input.
+// Checks how the work of `solve`, `solve_with`, `solve_keeping` and `verify` grows with their
+// input.
 // `stet eval --cost` counts all the work that a call does, and gives the same count on any machine,
 // however busy it is.
 import exec { any_argument }
@@ -22,6 +23,9 @@ fn main() -> u8 {
           + "pairings.solve(List.filled_by(count, it => it), allowed, :{goal}).total_weight"
         if not grows_slowly("bench/shapes.stet", line) { is_ok = false }
       }
+
+      redraw = "redraw_shape(:{shape}, {spread}, each({counts}))"
+      if not grows_slowly("bench/redraws.stet", redraw) { is_ok = false }
     }
 
     // This solves with required items and costs, and then searches again for a reason.

@@ -40,9 +40,11 @@ fn index_in(refusal: Refusal) -> Int {
 fn main() {
   seats: List<Seat> = [:numbered(1), :named("aisle"), :numbered(2)]
   allowed = [Pair { first: seats[0], second: seats[1], weight: 7 }]
+  kept = pairings.solve_keeping(seats, allowed, :most_weight, allowed).pairs
+  kept_with = pairings.solve_keeping_with(seats, allowed, :most_weight, Terms {}, kept).pairs
   terms = Terms<Seat> { required: [seats[2]] }
   _ = pairings.solve_with(seats, allowed, :most_weight, terms) catch pairings.Impossible(failure) {
-    Console.print("{weight_of(seats, allowed)} {failure.reason.groups.size}")
+    Console.print("{weight_of(seats, allowed)} {failure.reason.groups.size} {kept_with.size}")
     return
   }
 }
@@ -50,4 +52,4 @@ END
 
 stet release > release.log 2>&1 || { cat release.log; exit 1; }
 if grep '^Proved' release.log; then exit 1; fi
-test "$(out/main)" = "7 1"
+test "$(out/main)" = "7 1 1"

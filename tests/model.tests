@@ -515,3 +515,16 @@ test "an answer that's given back is repeated, down to which copy of each pair i
     }
   }
 }
+
+// Users may have published a redraw too.
+test "the choice among the ties that earlier pairs leave stays the same" {
+  var rng = random.new(7), print = 0
+  for count in 0..200 {
+    allowed = random_pairs(edit rng, count / 4, [0, 7, 8, 8]).filter(_ => rng.below(4) == 0)
+    earlier = allowed.filter(_ => rng.below(6) == 0)
+    redrawn = pairings.solve_keeping(numbers(count / 4), allowed, Goal.all[count % 2], earlier)
+    for item in ends(redrawn.pairs) { print = (print * 53 + item) % 1_000_000_007 }
+  }
+
+  expect print == 299_142_903
+}
