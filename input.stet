@@ -1,5 +1,7 @@
 // Checks a caller's items, pairs and terms, and turns them into the solver's graph.
-import ./pairs { Cost, Goal, Pair, Terms, cost_of, gain_of, has_no_repeated_cost, is_repeated_cost }
+import ./pairs {
+  Cost, Goal, Pair, Terms, cost_of, gain_of, has_no_repeated_cost, is_among, is_repeated_cost,
+}
 import ./solver/graph { Edge, Graph, max_score }
 import ./solver/ties { Earlier }
 
@@ -361,15 +363,29 @@ pub fn read_input<Item: Key + Copy>(
 // The earlier pairs whose items are both still here.
 pub fn read_earlier<Item: Key + Copy>(items: [Item], earlier: [Pair<Item>]) -> Earlier
     fails Refusal {
+  claim succeeds == are_distinct(items)
+  claim if succeeds { are_ends_of(items, earlier, result) }
+
   vertex_of = number_items(items)
   var ends = Earlier()
-  for pair in earlier {
+  for done, pair in earlier {
+    invariant are_ends_of(items, earlier[..done], ends)
+
     a = vertex_of.get(pair.first) else continue
     b = vertex_of.get(pair.second) else continue
     ends.add((min(a, b), max(a, b)))
   }
 
   ends
+}
+
+pub spec fn are_ends_of<Item: Key>(items: [Item], earlier: [Pair<Item>], ends: Earlier) -> Bool {
+  every low in 0..items.size {
+    every high in low + 1..items.size {
+      ends.has((low, high))
+        == is_among(earlier, Pair { first: items[low], second: items[high], weight: 0 })
+    }
+  }
 }
 
 fn number_items<Item: Key + Copy>(items: [Item]) -> Map<Item, Size> fails Refusal {

@@ -4,7 +4,7 @@
 
 pub module
 
-part proofs/solving
+part proofs/keeping, proofs/solving
 
 import ./certificate as layout
 import ./checker
@@ -14,7 +14,8 @@ import ./conditions {
 }
 import ./input { Input, Scoring, bonus_of, score_of, scoring_of }
 import ./pairs as words {
-  are_ordered_by, cost_paid, gain_of, has_no_repeated_cost, is_best, is_paired, is_pairing,
+  are_ordered_by, are_same_pairs, cost_paid, could_be_given, count_kept, is_among,
+  is_worth_choosing, keeps_most, gain_of, has_no_repeated_cost, is_best, is_paired, is_pairing,
   pairs_all, uses_no_item_twice, weight_of,
 }
 import ./proofs/duality { value_around }
@@ -23,7 +24,7 @@ import ./solver/graph { Edge }
 import ./solver/proofs/covering { Scale, cannot_cover, touches }
 import ./solver/search { Optimum }
 import ./solver/shortage
-import ./solver/ties
+import ./solver/ties { Earlier }
 
 pub type Pair<Item> = words.Pair<Item>
 pub type Goal = words.Goal
@@ -167,12 +168,41 @@ pub fn solve_keeping<Item: Key + Copy>(
   goal: Goal,
   earlier: [Pair<Item>],
 ) -> Solution<Item> fails Refusal uses nothing {
-  problem = input.read_input(items, allowed, goal, Terms<Item> {}) catch input.TermsRefusal(_) {
+  claim succeeds == input.is_acceptable(items, allowed, Terms<Item> {})
+  claim if fails refusal {
+    input.is_first_fault(items, allowed, Terms<Item> {}, refusal)
+  }
+
+  claim never panics except [ties.too_many_items]
+  claim terminates
+
+  claim if succeeds {
+    is_answer(items, allowed, goal, Terms<Item> {}, with_no_cost(result))
+  }
+
+  claim if succeeds {
+    keeps_most(allowed, goal, Terms<Item> {}, earlier, result.pairs)
+  }
+
+  claim if succeeds and could_be_given(allowed, goal, Terms<Item> {}, earlier) {
+    are_same_pairs(earlier, result.pairs)
+  }
+
+  claim if succeeds { verify returned _ }
+
+  terms = Terms<Item> {}
+  problem = input.read_input(items, allowed, goal, terms) catch input.TermsRefusal(_) {
     panic("there are no terms to refuse")
   }
 
-  optimum = ties.find_optimum_keeping(problem.graph, input.read_earlier(items, earlier))
-  checked(items, allowed, goal, problem, optimum)
+  ends = input.read_earlier(items, earlier)
+  optimum = ties.find_optimum_keeping(problem.graph, ends)
+  spec found = optimum
+  solution = checked(items, allowed, goal, problem, optimum)
+  spec reading = Reading<Item> { items, allowed, goal, terms, problem }
+  proof answer_keeps_most(reading, earlier, ends, found, solution.pairs)
+  proof answer_repeats(allowed, goal, terms, earlier, solution.pairs)
+  solution
 }
 
 // The same for `solve_with`.
@@ -183,9 +213,58 @@ pub fn solve_keeping_with<Item: Key + Copy + Owned>(
   terms: Terms<Item>,
   earlier: [Pair<Item>],
 ) -> NetSolution<Item> fails Refusal | TermsRefusal | Impossible<Item> uses nothing {
+  claim succeeds
+    == (input.is_acceptable(items, allowed, terms)
+      and not reasons.is_impossible(allowed, terms.required))
+  claim if fails failure {
+    match failure {
+      input.Refusal(refusal) => input.is_first_fault(items, allowed, terms, refusal)
+      input.TermsRefusal(refusal) => input.is_first_terms_fault(items, terms, refusal)
+      Impossible(it) => input.is_acceptable(items, allowed, terms)
+        and reasons.is_impossible(allowed, terms.required)
+        and reasons.is_reason(allowed, terms.required, it.reason)
+    }
+  }
+
+  claim never panics except [ties.too_many_items]
+  claim terminates
+
+  claim if succeeds { is_answer(items, allowed, goal, terms, result) }
+  claim if succeeds { keeps_most(allowed, goal, terms, earlier, result.pairs) }
+  claim if succeeds and could_be_given(allowed, goal, terms, earlier) {
+    are_same_pairs(earlier, result.pairs)
+  }
+
+  claim if succeeds { verify_with returned _ }
+  claim if fails Impossible(_) { verify_reason returned _ }
+
   problem = input.read_input(items, allowed, goal, terms)
-  optimum = ties.find_optimum_keeping(problem.graph, input.read_earlier(items, earlier))
-  checked_with(items, allowed, goal, terms, problem, optimum)
+  ends = input.read_earlier(items, earlier)
+  optimum = ties.find_optimum_keeping(problem.graph, ends)
+  spec found = optimum
+  solution = checked_with(items, allowed, goal, terms, problem, optimum)
+  spec reading = Reading<Item> { items, allowed, goal, terms, problem }
+  proof answer_keeps_most(reading, earlier, ends, found, solution.pairs)
+  proof answer_repeats(allowed, goal, terms, earlier, solution.pairs)
+  solution
+}
+
+// All that `solve_with` claims of an answer.
+pub spec fn is_answer<Item: Key>(
+  items: [Item],
+  allowed: [Pair<Item>],
+  goal: Goal,
+  terms: Terms<Item>,
+  solution: NetSolution<Item>,
+) -> Bool {
+  is_best(allowed, goal, terms, solution.pairs)
+    and meets_conditions(allowed, goal, terms, solution.pairs, solution.certificate)
+    and is_faithful(items, allowed, goal, terms, solution)
+}
+
+pub spec fn with_no_cost<Item: Key>(solution: Solution<Item>) -> NetSolution<Item> {
+  Solution { pairs, unpaired, total_weight, certificate } = solution
+  NetSolution { pairs, unpaired, total_weight, total_cost: 0, certificate }
 }
 
 // What an answer promises, besides being the best.
@@ -197,13 +276,7 @@ pub spec fn is_faithful<Item: Key>(
   solution: NetSolution<Item>,
 ) -> Bool {
   pairs = solution.pairs
-  (every pair in pairs {
-    allowed.has(pair)
-      and (goal == :most_pairs
-        or gain_of(terms.costs, pair) > 0
-        or terms.required.has(pair.first)
-        or terms.required.has(pair.second))
-  })
+  (every pair in pairs { allowed.has(pair) and is_worth_choosing(goal, terms, pair) })
     and are_ordered_by(items, pairs)
     and solution.unpaired == items.filter(item => not is_paired(pairs, item))
     and solution.total_weight == weight_of(pairs)
@@ -300,6 +373,12 @@ fn checked<Item: Key + Copy>(
   problem: Input,
   take optimum: Optimum,
 ) -> Solution<Item> {
+  proved require input.is_acceptable(items, allowed, Terms<Item> {}),
+    input.is_input_for(items, allowed, goal, Terms<Item> {}, problem)
+  proved require search.is_optimum_of(problem.graph, optimum)
+  claim is_answer(items, allowed, goal, Terms<Item> {}, with_no_cost(result))
+  claim are_pairs_of(allowed, old optimum, result.pairs)
+
   NetSolution { pairs, unpaired, total_weight, total_cost: _, certificate } =
     solution_of(items, allowed, goal, Terms<Item> {}, problem, optimum)
 
@@ -320,11 +399,25 @@ fn checked_with<Item: Key + Copy + Owned>(
   problem: Input,
   take optimum: Optimum,
 ) -> NetSolution<Item> fails Impossible<Item> {
+  proved require input.is_acceptable(items, allowed, terms),
+    input.is_input_for(items, allowed, goal, terms, problem)
+  proved require search.is_optimum_of(problem.graph, optimum)
+  claim if fails failure {
+    reasons.is_impossible(allowed, terms.required)
+      and reasons.is_reason(allowed, terms.required, failure.reason)
+  }
+
+  claim if succeeds { not reasons.is_impossible(allowed, terms.required) }
+  claim if succeeds {
+    is_answer(items, allowed, goal, terms, result)
+      and are_pairs_of(allowed, old optimum, result.pairs)
+  }
+
   solution = solution_of(items, allowed, goal, terms, problem, optimum)
   required = Set.of(terms.required)
   missed = solution.unpaired.count(item => required.has(item))
+  proof missed_counts_required(items, terms.required, solution, missed)
   if missed > 0 {
-    prove not pairs_all(solution.pairs, terms.required)
     prove cannot_cover(problem.graph, problem.is_required)
     found = shortage.find_reason(problem.graph, problem.is_required, missed)
     reason = Reason<Item> {
@@ -360,6 +453,7 @@ fn solution_of<Item: Key + Copy>(
     input.is_input_for(items, allowed, goal, terms, problem)
   proved require search.is_optimum_of(problem.graph, optimum)
   claim is_faithful(items, allowed, goal, terms, result)
+  claim are_pairs_of(allowed, old optimum, result.pairs)
   claim if pairs_all(result.pairs, terms.required) {
     meets_conditions(allowed, goal, terms, result.pairs, result.certificate)
   } else {

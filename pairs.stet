@@ -29,6 +29,52 @@ pub spec fn is_best<Item: Key>(
     }
 }
 
+// Whether the solver might give this pairing, depending on how it settles ties.
+pub spec fn could_be_given<Item: Key>(
+  allowed: [Pair<Item>],
+  goal: Goal,
+  terms: Terms<Item>,
+  pairs: [Pair<Item>],
+) -> Bool {
+  is_best(allowed, goal, terms, pairs)
+    and every pair in pairs { is_worth_choosing(goal, terms, pair) }
+}
+
+pub spec fn is_worth_choosing<Item: Key>(goal: Goal, terms: Terms<Item>, pair: Pair<Item>) -> Bool {
+  goal == :most_pairs
+    or gain_of(terms.costs, pair) > 0
+    or terms.required.has(pair.first)
+    or terms.required.has(pair.second)
+}
+
+// Whether no pairing that could be given keeps more of the earlier pairs than `pairs` does.
+pub spec fn keeps_most<Item: Key>(
+  allowed: [Pair<Item>],
+  goal: Goal,
+  terms: Terms<Item>,
+  earlier: [Pair<Item>],
+  pairs: [Pair<Item>],
+) -> Bool {
+  every rival: List<Pair<Item>> {
+    if could_be_given(allowed, goal, terms, rival) {
+      count_kept(earlier, rival) <= count_kept(earlier, pairs)
+    }
+  }
+}
+
+pub spec fn count_kept<Item: Key>(earlier: [Pair<Item>], pairs: [Pair<Item>]) -> Int {
+  pairs.count(pair => is_among(earlier, pair))
+}
+
+// Whether two lists put the same items together.
+pub spec fn are_same_pairs<Item: Key>(a: [Pair<Item>], b: [Pair<Item>]) -> Bool {
+  (every pair in a { is_among(b, pair) }) and every pair in b { is_among(a, pair) }
+}
+
+pub spec fn is_among<Item: Key>(pairs: [Pair<Item>], pair: Pair<Item>) -> Bool {
+  any other in pairs { has_same_items(pair, other) }
+}
+
 pub spec fn pairs_all<Item: Key>(pairs: [Pair<Item>], required: [Item]) -> Bool {
   every item in required { is_paired(pairs, item) }
 }
@@ -102,7 +148,9 @@ pub spec fn has_item<Item: Key>(pair: Pair<Item>, item: Item) -> Bool {
 }
 
 pub spec fn is_same_pair<Item: Key>(a: Pair<Item>, b: Pair<Item>) -> Bool {
-  a.weight == b.weight
-    and ((a.first == b.first and a.second == b.second)
-      or (a.first == b.second and a.second == b.first))
+  a.weight == b.weight and has_same_items(a, b)
+}
+
+pub spec fn has_same_items<Item: Key>(a: Pair<Item>, b: Pair<Item>) -> Bool {
+  (a.first == b.first and a.second == b.second) or (a.first == b.second and a.second == b.first)
 }

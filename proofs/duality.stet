@@ -1,5 +1,7 @@
 // The arithmetic behind a certificate, known as weak duality. Items are just positions here, and
 // nothing in this file is compiled.
+part slackness
+
 import ../certificate { OddSet }
 
 // A pair, by the positions of its items.

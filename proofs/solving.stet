@@ -195,6 +195,18 @@ proof fn pair_has_enough<Item: Key>(
   claim has_enough_for(certificate, scoring.terms.costs, pair)
 }
 
+proof fn missed_counts_required<Item: Key>(
+  items: [Item],
+  required: [Item],
+  solution: NetSolution<Item>,
+  missed: Int,
+) {
+  require every item in required { items.has(item) }
+  require solution.unpaired == items.filter(item => not is_paired(solution.pairs, item))
+  require missed == solution.unpaired.count(item => required.has(item))
+  claim missed >= 0 and (missed == 0) == pairs_all(solution.pairs, required)
+}
+
 // If the best-scoring pairing leaves out a required item, every matching does.
 proof fn nothing_covers<Item: Key>(
   items: [Item],

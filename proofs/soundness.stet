@@ -127,7 +127,7 @@ proof fn rival_is_no_better<Item: Key>(
 }
 
 // A pairing's gains add up to its net, plus a total that's the same for every pairing.
-proof fn gains_follow_net<Item: Key>(costs: [Cost<Item>], pairs: [Pair<Item>]) {
+pub proof fn gains_follow_net<Item: Key>(costs: [Cost<Item>], pairs: [Pair<Item>]) {
   require uses_no_item_twice(pairs)
   decreases pairs.size
   claim pairs.sum(pair => gain_of(costs, pair))

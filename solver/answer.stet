@@ -18,6 +18,7 @@ pub spec fn is_optimum_of(graph: Graph, optimum: Optimum) -> Bool {
     and optimum.matched == optimum.edges.map(edge => edge.source)
     and are_duals_of(graph, optimum.duals, optimum.odd_sets)
     and are_worth_two(optimum.odd_sets)
+    and optimum.odd_sets.size <= optimum.duals.size
     and optimum.duals.sum(entry => entry.1) + bound_of_sets(optimum.odd_sets)
       <= 2 * optimum.edges.sum(edge => edge.score)
 }
@@ -81,6 +82,7 @@ fn Search.into_optimum(edit self) -> Optimum {
     spec listing = @listing(ledger, optimum, [])
 
     invariant listing.is_sound() and is_listed.size == @vertices.size
+    invariant optimum.odd_sets.size <= optimum.duals.size
     invariant every v, listed in is_listed {
       listed == listing.is_begun(v) and (listed or v >= vertex)
     }
@@ -112,6 +114,8 @@ fn Search.unpack(edit self, top: Node, edit optimum: Optimum, edit ledger: Proof
   spec was = (old self).listing(old ledger, old optimum, [])
   proved require was.is_sound(), @blossoms.is_top(top), was.start(top) < 0
   claim if are_worth_two(old optimum.odd_sets) { are_worth_two(optimum.odd_sets) }
+  claim optimum.odd_sets.size - old optimum.odd_sets.size
+    <= optimum.duals.size - old optimum.duals.size
   claim @listing(ledger, optimum, []).is_sound() and (old optimum.duals).is_prefix_of(optimum.duals)
   claim every v in 0..@vertices.size {
     if was.forest.top(v) == top { @listing(ledger, optimum, []).is_begun(v) }
@@ -124,6 +128,8 @@ fn Search.unpack(edit self, top: Node, edit optimum: Optimum, edit ledger: Proof
     spec listing = @listing(ledger, optimum, stack)
 
     invariant if are_worth_two(old optimum.odd_sets) { are_worth_two(optimum.odd_sets) }
+    invariant optimum.odd_sets.size - old optimum.odd_sets.size
+      <= optimum.duals.size - old optimum.duals.size + stack.size
     invariant listing.is_sound() and (old optimum.duals).is_prefix_of(optimum.duals)
     invariant every v in 0..@vertices.size {
       if was.forest.top(v) == top { listing.is_begun(v) }

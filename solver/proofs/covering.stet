@@ -112,9 +112,9 @@ proof fn covering_one_more_pays(
   }
 }
 
-spec fn score_of(edges: [Edge]) -> Int { edges.sum(edge => edge.score) }
+pub spec fn score_of(edges: [Edge]) -> Int { edges.sum(edge => edge.score) }
 
-proof fn no_matching_scores_more(graph: Graph, optimum: Optimum, edges: [Edge]) {
+pub proof fn no_matching_scores_more(graph: Graph, optimum: Optimum, edges: [Edge]) {
   require is_optimum_of(graph, optimum), is_matching(graph, edges)
   claim score_of(edges) <= score_of(optimum.edges)
 
@@ -125,7 +125,7 @@ proof fn no_matching_scores_more(graph: Graph, optimum: Optimum, edges: [Edge]) 
 }
 
 // An edge, by where its ends are among the duals.
-spec fn link_of(optimum: Optimum, edge: Edge) -> Link {
+pub spec fn link_of(optimum: Optimum, edge: Edge) -> Link {
   a = optimum.duals.find_where(entry => entry.0 == edge.low) else 0
   b = optimum.duals.find_where(entry => entry.0 == edge.high) else 0
   Link { low: min(a, b), high: max(a, b), score: edge.score }
