@@ -46,6 +46,8 @@ proof fn answer_keeps_most<Item: Key>(
     edges = edges_for(reading, rival)
     rival_is_in_graph(reading, rival, edges)
     best_score_alike(reading, pairs, rival)
+
+    // The rival's edges score as much as the answer's, and keep as many as its pairs do.
     kept_carries_over(items, earlier, ends, rival, edges)
   }
 }
@@ -77,28 +79,8 @@ proof fn rival_is_in_graph<Item: Key>(reading: Reading<Item>, rival: [Pair<Item>
     and covering.is_matching(reading.problem.graph, edges)
   claim covering.score_of(edges) >= rival.sum(pair => score_of(scoring, pair))
 
-  prove every pair in rival {
-    any edge in reading.problem.graph.edges { stands_for(reading, edge, pair) }
-  } by {
-    pair_is_in_graph(reading, pair)
-  }
-
   prove every i, pair in rival {
     reading.problem.graph.edges.has(edges[i]) and stands_for(reading, edges[i], pair)
-  }
-}
-
-proof fn pair_is_in_graph<Item: Key>(reading: Reading<Item>, pair: Pair<Item>) {
-  require reading.is_right(), is_worth_choosing(reading.goal, reading.terms, pair)
-  require any other in reading.allowed { words.is_same_pair(pair, other) }
-  claim any edge in reading.problem.graph.edges { stands_for(reading, edge, pair) }
-
-  scoring = scoring_of(reading.terms, reading.problem)
-  if reading.allowed.first_where(other => words.is_same_pair(pair, other)) is some(listed) {
-    prove gain_of(reading.terms.costs, listed) == gain_of(reading.terms.costs, pair)
-    prove score_of(scoring, listed) == score_of(scoring, pair)
-    prove reading.items.size >= 1
-    prove score_of(scoring, listed) > 0
   }
 }
 
@@ -115,7 +97,6 @@ proof fn kept_carries_over<Item: Key>(
 
   if pairs.last() is some(last) {
     kept_carries_over(items, earlier, ends, pairs[..pairs.size - 1], edges[..edges.size - 1])
-    prove ties.is_earlier(ends, edges[edges.size - 1]) == is_among(earlier, last)
   }
 }
 
@@ -136,7 +117,6 @@ proof fn best_score_alike<Item: Key>(reading: Reading<Item>, a: [Pair<Item>], b:
   score_has_parts(reading.items, scoring, a)
   score_has_parts(reading.items, scoring, b)
   prove bonuses_won(reading.items, scoring, a) == bonuses_won(reading.items, scoring, b)
-  prove scoring.pair_bonus * a.size == scoring.pair_bonus * b.size
 }
 
 // The rivals in `is_best` are the lists that code could hold.
@@ -199,14 +179,9 @@ proof fn answer_repeats<Item: Key>(
 
   if could_be_given(allowed, goal, terms, earlier) {
     prove count_kept(earlier, earlier) == earlier.size
-    prove count_kept(earlier, earlier) <= count_kept(earlier, pairs)
     prove every pair in earlier { is_among(pairs, pair) } by { all_are_kept(earlier, pairs, pair) }
     prove every pair in pairs { is_among(earlier, pair) } by {
-      if not is_among(earlier, pair) {
-        prove not is_paired(earlier, pair.first) and not is_paired(earlier, pair.second)
-        prove count_kept(earlier, pairs) < pairs.size
-        no_pair_can_be_added(allowed, goal, terms, earlier, pair)
-      }
+      if not is_among(earlier, pair) { no_pair_can_be_added(allowed, goal, terms, earlier, pair) }
     }
   }
 }
@@ -217,7 +192,6 @@ proof fn all_are_kept<Item: Key>(earlier: [Pair<Item>], pairs: [Pair<Item>], wan
   claim is_among(pairs, wanted)
 
   kept_are_at_most_found(earlier, pairs)
-  prove earlier.count(pair => is_among(pairs, pair)) == earlier.size
 }
 
 // No two of the pairs can be the same earlier pair.
@@ -229,9 +203,6 @@ proof fn kept_are_at_most_found<Item: Key>(earlier: [Pair<Item>], pairs: [Pair<I
   if pairs.last() is some(last) {
     rest = pairs[..pairs.size - 1]
     kept_are_at_most_found(earlier, rest)
-    prove earlier.count(pair => is_among(pairs, pair))
-      == earlier.count(pair => is_among(rest, pair))
-        + earlier.count(pair => words.has_same_items(last, pair))
   }
 }
 
@@ -250,9 +221,9 @@ proof fn no_pair_can_be_added<Item: Key>(
 
   if not is_paired(pairs, extra.first) and not is_paired(pairs, extra.second) {
     more = pairs + [extra]
-    prove is_pairing(allowed, more) and pairs_all(more, terms.required)
-    checker.gains_follow_net(terms.costs, pairs)
     checker.gains_follow_net(terms.costs, more)
+
+    // This can't be, since `pairs` is a best pairing.
     prove words.is_better(goal, terms.costs, more, pairs)
   }
 }

@@ -65,19 +65,6 @@ proof fn items_fill_alike(links: [Link], values: [Int], signs: [Int]) {
     other_signs = signs.with_item_at(last.low, 0).with_item_at(last.high, 0)
     items_fill_alike(rest, other_values, other_signs)
     prove unused_items(links, values) == unused_items(rest, other_values)
-    prove unused_items(links, signs) == unused_items(rest, other_signs)
-  } else {
-    signs_add_up(values, signs)
-  }
-}
-
-proof fn signs_add_up(values: [Int], signs: [Int]) {
-  require are_signs_of(signs, values)
-  decreases values.size
-  claim have_same_sign(values.sum(), signs.sum())
-
-  if values.size > 0 {
-    signs_add_up(values[..values.size - 1], signs[..signs.size - 1])
   }
 }
 
@@ -90,10 +77,11 @@ proof fn sets_fill_alike(links: [Link], sets: [OddSet], units: [OddSet], count: 
     (other_sets, other_units) = (sets[..sets.size - 1], units[..units.size - 1])
     sets_fill_alike(links, other_sets, other_units, count)
     half_fit_inside(links, count, last.start, last.end)
-    one_more_set(sets, links)
     one_more_set(units, links)
     room = (last.end - last.start) / 2
       - links.count(link => last.start <= link.low and link.high < last.end)
+
+    // The last set adds its value to one total and 1 to the other, for each link that it lacks.
     prove unused_sets(links, sets) == unused_sets(links, other_sets) + last.value * room
     prove unused_sets(links, units) == unused_sets(links, other_units) + room
     prove have_same_sign(last.value * room, room)

@@ -77,7 +77,6 @@ proof fn best_does_every_duty(graph: Graph, optimum: Optimum, edges: [Edge]) {
   prove every edge in edges { slack_of(optimum, edge) >= 0 }
   only_signs_matter(links, values, sets, signs_in(optimum), units_in(optimum))
   slacks_add_up(optimum, edges)
-  prove values.sum() == optimum.duals.sum(entry => entry.1)
 }
 
 proof fn slacks_add_up(optimum: Optimum, edges: [Edge]) {
@@ -102,10 +101,7 @@ proof fn tie_scores_add_up(tie: Tie, edges: [Edge]) {
   decreases edges.size
   claim edges.sum(edge => tie.score(edge)) == tie.total(edges)
 
-  if edges.last() is some(last) {
-    tie_scores_add_up(tie, edges[..edges.size - 1])
-    unfold tie.score(last)
-  }
+  if edges.last() is some(last) { tie_scores_add_up(tie, edges[..edges.size - 1]) }
 }
 
 // A tight matching has a copy in the second graph, so the second search does at least as well.
@@ -144,8 +140,6 @@ proof fn settling_keeps_most(tie: Tie, tight: Graph, settled: Optimum, chosen: [
       and edge.score == tie.score(chosen[i])
   }
 
-  prove search.is_matching_of(graph, chosen)
-  prove is_matching(graph, chosen) and are_tight(optimum, chosen)
   tie_scores_add_up(tie, chosen)
   prove score_of(settled.edges) == chosen.sum(edge => tie.score(edge))
   best_does_every_duty(graph, optimum, chosen)
@@ -153,7 +147,6 @@ proof fn settling_keeps_most(tie: Tie, tight: Graph, settled: Optimum, chosen: [
   // It does as many duties as the first answer, since what it keeps can't make up for one.
   best_does_every_duty(graph, optimum, optimum.edges)
   tight_scores_no_more(tie, tight, settled, optimum.edges)
-  prove count_kept(tie.earlier, chosen) <= graph.vertex_count
   prove duties_done(optimum, chosen) == all_duties(optimum)
 
   prove every rival: List<Edge> {
@@ -169,10 +162,4 @@ proof fn settling_keeps_most(tie: Tie, tight: Graph, settled: Optimum, chosen: [
 proof fn nothing_is_kept(graph: Graph, earlier: Earlier, edges: [Edge]) {
   require every edge in graph.edges { not is_earlier(earlier, edge) }
   claim keeps_most(graph, earlier, edges)
-
-  prove every rival: List<Edge> {
-    if is_matching(graph, rival) { count_kept(earlier, rival) == 0 }
-  } by {
-    prove every edge in rival { not is_earlier(earlier, edge) }
-  }
 }
