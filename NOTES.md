@@ -42,3 +42,5 @@ None.
   of them as possible are paired. Its shared partners are just the items that those could go with.
 - Earlier pairs are never refused, and don't lower the limit on weights or costs. One that pairs an
   item with itself is ignored. Adding or removing an ignored one doesn't change the answer.
+- With earlier pairs and over a billion items, a call may panic, as it would if memory ran out. It
+  does that only if settling the tie exactly would overflow.

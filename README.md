@@ -42,6 +42,8 @@ demo/main.stet is a longer example, which draws a round of a tournament and choo
 | `verify(allowed, goal, pairs, certificate)` | Succeeds only if `pairs` is a best pairing. Otherwise it fails with a `Rejection` that says why. |
 | `weight_limit(item_count)` | Returns the largest weight that `solve` accepts, ignoring its sign. |
 | `solve_with(items, allowed, goal, terms)` | The same as `solve`, with required items and costs. Its answer also has the `total_cost`. It fails with a `Refusal` or a `TermsRefusal` if the input is bad, and with `Impossible` if the required items can't all be paired. |
+| `solve_keeping(items, allowed, goal, earlier)` | The same as `solve`, but among the best pairings it gives one that keeps the most earlier pairs. |
+| `solve_keeping_with(items, allowed, goal, terms, earlier)` | The same for `solve_with`. |
 | `verify_with(allowed, goal, terms, pairs, certificate)` | Succeeds only if `pairs` is a best pairing under the terms. Otherwise it fails with a `Rejection` or a `TermsRejection`. |
 | `verify_reason(allowed, required, reason)` | Succeeds only if the reason shows that the required items can't all be paired. Otherwise it fails with a `ReasonRejection`. |
 | `limit_with_terms(item_count)` | Returns the largest weight or cost that `solve_with` accepts when it's given any required items or costs. |
@@ -98,6 +100,55 @@ If the required items can't all be paired, the `reason` has some `groups` and so
 4. There are more groups than shared partners.
 
 Each group needs a shared partner, so there aren't enough.
+
+## Drawing again after a withdrawal
+
+```stet
+import local/pairings { Pair }
+
+fn games_among(players: [Text]) -> List<Pair<Text>> {
+  var games = List<Pair<Text>>()
+  for index, first in players {
+    for second in players[index + 1..] { games.push(Pair { first, second, weight: 1 }) }
+  }
+
+  games
+}
+
+fn show(title: Str, games: [Pair<Text>]) {
+  Console.print("{title}: {games.map(game => "{game.first}-{game.second}").join(", ")}")
+}
+
+fn main() {
+  players: List<Text> = ["Ada", "Ben", "Cyd", "Dov", "Eve", "Fay", "Gus"]
+  posted = pairings.solve(players, games_among(players), :most_pairs)
+  show("Posted", posted.pairs)
+
+  // Ada withdraws. Her opponent plays whoever had the bye, and nobody else moves.
+  remaining = players.filter(player => player != "Ada")
+  allowed = games_among(remaining)
+  redrawn = pairings.solve_keeping(remaining, allowed, :most_pairs, posted.pairs)
+  show("Redrawn", redrawn.pairs)
+
+  // The checker isn't told the earlier pairs.
+  pairings.verify(allowed, :most_pairs, redrawn.pairs, redrawn.certificate)
+}
+```
+```text
+Posted: Ada-Ben, Cyd-Dov, Eve-Fay
+Redrawn: Ben-Gus, Cyd-Dov, Eve-Fay
+```
+
+- **Earlier pairs only settle ties.** You still get a best pairing, with the same form, limits,
+  refusals and reasons. `:most_weight` still passes over a pair that doesn't raise the net, unless
+  it has a required item.
+- **An earlier pair is kept** if its two items are paired together. Its weight doesn't matter, it
+  means the same either way round, and naming it twice counts once. Earlier pairs may share items.
+- **One that's no longer allowed,** or whose item has gone, is ignored. With no others, you get the
+  pairs that `solve` or `solve_with` would give.
+- **Any tie that remains** is settled repeatably, whatever the order of the earlier pairs or of the
+  allowed ones. If you give an answer's pairs back, and nothing else has changed, you get them again.
+- **The certificate** shows that the pairing is a best one, but not that it keeps the most.
 
 ## The certificate
 
@@ -159,6 +210,20 @@ second search, on twice as many items.
 | The same | Nine in ten, which is impossible | 15 to 21 s | 1.2 GB |
 | Every pair of 2,001 | Either of those | 23 to 35 s | 470 MB |
 
+Earlier pairs take a second search, among just the pairs that a best pairing might use. These are
+for `solve_keeping`, on the slower machine.
+
+| Input | Earlier pairs | Time | With `solve` |
+|-|-|-:|-:|
+| Triangle mesh of 1,000,000, random weights | From before one withdrew | 5 to 10 s | About the same |
+| The same, equal weights | From before one withdrew | 6 s | 3 s |
+| Every pair of 2,000, equal weights | From before one withdrew | under 2 s | 1 s |
+| Chain of triangles of 1,000,000, weights 1 to 3, `:most_pairs` | From before one withdrew | 41 s | 10 s |
+| Jittered mesh, equal weights | A random third of the allowed pairs | 70 s | 2 s |
+
+The last is the slowest that was tried. With equal weights, its second search is as hard as
+`:most_pairs` on a weighted mesh.
+
 `verify` took at most 1.5 s on the first table's inputs. However deeply a certificate's sets nest,
 each pair and each set costs it only logarithmic time.
 
@@ -178,6 +243,11 @@ For every input, as long as memory doesn't run out:
 - The pairs are ordered by where their earlier item is among the items.
 - The certificate lists exactly the items, and meets the conditions above, so the checker accepts
   it.
+- All of that holds for `solve_keeping` and `solve_keeping_with` too, except for one panic that's
+  described below.
+- Of the best pairings that meet the rule above for `:most_weight`, none keeps more earlier pairs
+  than theirs. If the earlier pairs are themselves such a pairing, as an answer's are, then theirs
+  puts exactly the same items together.
 - If `verify` or `verify_with` succeeds, the pairs are allowed, no item is used twice, every
   required item is paired, and no other such pairing is better, whatever the certificate holds.
 - They accept exactly the pairings whose certificate meets the conditions above.
@@ -187,28 +257,35 @@ For every input, as long as memory doesn't run out:
 
 **Where the proofs stop.** They're checked for items that are Ints, Texts, and one type each of
 tuple, record and variant (proved.stet). They assume that Stet's own library does what it claims.
-For any type of item, `solve` and `solve_with` also check their answer or their reason on every
-call, and would panic rather than give a wrong one.
+For any type of item, all four solving calls also check their answer or their reason on every call,
+and would panic rather than give a wrong one. That check doesn't count the earlier pairs kept.
+
+The second search's scores can grow with the square of the number of items, whatever the weights.
+They're proved to fit for up to a billion items, which would take hundreds of gigabytes. Beyond
+that, `solve_keeping` and `solve_keeping_with` panic if a score doesn't fit, and never round it.
 
 A program that calls `solve` can say `must only panic explicitly`, or put `claim never panics` on
 its own function. It can't be released with `must not panic`, which doesn't accept `solve`'s claim.
+Because of that one panic, a function that passes earlier pairs can't claim that it never panics.
 
 **Only tested:**
 - The cubic bound, which is argued in solver/search.stet. test/growth.stet counts the work on four
   dense shapes of up to 513 items, one of them built as a worst case, and fails if twice the items
   take over 8 times the work. It also limits the growth on five sparse shapes, and does the same for
-  `solve_with` on all nine, with terms that make it search twice.
+  `solve_with` and `solve_keeping` on all nine, with inputs that make them search twice.
 - The choice among ties: that it repeats, ignores the order of the allowed pairs and of the terms,
   and doesn't change from one version to the next. Empty terms give `solve`'s choice.
+- The same for the ties that earlier pairs leave, and that their order and any repeated or ignored
+  ones make no difference. With none, the choice is that of `solve` or `solve_with`.
 - The choice of reason: that it repeats, ignores those orders, and names only the items that
-  NOTES.md says.
-- Which of two equal entries is copied.
+  NOTES.md says. Earlier pairs don't change it.
+- Which of two equal entries is copied, and so that an answer that's given back has the same copies.
 - The speed of `verify`. test/growth.stet counts its work on six kinds of deeply nested certificate.
 
-The tests also compare `solve` with trying every pairing on up to 9 items, and `solve_with` on up to
-12. They solve inputs of up to 100,001 items, or 40,002 with terms. The times under Speed were
-measured by hand.
+The tests also compare `solve` with trying every pairing on up to 9 items, `solve_with` on up to 12,
+and the calls with earlier pairs on up to 9. They solve inputs of up to 100,001 items, or about
+40,000 with terms or earlier pairs. The times under Speed were measured by hand.
 
 The proofs' words are defined in pairs.stet, input.stet, conditions.stet, faults.stet and
-reasons.stet. Their reasoning is in proofs/ and solver/proofs/, and the tops of solver/search.stet
-and solver/shortage.stet say where to start.
+reasons.stet. Their reasoning is in proofs/ and solver/proofs/, and the tops of solver/search.stet,
+solver/shortage.stet and solver/ties.stet say where to start.
