@@ -14,8 +14,8 @@ import ./conditions {
 }
 import ./input { Input, Scoring, bonus_of, score_of, scoring_of }
 import ./pairs as words {
-  are_ordered_by, are_same_pairs, cost_paid, could_be_given, count_kept, is_among,
-  is_worth_choosing, keeps_most, gain_of, has_no_repeated_cost, is_best, is_paired, is_pairing,
+  are_ordered_by, are_same_pairs, cost_paid, could_be_given, count_kept, gain_of,
+  has_no_repeated_cost, is_among, is_best, is_paired, is_pairing, is_worth_choosing, keeps_most,
   pairs_all, uses_no_item_twice, weight_of,
 }
 import ./proofs/duality { value_around }
@@ -161,7 +161,7 @@ pub fn solve_with<Item: Key + Copy + Owned>(
 }
 
 // Like `solve`, but of the best pairings, it returns one that keeps the most earlier pairs. Only
-// their items matter, and not their weights or their order. Any that can't be kept are ignored.
+// their items matter, and not their weights or their order. Any that aren't allowed are ignored.
 pub fn solve_keeping<Item: Key + Copy>(
   items: [Item],
   allowed: [Pair<Item>],
