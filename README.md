@@ -283,8 +283,8 @@ Because of that one panic, a function that passes earlier pairs can't claim that
 - The speed of `verify`. test/growth.stet counts its work on six kinds of deeply nested certificate.
 
 The tests also compare `solve` with trying every pairing on up to 9 items, `solve_with` on up to 12,
-and the calls with earlier pairs on up to 9. They solve inputs of up to 100,001 items, or about
-40,000 with terms or earlier pairs. The times under Speed were measured by hand.
+and the calls with earlier pairs on up to 9. They solve inputs of up to 100,001 items, 40,002
+with terms and 20,000 with earlier pairs. The times under Speed were measured by hand.
 
 The proofs' words are defined in pairs.stet, input.stet, conditions.stet, faults.stet and
 reasons.stet. Their reasoning is in proofs/ and solver/proofs/, and the tops of solver/search.stet,

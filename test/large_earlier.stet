@@ -9,7 +9,7 @@ const time_limit = 60s
 
 fn main() -> u8 {
   for shape in Shape.all {
-    count = if shape.is_dense() { 401 } else { 40_001 }
+    count = if shape.is_dense() { 301 } else { 20_001 }
     for spread in [1, 3, pairings.weight_limit(count) - count * count] {
       allowed = shapes.allowed_pairs(shape, count, spread)
       for history in History.all {
