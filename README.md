@@ -240,14 +240,15 @@ For every input, as long as memory doesn't run out:
   required item or a gain of more than 0.
 - `total_weight` is the exact sum of the pairs' weights, `unpaired` has exactly the other items, and
   `total_cost` is the exact sum of their costs.
-- The pairs are ordered by where their earlier item is among the items.
+- The pairs are in the order of your items, going by whichever of a pair's two you listed first.
 - The certificate lists exactly the items, and meets the conditions above, so the checker accepts
   it.
-- All of that holds for `solve_keeping` and `solve_keeping_with` too, except for one panic that's
-  described below.
-- Of the best pairings that meet the rule above for `:most_weight`, none keeps more earlier pairs
-  than theirs. If the earlier pairs are themselves such a pairing, as an answer's are, then theirs
-  puts exactly the same items together.
+- All of that holds for `solve_keeping` and `solve_keeping_with` too, except that they may panic on
+  over a billion items.
+- With either goal, those two keep as many earlier pairs as any best pairing does. For
+  `:most_weight`, that leaves aside pairings with a pair that has no required item and a gain of 0.
+- If you give an answer's pairs back as the earlier pairs, and nothing else has changed, the same
+  items are paired together again.
 - If `verify` or `verify_with` succeeds, the pairs are allowed, no item is used twice, every
   required item is paired, and no other such pairing is better, whatever the certificate holds.
 - They accept exactly the pairings whose certificate meets the conditions above.
@@ -257,16 +258,16 @@ For every input, as long as memory doesn't run out:
 
 **Where the proofs stop.** They're checked for items that are Ints, Texts, and one type each of
 tuple, record and variant (proved.stet). They assume that Stet's own library does what it claims.
-For any type of item, all four solving calls also check their answer or their reason on every call,
-and would panic rather than give a wrong one. That check doesn't count the earlier pairs kept.
+For any type of item, all four solving calls also check on every call that the pairing is a best one
+or that the reason holds, and panic if not. That check doesn't cover the totals, `unpaired`, the
+pairs' order or how many earlier pairs are kept.
 
-The second search's scores can grow with the square of the number of items, whatever the weights.
-They're proved to fit for up to a billion items, which would take hundreds of gigabytes. Beyond
-that, `solve_keeping` and `solve_keeping_with` panic if a score doesn't fit, and never round it.
+Settling ties by earlier pairs is proved not to overflow for up to a billion items, which would take
+hundreds of gigabytes. Beyond that, `solve_keeping` and `solve_keeping_with` panic if it would.
 
 A program that calls `solve` can say `must only panic explicitly`, or put `claim never panics` on
 its own function. It can't be released with `must not panic`, which doesn't accept `solve`'s claim.
-Because of that one panic, a function that passes earlier pairs can't claim that it never panics.
+A function that passes earlier pairs can't claim that it never panics, because of that limit.
 
 **Only tested:**
 - The cubic bound, which is argued in solver/search.stet. test/growth.stet counts the work on four
