@@ -42,3 +42,44 @@ one run, with up to three others going at once. `allowed_pairs` is in bench/shap
    `solve`'s answer Ada–Ben with its certificate. With a cost of 5 for "Cyd", it's rightly rejected.
    With that cost for "Cid", `solve_with` refuses the input, but `verify_with` accepts the pairing.
    So an arbiter's typo can pass an inferior draw. NOTES.md says why, but README.md doesn't warn of it.
+
+## 2027-01-06, at 4625da3
+
+**No bug found.** This review looked where the one above didn't, again from a separate program.
+
+- A checker in Python, written from README.md's conditions. It accepted 6,055 answers on up to 119
+  items, many with weights and costs at the limits. It agreed with `verify_with` on 30,000 altered
+  inputs and certificates, which included one best pairing with another's certificate, and with
+  `verify_reason` on 15,000 altered reasons. Everything went through JSON and back.
+- 3,945 reasons on up to 119 items, against the rank of a Tutte matrix. Each had exactly the members
+  and the shared partners that NOTES.md says.
+- The same 10,000 inputs in JavaScript and WebAssembly builds, which gave the native answers exactly.
+- 500,001 items of nine kinds, most chosen to hash badly, such as multiples of 2^40 and texts that
+  differ only in the middle. None took over 6 s.
+- The times of `solve_with` on 676 inputs of 40,000 items: 13 shapes, with patterns of required items
+  or of costs. Required items and reasons always took under 1 s. Costs didn't, as below.
+- The demo's draw for nine rounds of 1,001 and 2,001 players, with a withdrawal and a redraw in each.
+  Every bye went to a lowest scorer who hadn't had one, and no draw took over 4 s.
+- The work with large costs on every pair of 513 and then 1,025 items. It grew less than 8 times.
+
+### For the owner to decide
+1. **Costs that are much larger than the weights make a modest mesh take minutes.** A mesh tool gets
+   this if all merges are equally good and each triangle has a cost, such as its area, for being left
+   out. The answers are right. It isn't counted as a bug only because you settled that sparse inputs
+   need just the cubic bound. But you were shown a contrived chain then, and README.md's only mesh
+   with costs does a million triangles in seconds. Does that decision still stand?
+
+   The items are 0..n in order, the pairs are `allowed_pairs(:mesh, n, 1)` from bench/shapes.stet,
+   and the goal is `:most_weight`. Each item's cost is the next `below(c)` of `random.new(5)`. Each
+   time is from one run, with up to three others going at once.
+
+   | n | c | `solve` | `solve_with` |
+   |-:|-:|-:|-:|
+   | 20,000 | 1,000,000 | 0.02 s | 10 s |
+   | 80,000 | 1,000,000 | 0.08 s | 264 s |
+   | 500,000 | 100 | 0.7 s | 228 s |
+   | 500,000 | 1,000 | 0.7 s | stopped after 450 s |
+
+   Here `solve` pairs every item, so its answer is already a best one under those costs. The weights
+   needn't be equal: the second row takes 51 s with weights of 1 to 100. Dense inputs slow down too.
+   Every pair of 2,001 at weight 1, with that row's costs, takes 65 s, and under 1 s without them.
