@@ -21,7 +21,7 @@ pub fn allowed_pairs(shape: Shape, count: Size, spread: Int) -> List<Pair<Int>> 
   var rng = random.new(1)
   neighbors = match shape {
     :jittered => return jittered(count, spread, edit rng)
-    :mesh => mesh(count, edit rng)
+    :mesh => cut_squares(List.filled_by(count / 2, _ => rng.below(2)))
     :lattice => lattice(count)
     :sparse => sparse(count, edit rng)
     :strip => band(count, 2)
@@ -69,12 +69,12 @@ fn lattice(count: Size) -> List<(Int, Int)> {
   found
 }
 
-// The neighboring triangles in a grid of squares, each cut along a random diagonal. Square s has
-// the triangles 2s, with its top side, and 2s + 1, with its bottom side.
-fn mesh(count: Size, edit rng: random.Rng) -> List<(Int, Int)> {
-  squares = count / 2
+// The neighboring triangles in a grid of squares, each cut along a diagonal. Square s has the
+// triangles 2s, with its top side, and 2s + 1, with its bottom side. Its left side belongs to
+// triangle 2s + left_half[s].
+pub fn cut_squares(left_half: [Int]) -> List<(Int, Int)> {
+  squares = left_half.size
   width = squares.isqrt()
-  left_half = List.filled_by(squares, _ => rng.below(2))
   var found = List<(Int, Int)>()
   for square in 0..squares {
     found.push((2 * square, 2 * square + 1))
