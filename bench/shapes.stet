@@ -9,6 +9,7 @@ pub type Shape =
   | lattice   // Points that have six neighbors each.
   | sparse    // Three random partners for each item.
   | strip     // A chain of triangles, in which blossoms nest very deeply.
+  | hubs      // Three items, which are the only partners of all the rest.
   | complete  // Every pair.
   | ranked    // Every pair, preferring close ranks as a Swiss tournament does.
   | product   // Every pair, with weights that make each new pair upset the earlier ones.
@@ -25,6 +26,7 @@ pub fn allowed_pairs(shape: Shape, count: Size, spread: Int) -> List<Pair<Int>> 
     :lattice => lattice(count)
     :sparse => sparse(count, edit rng)
     :strip => band(count, 2)
+    :hubs => List.filled_by(3 * max(count - 3, 0), at => (at % 3, 3 + at / 3))
     :complete | :ranked | :product | :onion => band(count, count)
   }
 

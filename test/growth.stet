@@ -1,12 +1,9 @@
 // Checks how the work of `solve`, `solve_with`, `solve_keeping` and `verify` grows with their
 // input.
-// `stet eval --cost` counts all the work that a call does, and gives the same count on any machine,
-// however busy it is.
-import exec { any_argument }
-import json
 import pairings { Goal }
 import ../bench/nestings { Nesting }
 import ../bench/shapes { Shape }
+import ../bench/work
 
 // When every pair is allowed, twice the items may take this many times the work, which is the cubic
 // bound. A sparse input gets the same for four times the items, or a million would be out of reach.
@@ -43,17 +40,7 @@ fn main() -> u8 {
 
 // Runs a line that has three sizes of input, and prints the verdict.
 fn grows_slowly(file: Str, line: Str) -> Bool {
-  report = json.parse(
-    exec.output("stet eval {any_argument(file)} --cost --json --for 5m {any_argument(line)}")
-  )
-
-  cases = report.at("lines").item(0).at("cases")
-  var works = List<Int>()
-  for index in 0..3 {
-    if cases.item(index).at("ending").text() != "finished" { panic("{line} didn't finish") }
-    works.push(cases.item(index).at("work").int())
-  }
-
+  works = work.count(file, line, 3)
   is_ok = works[1] <= most_growth * works[0] and works[2] <= most_growth * works[1]
   verdict = if is_ok { "ok" } else { "GROWS TOO FAST" }
   Console.print("{verdict}: {works} for {line}")
