@@ -3,6 +3,7 @@ import ./pairs {
   Cost, Goal, Pair, Terms, cost_of, gain_of, has_no_repeated_cost, is_among, is_repeated_cost,
 }
 import ./solver/graph { Edge, Graph, max_score }
+import ./solver/start as starts { Start, is_start_for, leaves_room, max_cost }
 import ./solver/ties { Earlier }
 
 // Why an input was refused. Each index is into the list named there.
@@ -205,6 +206,7 @@ pub spec fn is_safe(number: Int, item_count: Int, has_terms: Bool) -> Bool {
 // edge's score is its pair's gain, plus the bonus for a pair and one for each required end.
 pub data Input {
   graph: Graph,
+  start: Start,
   is_required: List<Bool>,
   pair_bonus: Int,
   required_bonus: Int,
@@ -306,6 +308,7 @@ pub fn read_input<Item: Key + Copy>(
   }
 
   claim if succeeds { is_input_for(items, allowed, goal, terms, result) }
+  claim if succeeds { is_start_for(result.graph, result.start) }
 
   vertex_of = number_items(items)
   is_required = mark_required(items, vertex_of, terms.required)
@@ -325,9 +328,10 @@ pub fn read_input<Item: Key + Copy>(
   // This only has to outweigh the gains, and not the bonus for a pair. If one more required item
   // can be paired, it can be without losing a pair.
   required_bonus = 2 * (items.size + 1) * largest + 1
+  amounts = costs.map(cost => cost else 0)
   prizes = List.filled_by(
     items.size,
-    vertex => (costs[vertex] else 0) + if is_required[vertex] { required_bonus } else { 0 },
+    vertex => amounts[vertex] + if is_required[vertex] { required_bonus } else { 0 },
   )
 
   spec scoring = Scoring<Item> { terms, pair_bonus, required_bonus }
@@ -335,10 +339,14 @@ pub fn read_input<Item: Key + Copy>(
     prizes[vertex] == cost_of(terms.costs, item) + bonus_of(scoring, item)
   }
 
+  prove every vertex in 0..items.size { -amount <= amounts[vertex] <= amount }
+  prove items.size == 0 or amount <= max_cost
+  prove not has_terms or largest + pair_bonus + 2 * required_bonus <= max_score - 2 * max_cost
   var edges = List<Edge>()
   for source, pair in allowed {
     invariant every i in 0..source { joins_two_of(items, allowed[i]) }
     invariant are_edges_for(items, allowed[..source], scoring, edges)
+    invariant every edge in edges { not has_terms or leaves_room(amounts, edge) }
 
     a = vertex_of.get(pair.first) else fail Refusal.unknown_item(source)
     b = vertex_of.get(pair.second) else fail Refusal.unknown_item(source)
@@ -351,8 +359,16 @@ pub fn read_input<Item: Key + Copy>(
     }
   }
 
+  whole = Graph.new(items.size, edges)
+  start = if terms.costs.is_empty() {
+    Start.level(whole)
+  } else {
+    Start.for_costs(whole, amounts, whole.edges.map(edge => allowed[edge.source].weight))
+  }
+
   Input {
-    graph: Graph.new(items.size, edges),
+    graph: whole,
+    start,
     is_required,
     pair_bonus,
     required_bonus,

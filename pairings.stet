@@ -118,7 +118,7 @@ pub fn solve<Item: Key + Copy>(
     panic("there are no terms to refuse")
   }
 
-  checked(items, allowed, goal, problem, search.find_optimum(problem.graph))
+  checked(items, allowed, goal, problem, search.find_optimum_from(problem.graph, problem.start))
 }
 
 // Like `solve`, but the terms say who may be left out. If the input is good and no pairing pairs
@@ -157,7 +157,14 @@ pub fn solve_with<Item: Key + Copy + Owned>(
   claim if fails Impossible(_) { verify_reason returned _ }
 
   problem = input.read_input(items, allowed, goal, terms)
-  checked_with(items, allowed, goal, terms, problem, search.find_optimum(problem.graph))
+  checked_with(
+    items,
+    allowed,
+    goal,
+    terms,
+    problem,
+    search.find_optimum_from(problem.graph, problem.start),
+  )
 }
 
 // Like `solve`, but of the best pairings, it returns one that keeps the most earlier pairs. Only
@@ -196,7 +203,7 @@ pub fn solve_keeping<Item: Key + Copy>(
   }
 
   ends = input.read_earlier(items, earlier)
-  optimum = ties.find_optimum_keeping(problem.graph, ends)
+  optimum = ties.find_optimum_keeping(problem.graph, problem.start, ends)
   spec found = optimum
   solution = checked(items, allowed, goal, problem, optimum)
   spec reading = Reading<Item> { items, allowed, goal, terms, problem }
@@ -240,7 +247,7 @@ pub fn solve_keeping_with<Item: Key + Copy + Owned>(
 
   problem = input.read_input(items, allowed, goal, terms)
   ends = input.read_earlier(items, earlier)
-  optimum = ties.find_optimum_keeping(problem.graph, ends)
+  optimum = ties.find_optimum_keeping(problem.graph, problem.start, ends)
   spec found = optimum
   solution = checked_with(items, allowed, goal, terms, problem, optimum)
   spec reading = Reading<Item> { items, allowed, goal, terms, problem }

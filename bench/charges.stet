@@ -11,8 +11,9 @@ pub type Charge =
   | signed    // The same, but half are negative.
   | rising    // They follow the items' order.
   | falling
-  | halved  // Half are the largest, and the rest are 0.
-  | offset  // They're random, and each weight is lowered by its items' costs.
+  | halved         // Half are the largest, and the rest are 0.
+  | offset         // They're random, and each weight is lowered by its items' costs.
+  | partly_offset  // The same, but by half of them.
 
 pub data Charged { items: List<Int>, allowed: List<Pair<Int>>, terms: Terms<Int> }
 
@@ -23,6 +24,7 @@ pub fn charged(charge: Charge, count: Size, all: [Pair<Int>], has_holes: Bool) -
   amounts = List.filled_by(count, item => match charge {
     :free => 0
     :positive | :offset => rng.below(largest)
+    :partly_offset => 2 * rng.below(largest / 2)
     :signed => rng.below(2 * largest) - largest
     :rising => largest * item / count
     :falling => largest - largest * item / count
@@ -31,8 +33,10 @@ pub fn charged(charge: Charge, count: Size, all: [Pair<Int>], has_holes: Bool) -
 
   items = List.filled_by(count, item => Int(item)).filter(item => is_kept[item])
   var allowed = all.filter(pair => is_kept[pair.first] and is_kept[pair.second])
-  if charge == :offset {
-    for edit pair in allowed { pair.weight -= amounts[pair.first] + amounts[pair.second] }
+  for edit pair in allowed {
+    both = amounts[pair.first] + amounts[pair.second]
+    if charge == :offset { pair.weight -= both }
+    if charge == :partly_offset { pair.weight -= both / 2 }
   }
 
   costs = items.map(item => Cost<Int> { item, amount: amounts[item] })

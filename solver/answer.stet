@@ -71,7 +71,7 @@ pub spec fn is_covered_at(
 }
 
 fn Search.into_optimum(edit self) -> Optimum {
-  proved require @is_sound(), @root_dual() == 0
+  proved require @is_sound(), @time_left() == 0
   claim is_optimum_of(@graph, result)
 
   var optimum = Optimum { matched: [], duals: [], odd_sets: [] }

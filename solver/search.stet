@@ -1,15 +1,17 @@
 // Edmonds' primal-dual blossom algorithm, for a matching with the greatest total score.
 //
-// Every unmatched vertex is the root of an alternating tree, whose nodes are even or odd by their
+// Every vertex starts as the root of an alternating tree, whose nodes are even or odd by their
 // distance from it. As a clock runs, the duals of even vertices fall and those of odd ones rise.
-// An alarm rings when an edge becomes tight, or an odd blossom's dual reaches 0. The clock stops
-// when the roots' duals reach 0, and then the duals prove that the matching is the best. All duals
-// are doubled, which keeps every alarm's time whole.
+// An alarm rings when an edge becomes tight, or the dual of an odd blossom or an even vertex
+// reaches 0. That vertex then retires: it's left unmatched in place of its root, until another tree
+// reaches it. When the clock stops, every unmatched vertex's dual is 0, and so the duals prove that
+// the matching is the best. All duals are doubled, which keeps every alarm's time whole.
 //
 // An augmentation takes down only the two trees that it joins, so on a sparse graph most steps are
 // local. An alarm may ring too early or for nothing, but never too late.
 //
-// Why it's cubic: there are at most n / 2 augmentations, and between two of them
+// Why it's cubic: `augment`, `retire` and `recall` each take down a tree, and no new one is ever
+// started. So there are at most n of those steps, and between two of them
 // - an even vertex stays even, so `scan` reads each vertex's edges at most once;
 // - for the same reason, `watch` has to reread a vertex's edges at most once;
 // - a new blossom is even and so isn't expanded, which leaves O(n) calls of `grow`, `shrink` and
@@ -28,6 +30,7 @@ part proofs/expanding
 part proofs/forest
 part proofs/listing
 part proofs/progress
+part proofs/retiring
 part proofs/shrinking
 part proofs/watching
 
@@ -37,8 +40,9 @@ import ../proofs/duality { bound_of_sets, value_around }
 import ./alarms { Alarms }
 import ./blossoms { Blossoms, Node, Petal, are_distinct, has_child }
 import ./graph { Edge, Graph, Link, Vertex, joins, max_score }
+import ./start as starts { Start, is_start_for }
 
-// An idle node is matched, and isn't in any tree.
+// An idle node isn't in any tree. It's matched, unless it holds a retired vertex.
 table Label | vertex_rate: Int | blossom_rate: Int {
   even      | -1               | 2
   odd       | 1                | -2
@@ -78,7 +82,7 @@ type NodeState {
   label: Label = :idle,
   mate: Link? = none,
   parent: Link? = none,  // This is for an odd node. An even one's parent is its mate.
-  root: Vertex = 0,
+  root: Vertex = 0,      // In an idle node with no mate, this is the retired vertex.
   dual: Dual = Dual {},  // This is for a blossom.
   is_marked: Bool = false,
 }
@@ -90,8 +94,9 @@ type Search {
   nodes: List<NodeState>,
   // For each root, the nodes that have joined its tree. Some may since have left.
   trees: List<List<Node>>,
-  // The ids are the nodes, followed by the edges. A vertex's alarm is for its nearest even
-  // neighbor, a blossom's is for its dual, and an edge's is for when both of its ends are even.
+  // The ids are the nodes, followed by the edges. An idle vertex's alarm is for its nearest even
+  // neighbor, an even vertex's or a blossom's is for its dual, and an edge's is for when both of
+  // its ends are even.
   alarms: Alarms,
   // The rest is only for proofs. These are the nodes' duals at this moment.
   duals: ProofOnly<Numbers>,
@@ -120,7 +125,7 @@ type Search {
   claim every edge in @graph.edges { edge.score <= @alarms.end }
   claim every vertex, state in @vertices {
     state.dual.is_at(@duals.of(vertex), state.label.vertex_rate, @alarms.now)
-      and @alarms.end - @alarms.now <= @duals.of(vertex) <= @alarms.end + @alarms.now
+      and 0 <= @duals.of(vertex) <= @alarms.end + @alarms.now
   }
   claim every blossom in @vertices.size..@nodes.size {
     @nodes[blossom].dual.is_at(@duals.of(blossom), @nodes[blossom].label.blossom_rate, @alarms.now)
@@ -134,36 +139,36 @@ type Search {
 pub fn find_optimum(graph: Graph) -> Optimum {
   claim is_optimum_of(graph, result)
 
-  var search = Search.new(graph)
+  find_optimum_from(graph, Start.level(graph))
+}
+
+pub fn find_optimum_from(graph: Graph, start: Start) -> Optimum {
+  require start.covers(graph)
+  claim is_optimum_of(graph, result)
+
+  var search = Search.new(graph, start)
   search.start()
   search.run()
   search.into_optimum()
 }
 
-// Every vertex starts with the highest score as its dual, which covers every edge.
-fn Search.new(graph: Graph) -> Search {
+fn Search.new(graph: Graph, start: Start) -> Search {
+  proved require is_start_for(graph, start)
   claim result.is_starting(0) and identical(result.graph, graph)
-
-  var highest = 0
-  for done, edge in graph.edges {
-    invariant 0 <= highest <= max_score and every i in 0..done { graph.edges[i].score <= highest }
-
-    highest = max(highest, edge.score)
-  }
 
   blossoms = Blossoms.new(graph.vertex_count)
   node_count = blossoms.node_count()
   Search {
     graph,
     blossoms,
-    vertices: List.filled(graph.vertex_count, VertexState {
+    vertices: start.duals.map(at_zero => VertexState {
       label: :even,
-      dual: Dual { at_zero: highest, rate: -1 },
+      dual: Dual { at_zero, rate: -1 },
     }),
     nodes: List.filled(node_count, NodeState {}),
     trees: List.filled(graph.vertex_count, List<Node>()),
-    alarms: Alarms.new(node_count + graph.edges.size, highest),
-    duals: proof_only(Numbers.filled(graph.vertex_count, highest)),
+    alarms: Alarms.new(node_count + graph.edges.size, start.highest),
+    duals: proof_only(Numbers { list: start.duals }),
     births: proof_only(range_list(0, node_count).map(_ => Numbers { list: [] })),
     ranks: proof_only(Numbers { list: [] }),
     roots: proof_only(range_list(0, graph.vertex_count).map(_ => true)),
@@ -183,13 +188,13 @@ fn Search.start(edit self) {
 
 fn Search.run(edit self) {
   proved require @is_sound(), @has_answered()
-  claim @is_sound() and @root_dual() == 0
+  claim @is_sound() and @time_left() == 0
 
   loop {
     // Every step starts and ends with this, so it's where to begin reading the proof.
     invariant @is_sound() and @has_answered()
     decreases (
-      @root_dual(),
+      @time_left(),
       count_of(@roots),
       count_of(@not_even()),
       count_of(@used()),
@@ -217,7 +222,7 @@ fn Search.next_alarm(edit self) -> Size? {
   claim if result is some(id) {
     id < @alarms.id_count() and @has_rung(old self, id)
   } else {
-    @root_dual() == 0
+    @time_left() == 0
   }
 
   id = @alarms.next()
@@ -232,10 +237,34 @@ fn Search.on_vertex_alarm(edit self, vertex: Vertex) {
   proved require @is_sound(), vertex < @vertices.size, @rung == vertex
   claim @is_sound() and @has_answered() and @has_moved_on(old self)
 
-  if @vertices[vertex].label != :idle { return }
+  match @vertices[vertex].label {
+    :even => @on_even_alarm(vertex)
+    :idle => @on_idle_alarm(vertex)
+    :odd => {}
+  }
+}
+
+fn Search.on_even_alarm(edit self, vertex: Vertex) {
+  proved require @is_sound(), @label_of(vertex) == :even, @rung == vertex
+  claim @is_sound() and @has_answered() and @has_moved_on(old self)
+
+  time = @vertices[vertex].dual.at_zero
+  if time == @alarms.now { @retire(vertex) } else { @alarms.ring_by(vertex, time) }
+}
+
+fn Search.on_idle_alarm(edit self, vertex: Vertex) {
+  proved require @is_sound(), @label_of(vertex) == :idle, @rung == vertex
+  claim @is_sound() and @has_answered() and @has_moved_on(old self)
+
   nearest = @nearest_even(vertex) else return
   time = nearest.reach + @vertices[vertex].dual.at_zero
-  if time == @alarms.now { @grow(nearest.link) } else { @alarms.ring_by(vertex, time) }
+  if time != @alarms.now {
+    @alarms.ring_by(vertex, time)
+  } else if @nodes[@blossoms.top(vertex)].mate is none {
+    @recall(nearest.link)
+  } else {
+    @grow(nearest.link)
+  }
 }
 
 fn Search.on_blossom_alarm(edit self, blossom: Node) {
@@ -267,7 +296,7 @@ fn Search.on_edge_alarm(edit self, index: Size) {
   }
 }
 
-// Sets the alarms for the edges of a vertex that has just become even.
+// Sets the alarms for the dual and the edges of a vertex that has just become even.
 fn Search.scan(edit self, vertex: Vertex) {
   proved require @is_alert(), @is_feasible(), @is_whole_node(vertex, :even)
   claim @is_alert() and @has_only_set_alarms(old self)
@@ -295,6 +324,7 @@ fn Search.scan(edit self, vertex: Vertex) {
     }
   }
 
+  @alarms.ring_by(vertex, @vertices[vertex].dual.at_zero)
   @pending = proof_only(@pending.set(vertex, 0))
 }
 
@@ -312,6 +342,16 @@ fn Search.watch(edit self, vertex: Vertex) {
   }
 
   @pending = proof_only((old @pending).set(vertex, 0))
+}
+
+// Sets the alarm that has just rung, for a vertex that's idle after its step.
+fn Search.watch_again(edit self, vertex: Vertex) {
+  proved require @is_sound(), @label_of(vertex) == :idle, @rung == vertex
+  claim @is_sound() and @alarms.is_no_later_than(old @alarms) and @rung is none
+
+  @pending = proof_only(@pending.set(vertex, 1))
+  @rung = proof_only(none)
+  @watch(vertex)
 }
 
 // Rereads the vertex's edges only if the neighbor that it remembers is out of date.
@@ -339,7 +379,11 @@ fn Search.nearest_even(edit self, vertex: Vertex) -> Approach? {
 
     if @vertices[neighbor.vertex].label != :even { continue }
     reach = @reach(neighbor.vertex, neighbor.score)
-    if best is not some(nearest) or reach < nearest.reach {
+
+    // A vertex that kept choosing the next neighbor to retire would reread its edges for each one.
+    if best is not some(nearest)
+        or reach < nearest.reach
+        or (reach == nearest.reach and @outlasts(neighbor.vertex, nearest.link.to)) {
       best = Approach {
         link: Link { from: vertex, to: neighbor.vertex, edge: neighbor.edge },
         reach,
@@ -349,6 +393,13 @@ fn Search.nearest_even(edit self, vertex: Vertex) -> Approach? {
 
   @vertices[vertex].nearest = best
   best
+}
+
+// Whether one even vertex will still be even when another retires, if nothing else happens.
+fn Search.outlasts(self, even: Vertex, other: Vertex) -> Bool {
+  proved require even < @vertices.size, other < @vertices.size
+
+  @vertices[other].dual.at_zero < min(@vertices[even].dual.at_zero, @alarms.end)
 }
 
 fn Search.reach(self, even: Vertex, score: Int) -> Int {

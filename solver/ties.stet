@@ -15,6 +15,7 @@ import ../proofs/duality { are_apart, bound_of, bound_of_sets, only_signs_matter
 import ./graph { Edge, Graph, Vertex, max_score }
 import ./proofs/covering { is_matching, link_of, score_of }
 import ./search { Optimum, is_optimum_of }
+import ./start as starts { Start }
 
 // Each earlier edge is its lower vertex and then its higher one.
 pub type Earlier = Set<(Vertex, Vertex)>
@@ -34,10 +35,11 @@ pub spec fn keeps_most(graph: Graph, earlier: Earlier, edges: [Edge]) -> Bool {
   }
 }
 
-pub fn find_optimum_keeping(graph: Graph, earlier: Earlier) -> Optimum {
+pub fn find_optimum_keeping(graph: Graph, start: Start, earlier: Earlier) -> Optimum {
+  require start.covers(graph)
   claim is_optimum_of(graph, result) and keeps_most(graph, earlier, result.edges)
 
-  optimum = search.find_optimum(graph)
+  optimum = search.find_optimum_from(graph, start)
   if not graph.edges.any(edge => earlier.has((edge.low, edge.high))) {
     proof nothing_is_kept(graph, earlier, optimum.edges)
     return optimum

@@ -4,7 +4,8 @@ fn chosen(count: Size, rows: [(Int, Int, Int)], earlier: [Int]) -> List<Size> {
   for source, (low, high, score) in rows { edges.push(Edge { low, high, score, source }) }
 
   ends = earlier.map(index => (edges[index].low, edges[index].high))
-  find_optimum_keeping(Graph.new(count, edges), Set.of(ends)).matched
+  whole = Graph.new(count, edges)
+  find_optimum_keeping(whole, Start.level(whole), Set.of(ends)).matched
 }
 
 test "an earlier edge settles a tie, even at the highest score" {

@@ -1,10 +1,11 @@
-// The four steps that change the alternating trees: grow, shrink, expand and augment.
+// The steps that change the alternating trees: grow, shrink, expand, augment, retire and recall.
 part of search
 
 // Adds an idle node and its mate to a tree. The link leads from that node to an even one.
 fn Search.grow(edit self, link: Link) {
   proved require @is_sound(), @forest().is_tight(link)
   proved require @label_of(link.from) == :idle, @label_of(link.to) == :even
+  proved require @forest().node_of(link.from).mate is not none
   claim @is_sound() and @alarms.is_no_later_than(old @alarms) and @label_of(link.from) == :odd
   claim @has_more_even(old self)
 
@@ -199,11 +200,55 @@ fn Search.augment(edit self, link: Link) {
   @watch_all(newly_idle)
 }
 
+// Leaves out an even vertex whose dual is 0, and matches its root instead.
+fn Search.retire(edit self, vertex: Vertex) {
+  proved require @is_sound(), @label_of(vertex) == :even, @duals.of(vertex) == 0, @rung == vertex
+  claim @is_sound() and @alarms.is_no_later_than(old @alarms) and @rung is none
+  claim count_of(@roots) < count_of(old @roots)
+
+  // This stands in for a mate while the path to the root is flipped.
+  to_itself = Link { from: vertex, to: vertex, edge: 0 }
+  spec before = @forest()
+  proof before.has_tree_of(vertex)
+  var newly_idle = List<Vertex>()
+  @take_down(to_itself, edit newly_idle)
+  spec down = @forest()
+  node = @blossoms.top(vertex)
+  @nodes[node].mate = none
+  @nodes[node].root = vertex
+  proof retiring_keeps_forest(before, down, @forest(), to_itself)
+  prove @labels_agree() and @lists_every_node()
+  @watch_all(newly_idle)
+  @watch_again(vertex)
+}
+
+// Matches a retired vertex and a root. The link leads from the first's node to the second's tree.
+fn Search.recall(edit self, link: Link) {
+  proved require @is_sound(), @forest().is_tight(link), @rung == link.from
+  proved require @label_of(link.from) == :idle, @label_of(link.to) == :even
+  proved require @forest().node_of(link.from).mate is none
+  claim @is_sound() and @alarms.is_no_later_than(old @alarms) and @rung is none
+  claim count_of(@roots) < count_of(old @roots)
+
+  spec before = @forest()
+  proof before.has_tree_of(link.to)
+  var newly_idle = List<Vertex>()
+  @take_down(link.reversed(), edit newly_idle)
+  spec down = @forest()
+  @nodes[@blossoms.top(link.from)].mate = link
+  proof recalling_keeps_forest(before, down, @forest(), link)
+  prove @labels_agree() and @lists_every_node()
+  @watch_all(newly_idle)
+  @watch_again(link.from)
+}
+
 // Matches an even node by a link, makes its whole tree idle, and lists the tree's vertices.
 fn Search.take_down(edit self, link: Link, edit newly_idle: List<Vertex>) {
   spec was = (old self).forest()
   spec tree = was.node_of(link.from).root
-  proved require was.is_tight(link), was.has_tree(tree), was.node_of(link.from).label == :even
+  proved require link.from < @vertices.size,
+    was.has_tree(tree),
+    was.node_of(link.from).label == :even
   proved require @is_alert(), @labels_agree(), @lists_every_node(), was.has_only_top_labels()
   proved require @awaits_watching(newly_idle)
   claim @forest().has_taken_down(was, link) and count_of(@roots) < count_of(old @roots)
@@ -232,7 +277,9 @@ fn Search.take_down(edit self, link: Link, edit newly_idle: List<Vertex>) {
 fn Search.flip_path(edit self, first: Link) {
   spec was = (old self).forest()
   spec root = was.node_of(first.from).root
-  proved require was.is_tight(first), was.has_tree(root), was.node_of(first.from).label == :even
+  proved require first.from < @vertices.size,
+    was.has_tree(root),
+    was.node_of(first.from).label == :even
   claim @forest().has_other_mates(was, root) and @forest().is_flipped(was, first, none)
 
   var link = first

@@ -291,6 +291,23 @@ test "it's exact with weights and costs at their limit" (seed: u64, goal: Goal) 
   expect_best_with(count, allowed, goal, random_terms(edit rng, count, extremes))
 }
 
+// `solve` takes another route to the same net, which reaches inputs with deeper odd sets.
+test "costs do as well as adding them to the weights would" (seed: u64, goal: Goal) {
+  var rng = random.new(seed)
+  count = 20 + rng.below(60)
+  allowed = random_pairs(edit rng, count, [5, 6, 7, 8]).filter(_ => rng.below(count) < 5)
+  scale = [1, 10, 100_000][rng.below(3)]
+  costs = numbers(count).map(item => Cost<Int> { item, amount: rng.below(5 * scale) - scale })
+  gains = allowed.map(pair => Pair {
+    ..pair,
+    weight: pair.weight + costs[pair.first].amount + costs[pair.second].amount,
+  })
+
+  solution = pairings.solve_with(numbers(count), allowed, goal, Terms { costs })
+  expect solution.total_weight - solution.total_cost
+    == pairings.solve(numbers(count), gains, goal).total_weight - paid(costs, [])
+}
+
 test "one required item can overturn every pair of a long path" {
   (goal, count) = (each(Goal.all), each(100, 101))
   limit = pairings.limit_with_terms(count)
@@ -343,6 +360,23 @@ test "the pairs and the reason ignore the order of the terms and the allowed pai
   rng.shuffle(edit terms.costs)
   rng.shuffle(edit allowed)
   expect outcome(40, allowed, goal, terms) == expected
+}
+
+test "the choice among ties stays the same with costs, whether or not the weights offset them" {
+  var rng = random.new(7), print = 0
+  for round in 0..200 {
+    items = numbers(round / 4)
+    costs = items.map(item => Cost<Int> { item, amount: 2 * rng.below(9) - 2 })
+    var allowed = random_pairs(edit rng, items.size, [7, 8, 8]).filter(_ => rng.below(4) == 0)
+    for edit pair in allowed {
+      pair.weight -= round % 3 * (costs[pair.first].amount + costs[pair.second].amount) / 2
+    }
+
+    solution = pairings.solve_with(items, allowed, Goal.all[round % 2], Terms { costs })
+    for item in ends(solution.pairs) { print = (print * 53 + item) % 1_000_000_007 }
+  }
+
+  expect print == 909_330_807
 }
 
 test "a made-up reason is accepted only if it meets the conditions, and is then true" (seed: u64) {

@@ -91,7 +91,7 @@ spec fn Forest.is_flipping(self, was: Forest, first: Link, next: Link) -> Bool {
     and was.node_of(first.from).label == :even
     and @has_other_mates(was, root)
     and @is_flipped(was, first, next)
-    and was.is_tight(next)
+    and next.from < was.graph.vertex_count
     and was.is_in(root, at)
     and was.node(at).label == :even
     and was.ranks.of(at) <= was.ranks.of(was.top(first.from))
@@ -103,7 +103,9 @@ spec fn Forest.is_flipping(self, was: Forest, first: Link, next: Link) -> Bool {
 proof fn flipping_starts(was: Forest, first: Link) {
   spec root = was.node_of(first.from).root
 
-  require was.is_tight(first), was.has_tree(root), was.node_of(first.from).label == :even
+  require first.from < was.graph.vertex_count,
+    was.has_tree(root),
+    was.node_of(first.from).label == :even
 
   claim was.is_flipping(was, first, first)
 }
@@ -114,7 +116,7 @@ proof fn flipping_is_at(was: Forest, now: Forest, first: Link, next: Link) {
   require now.is_flipping(was, first, next)
 
   claim now.has_same_ground(was)
-    and was.is_tight(next)
+    and next.from < was.graph.vertex_count
     and was.ranks.of(at) >= 0
     and now.node(at).mate == was.node(at).mate
   claim if was.node(at).mate is some(mate) {

@@ -7,9 +7,11 @@ spec fn Search.is_starting(self, count: Int) -> Bool {
     and @rung is none
     and @ranks.list.size == 0
     and @is_alert()
+    and @is_feasible()
     and (every v in 0..@vertices.size {
       @label_of(v) == :even
         and @blossoms.top_of(v) == v
+        and (@duals.of(v) - @time_left()) % 2 == 0
         and @pending.of(v) == if v < count { 0 } else { 1 }
     })
     and (every root in 0..min(count, @trees.size) { @trees[root].has(root) })
@@ -36,6 +38,7 @@ spec fn Search.has_answered(self) -> Bool {
   id = @rung else return true
   doubled = 2 * @alarms.time_of(id)
   if @vertices.get(id) is some(state) {
+    if state.label == :even { return doubled <= 2 * state.dual.at_zero }
     return state.label != :idle
       or state.nearest is not some(nearest)
       or doubled <= 2 * (nearest.reach + state.dual.at_zero)
@@ -84,6 +87,7 @@ proof fn Search.waiting_is_safe(self, until: Int) {
   require @is_sound(), @has_answered(), @alarms.now <= until
   require every id in 0..@alarms.id_count() { until <= @alarms.time_of(id) }
 
+  claim every vertex in 0..@vertices.size { later.of(vertex) >= 0 }
   claim every blossom in @vertices.size..@nodes.size { later.of(blossom) >= 0 }
   claim is_feasible(@graph.edges, @blossoms, later)
 

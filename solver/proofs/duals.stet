@@ -62,8 +62,8 @@ spec fn has_even_gaps(blossoms: Blossoms, duals: Numbers) -> Bool {
 // So are those of all the vertices in trees, which is why an edge's alarm is at a whole time.
 spec fn Search.has_even_gaps(self) -> Bool {
   has_even_gaps(@blossoms, @duals) and every vertex in 0..@vertices.size {
-    @label_of(vertex) == :idle or (@duals.of(vertex) - @root_dual()) % 2 == 0
+    @label_of(vertex) == :idle or (@duals.of(vertex) - @time_left()) % 2 == 0
   }
 }
 
-spec fn Search.root_dual(self) -> Int { @alarms.end - @alarms.now }
+spec fn Search.time_left(self) -> Int { @alarms.end - @alarms.now }

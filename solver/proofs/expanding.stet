@@ -145,7 +145,7 @@ proof fn opening_keeps_matching(was: Forest, now: Forest, blossom: Node, petals:
   spec base = was.base_of(blossom)
 
   require was.is_formed(), was.is_matching(), is_opened(was.blossoms, now.blossoms, blossom, petals)
-  require identical(now.graph, was.graph), now.root_dual == was.root_dual
+  require identical(now.graph, was.graph), now.time_left == was.time_left
   require has_matched_children(was.nodes, now.nodes, blossom, petals),
     child_or(petals, 0, -1) == now.top(base)
   require every place in 1..petals.size {
@@ -514,7 +514,7 @@ proof fn releasing_keeps_search(
     is_opened(was.blossoms, now.blossoms, blossom, petals)
   require opened.vertices == was.vertices,
     now.duals == was.duals,
-    now.root_dual() == was.root_dual()
+    now.time_left() == was.time_left()
   require identical(passed.forest(), now.forest()),
     now.forest().is_sound(),
     now.cycles().is_sound(),

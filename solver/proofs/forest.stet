@@ -57,7 +57,7 @@ spec data Forest {
   blossoms: Blossoms,
   nodes: List<NodeState>,
   duals: Numbers,
-  root_dual: Int,
+  time_left: Int,
   ranks: Numbers,
 }
 
@@ -67,7 +67,7 @@ spec fn Search.forest(self) -> Forest {
     blossoms: @blossoms,
     nodes: @nodes,
     duals: @duals,
-    root_dual: @root_dual(),
+    time_left: @time_left(),
     ranks: @ranks,
   }
 }
@@ -97,14 +97,15 @@ spec fn is_tight(graph: Graph, duals: Numbers, link: Link) -> Bool {
   graph.has(link) and duals.of(link.from) + duals.of(link.to) == 2 * graph.edges[link.edge].score
 }
 
-// A node and its mate are matched to each other by a tight edge. One with no mate holds its root.
+// A node and its mate are matched to each other by a tight edge. One with no mate holds its root,
+// whose dual will be 0 when the clock stops.
 spec fn Forest.is_paired(self, node: Int) -> Bool {
   opaque
   state = @node(node)
   mate = state.mate
     else return state.root < @graph.vertex_count
       and @top(state.root) == node
-      and @duals.of(state.root) == @root_dual
+      and 0 <= @duals.of(state.root) <= @time_left
 
   @is_tight(mate)
     and @top(mate.from) == node
@@ -112,11 +113,13 @@ spec fn Forest.is_paired(self, node: Int) -> Bool {
     and @node_of(mate.to).mate == mate.reversed()
 }
 
-// Idle nodes are matched to each other. In a tree, odd and even nodes alternate up to the root.
+// Idle nodes are matched to each other, or retired. In a tree, odd and even nodes alternate up to
+// the root.
 spec fn Forest.is_placed(self, node: Int) -> Bool {
   opaque
   state = @node(node)
-  mate = state.mate else return state.label == :even
+  mate = state.mate
+    else return state.label == :even or (state.label == :idle and @duals.of(state.root) == 0)
   partner = @node_of(mate.to)
   match state.label {
     :idle => partner.label == :idle
@@ -175,7 +178,7 @@ proof fn Forest.describe(self, node: Int) {
       and @node_of(mate.to).mate == mate.reversed()
       and (@node(node).label == :idle) == (@node_of(mate.to).label == :idle)
   } else {
-    @node(node).label == :even
+    @node(node).label != :odd
   }
 }
 
@@ -183,7 +186,7 @@ spec fn Forest.has_same_ground(self, was: Forest) -> Bool {
   identical(@graph, was.graph)
     and identical(@blossoms, was.blossoms)
     and @duals == was.duals
-    and @root_dual == was.root_dual
+    and @time_left == was.time_left
     and @nodes.size == was.nodes.size
 }
 
@@ -204,6 +207,7 @@ spec fn Forest.can_grow(self, link: Link, gap: Node?) -> Bool {
   @is_sound_except(gap)
     and @is_tight(link)
     and @node_of(link.from).label == :idle
+    and @node_of(link.from).mate is not none
     and @node_of(link.to).label == :even
     and if gap is some(first) {
       @top(link.from) != first and @top(link.from) != @partner(first)

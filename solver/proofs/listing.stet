@@ -72,7 +72,7 @@ spec fn Listing.is_balanced(self) -> Bool {
     and @cycles.is_sound()
     and @forest.is_formed()
     and @forest.is_matching()
-    and @forest.root_dual == 0
+    and @forest.time_left == 0
     and (every node in 0..@forest.nodes.size {
       @duals.of(node) >= 0 and (node < @count() or @cycles.duals.of(node) == @duals.of(node))
     })
@@ -149,7 +149,7 @@ spec fn Listing.covers_edges(self) -> Bool {
 proof fn Search.listing_starts(self, optimum: Optimum) {
   spec listing = @listing(@first_ledger(), optimum, [])
 
-  require @is_sound(), @root_dual() == 0, optimum.duals.size == 0, optimum.odd_sets.size == 0
+  require @is_sound(), @time_left() == 0, optimum.duals.size == 0, optimum.odd_sets.size == 0
 
   claim listing.is_sound() and every v in 0..@vertices.size { not listing.is_begun(v) }
 
@@ -571,7 +571,7 @@ proof fn Listing.ends_with_duals(self) {
 
 // No blossom is left, so the vertices are matched to each other.
 spec fn Forest.pairs_vertices(self) -> Bool {
-  @root_dual == 0
+  @time_left == 0
     and @duals.list.size == @graph.vertex_count
     and every v in 0..@graph.vertex_count { @top(v) == v and @is_paired(v) }
 }

@@ -36,7 +36,7 @@ spec fn Search.has_fewer_blossoms(self, was: Search) -> Bool {
 // Handling an alarm has taken a step, or else has at most set the alarm again for later.
 spec fn Search.has_moved_on(self, was: Search) -> Bool {
   opaque
-  @root_dual() == was.root_dual()
+  @time_left() == was.time_left()
     and (count_of(@roots) < count_of(was.roots)
       or (@roots == was.roots
         and @keeps_even(was)
@@ -52,8 +52,8 @@ spec fn Search.has_no_more_due(self, was: Search) -> Bool {
 }
 
 spec fn Search.has_rung(self, was: Search, id: Size) -> Bool {
-  @root_dual() < was.root_dual()
-    or (@root_dual() == was.root_dual()
+  @time_left() < was.time_left()
+    or (@time_left() == was.time_left()
       and @has_no_more_due(was)
       and was.alarms.time_of(id) <= was.alarms.now
       and @alarms.time_of(id) > @alarms.now)
@@ -80,8 +80,8 @@ proof fn alarm_makes_progress(was: Search, rung: Search, now: Search, id: Size) 
     identical(now.graph, was.graph),
     identical(rung.blossoms, was.blossoms)
   require rung.vertices == was.vertices, rung.roots == was.roots
-  claim now.root_dual() <= was.root_dual()
-    and if now.root_dual() == was.root_dual() {
+  claim now.time_left() <= was.time_left()
+    and if now.time_left() == was.time_left() {
       count_of(now.roots) <= count_of(was.roots)
         and if count_of(now.roots) == count_of(was.roots) {
           count_of(now.not_even()) <= count_of(was.not_even())
@@ -95,7 +95,7 @@ proof fn alarm_makes_progress(was: Search, rung: Search, now: Search, id: Size) 
     }
 
   unfold now.has_moved_on(rung)
-  if now.root_dual() == was.root_dual() and count_of(now.roots) >= count_of(was.roots) {
+  if now.time_left() == was.time_left() and count_of(now.roots) >= count_of(was.roots) {
     fewer_marks(was.not_even(), now.not_even())
     if now.has_more_even(rung) {
       prove every v in 0..now.vertices.size {

@@ -261,7 +261,7 @@ proof fn shrinking_keeps_forest(was: Forest, now: Forest, blossom: Node, petals:
     was.is_cycle(petals),
     is_shrunk(was.blossoms, now.blossoms, blossom, petals)
   require identical(now.graph, was.graph),
-    now.root_dual == was.root_dual,
+    now.time_left == was.time_left,
     now.nodes.size == was.nodes.size
   require now.duals == was.duals.set(blossom, 0),
     now.ranks == was.ranks.set(blossom, was.ranks.of(base))

@@ -42,13 +42,17 @@ spec fn Search.is_scanned(self, vertex: Int) -> Bool {
   @label_of(vertex) == :even and @pending.of(vertex) != 1
 }
 
-// Each edge that's getting tighter has an alarm, unless it's waiting for `scan` or `watch`.
+// Each edge that's getting tighter has an alarm, and so does each vertex whose dual is falling,
+// unless it's waiting for `scan` or `watch`.
 spec fn Search.is_alert(self) -> Bool {
   (every index, edge in @graph.edges {
     link = Link { from: edge.low, to: edge.high, edge: index }
     (if @is_scanned(edge.low) { @has_noticed(link) })
       and if @is_scanned(edge.high) { @has_noticed(link.reversed()) }
   })
+    and (every vertex, state in @vertices {
+      if @is_scanned(vertex) { @rings_by(vertex, 2 * state.dual.at_zero) }
+    })
     and every vertex, state in @vertices {
       if state.label == :idle and @pending.of(vertex) != 1 and state.nearest is some(nearest) {
         @rings_by(vertex, 2 * (nearest.reach + state.dual.at_zero))
