@@ -144,6 +144,53 @@ test "bad terms are refused, before anything is called impossible" {
   expect checked(five, path(), goal, beyond) fails TermsRefusal.cost_out_of_range(0, limit)
 }
 
+fn short_path() -> List<Pair<Text>> { [pair("Ada", "Ben", 2), pair("Ben", "Cyd", 1)] }
+
+// What the checker says of an answer for the short path.
+fn verdict(answer: NetSolution<Text>, given: Terms<Text>) -> Text {
+  pairings.verify_with(
+    short_path(),
+    :most_weight,
+    given,
+    answer.pairs,
+    answer.certificate,
+  ) catch e {
+    return "{e}"
+  }
+
+  "accepted"
+}
+
+test "the checker rejects a cost for a misspelled item, even a cost of 0" {
+  answer = checked(four[..3], short_path(), :most_weight, terms([]))
+  expect answer.pairs == short_path()[..1]
+  expect verdict(answer, terms([], [("Cid", each(5, 0))]))
+    == "cost 0 is for an item that the certificate doesn't list"
+  expect verdict(answer, terms([], [("Cyd", 5)]))
+    == "the certificate's values don't cover allowed pair 1"
+  expect verdict(answer, terms([], [("Cid", 5), ("Cid", 5)]))
+    == "cost 1 is for an item that already has one"
+}
+
+test "an item in no allowed pair may have a cost, if the certificate lists it" {
+  (items, given) = (four[..3] + ["Eve"], terms([], [("Eve", 7), ("Cyd", 5)]))
+  expect summary(items, short_path(), :most_weight, given) == "[Ben-Cyd], weight 1, cost 7"
+
+  var answer = checked(items, short_path(), :most_weight, given)
+  expect verdict(answer, given) == "accepted"
+  answer.certificate.items.retain(entry => entry.item != "Eve")
+  expect verdict(answer, given) == "cost 0 is for an item that the certificate doesn't list"
+}
+
+test "the earliest misspelled cost is named before the bound, but after a required item" {
+  answer =
+    checked(four[..3] + ["Eve"], short_path(), :most_weight, terms([], [("Eve", 7), ("Cyd", 5)]))
+  costs: List<(Text, Int)> = [("Eve", 7), ("Cid", 5), ("Zed", 1)]
+  expect verdict(answer, terms([], costs))
+    == "cost 1 is for an item that the certificate doesn't list"
+  expect verdict(answer, terms(["Ada"], costs)) == "the pairing leaves out required item 0"
+}
+
 test "of 1,001 players, the cheapest who isn't required is left out" {
   players = List.filled_by(1001, player => player)
   var allowed = List<Pair<Int>>()
