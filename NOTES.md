@@ -21,6 +21,7 @@ None.
    than the one I get.
 10. If an answer's pairs are given back as the earlier pairs, and nothing else has changed, I get
     the same pairs again.
+11. The checker never accepts a cost for an item that the certificate doesn't list.
 
 ## Other rules
 - Floats can't be items. Both goals share one limit, and sparse inputs need only the cubic bound.

@@ -13,6 +13,7 @@ pub spec fn meets_conditions<Item: Key>(
   is_pairing(allowed, pairs)
     and pairs_all(pairs, terms.required)
     and has_no_repeated_cost(terms.costs)
+    and lists_every_cost(certificate, terms.costs)
     and lists_no_item_twice(certificate.items)
     and has_odd_sets(certificate)
     and are_in_order(certificate.odd_sets)
@@ -20,6 +21,15 @@ pub spec fn meets_conditions<Item: Key>(
     and has_no_negative_value(certificate, terms.required)
     and (every pair in allowed { has_enough_for(certificate, terms.costs, pair) })
     and reaches_bound(terms.costs, pairs, certificate)
+}
+
+pub spec fn lists_every_cost<Item: Key>(
+  certificate: Certificate<Item>,
+  costs: [Cost<Item>],
+) -> Bool {
+  every cost in costs {
+    any entry in certificate.items { entry.item == cost.item }
+  }
 }
 
 pub spec fn lists_no_item_twice<Item: Key>(items: [ItemValue<Item>]) -> Bool {
