@@ -37,8 +37,9 @@ None.
   costs, except that for `:most_pairs` the bonus has to fit in an Int.
 - `verify` rejects odd sets that overlap or are out of order as a `bad_odd_set`, even if the
   certificate's sums hold.
-- The checker names a required item that's left out before it looks at the certificate. It rejects
-  two costs for one item. It isn't given the items, so it can't tell that a cost's item is unknown.
+- The checker looks for a fault in the chosen pairs first, then for a required item that's left
+  out, then for two costs for one item, and then for the earliest cost whose item the certificate
+  doesn't list. Any other fault of the certificate comes after those.
 - A reason's groups hold just the required items that could be the ones to miss out, when as many
   of them as possible are paired. Its shared partners are just the items that those could go with.
 - Earlier pairs are never refused, and don't lower the limit on weights or costs. One that pairs an

@@ -167,6 +167,10 @@ of members. In the bonus, n is the number of items that are listed.
 The chosen pairs have to be allowed ones, either way round and with the same weight. They use no
 item twice, and pair every required item. No item may have two costs.
 
+Each cost's item has to be listed, even if the cost is 0, so that a misspelled one isn't ignored.
+An item in no allowed pair may still have a cost. The checker isn't given the items, so a
+certificate that lists the misspelling hides it.
+
 Values are doubled, to keep them whole. Besides all of the above, the checker tests that:
 1. No set's value is negative, and nor is an item's, unless that item is required.
 2. For each allowed pair, the values of its items and of the sets that hold both add up to at least

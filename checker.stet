@@ -5,7 +5,7 @@ part faults, proofs/soundness
 import ./certificate { Certificate, ItemValue, OddSet }
 import ./conditions {
   are_in_order, has_enough_for, has_no_negative_value, has_odd_sets, is_right_bonus,
-  lists_no_item_twice, meets_conditions, reaches_bound, value_of_sets_with,
+  lists_every_cost, lists_no_item_twice, meets_conditions, reaches_bound, value_of_sets_with,
 }
 import ./nests { Nests, is_misplaced }
 import ./pairs {
@@ -52,12 +52,15 @@ Rejection is Shown {
 pub type TermsRejection =
   | required_item_left_out(Size)  // terms.required
   | repeated_cost(Size)           // terms.costs
+  | cost_for_unlisted_item(Size)  // terms.costs
 
 TermsRejection is Shown {
   fn text(self) -> Text {
     match self {
       :required_item_left_out(index) => "the pairing leaves out required item {index}"
       :repeated_cost(index) => "cost {index} is for an item that already has one"
+      :cost_for_unlisted_item(index) =>
+        "cost {index} is for an item that the certificate doesn't list"
     }
   }
 }
@@ -80,13 +83,18 @@ pub fn verify<Item: Key + Copy>(
   claim if fails failure {
     match failure {
       Rejection(rejection) => is_real_fault(allowed, goal, terms, pairs, certificate, rejection)
-      TermsRejection(rejection) => is_real_terms_fault(terms, pairs, rejection)
+      TermsRejection(rejection) => is_real_terms_fault(terms, pairs, certificate, rejection)
     }
   }
+
+  // A misspelled cost is named before any other fault of the certificate, which it may have caused.
+  claim (fails :cost_for_unlisted_item(_))
+    == should_name_unlisted_cost(allowed, terms, pairs, certificate)
 
   check_pairing(allowed, pairs)
   check_required(terms.required, pairs)
   prices = Prices.new(terms.costs)
+  check_listed(terms.costs, certificate)
   check_values(certificate, terms.required)
   check_bonus(allowed, goal, prices, certificate)
   positions = positions_of(certificate.items)
@@ -198,6 +206,21 @@ inline fn Prices.gain(self, pair: Pair<Item>) -> i128 {
 
   if @amounts.is_empty() { return pair.weight }
   i128(pair.weight) + (@amounts.get(pair.first) else 0) + (@amounts.get(pair.second) else 0)
+}
+
+// The checker isn't given the items, so the certificate's list of them stands in.
+fn check_listed<Item: Key + Copy>(costs: [Cost<Item>], certificate: Certificate<Item>)
+    fails TermsRejection {
+  claim succeeds == lists_every_cost(certificate, costs)
+  claim if fails rejection {
+    rejection is :cost_for_unlisted_item(index) and is_first_unlisted(costs, certificate, index)
+  }
+
+  if costs.is_empty() { return }
+  listed = Set.of(certificate.items.map(entry => entry.item))
+  if costs.find_where(cost => not listed.has(cost.item)) is some(index) {
+    fail :cost_for_unlisted_item(index)
+  }
 }
 
 fn check_values<Item: Key + Copy>(certificate: Certificate<Item>, required: [Item])

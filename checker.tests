@@ -181,6 +181,23 @@ test "two costs for one item are rejected" {
   ) fails :repeated_cost(2)
 }
 
+test "a cost for an unlisted item comes after bad pairs and terms, and before other faults" {
+  (terms, chosen) = (costs_of([(0, 0), (9, 0), (8, 0)]), [pair(1, 2, 5)])
+  values = each(
+    certificate([0, 5, 5, 0]),
+    certificate([-1, 5, 5, 0]),
+    certificate([0, 5, 5, 0], [set(0, 2, 1)]),
+    certificate([0, 5, 5, 0], pair_bonus: 1),
+    certificate([0, 5, 5]),
+    Certificate { ..certificate([]), items: certificate([0]).items + certificate([0]).items },
+  )
+
+  expect verify(path(), :most_weight, chosen, values, terms) fails :cost_for_unlisted_item(1)
+  expect verify(path(), :most_weight, [pair(0, 3, 5)], values, terms) fails :pair_not_allowed(0)
+  twice = costs_of([(9, 0), (0, 0), (0, 0)])
+  expect verify(path(), :most_weight, chosen, values, twice) fails :repeated_cost(2)
+}
+
 test "costs that would add up to 0 in 64 bits don't certify an empty pairing" {
   terms = costs_of([(0, Int.max_value()), (1, Int.max_value())])
   expect verify(

@@ -27,12 +27,37 @@ pub spec fn is_real_fault<Item: Key>(
 pub spec fn is_real_terms_fault<Item: Key>(
   terms: Terms<Item>,
   pairs: [Pair<Item>],
+  certificate: Certificate<Item>,
   rejection: TermsRejection,
 ) -> Bool {
   match rejection {
     :required_item_left_out(index) => is_left_out(terms.required, pairs, index)
     :repeated_cost(index) => is_repeated_cost(terms.costs, index)
+    :cost_for_unlisted_item(index) => is_first_unlisted(terms.costs, certificate, index)
   }
+}
+
+// Some cost's item isn't listed, and there's no fault that can be seen without the certificate.
+pub spec fn should_name_unlisted_cost<Item: Key>(
+  allowed: [Pair<Item>],
+  terms: Terms<Item>,
+  pairs: [Pair<Item>],
+  certificate: Certificate<Item>,
+) -> Bool {
+  is_pairing(allowed, pairs)
+    and pairs_all(pairs, terms.required)
+    and has_no_repeated_cost(terms.costs)
+    and not lists_every_cost(certificate, terms.costs)
+}
+
+spec fn is_first_unlisted<Item: Key>(
+  costs: [Cost<Item>],
+  certificate: Certificate<Item>,
+  index: Size,
+) -> Bool {
+  index < costs.size
+    and not lists(certificate.items, costs[index].item)
+    and every i in 0..index { lists(certificate.items, costs[i].item) }
 }
 
 spec fn is_left_out<Item: Key>(required: [Item], pairs: [Pair<Item>], index: Size) -> Bool {

@@ -316,6 +316,7 @@ pub fn verify<Item: Key + Copy>(
 }
 
 // Succeeds only if `pairs` pairs every required item, and no other pairing that does so is better.
+// It rejects a cost for an item that the certificate doesn't list, since that may be misspelled.
 pub fn verify_with<Item: Key + Copy>(
   allowed: [Pair<Item>],
   goal: Goal,
@@ -329,9 +330,12 @@ pub fn verify_with<Item: Key + Copy>(
     match failure {
       Rejection(rejection) =>
         checker.is_real_fault(allowed, goal, terms, pairs, certificate, rejection)
-      TermsRejection(rejection) => checker.is_real_terms_fault(terms, pairs, rejection)
+      TermsRejection(rejection) => checker.is_real_terms_fault(terms, pairs, certificate, rejection)
     }
   }
+
+  claim (fails :cost_for_unlisted_item(_))
+    == checker.should_name_unlisted_cost(allowed, terms, pairs, certificate)
 
   claim never panics
   claim terminates
