@@ -1,7 +1,10 @@
 # Notes
 
 ## Open questions about the spec
-None.
+- Is it enough that large costs take about as long as the most pairs do without them? I've assumed
+  so, since costs that are all large ask for the most pairs. The jittered mesh of a million
+  triangles, weighted by squareness, is slow for that goal. So large costs still turn its 3 s for
+  the most weight into as much as 91 s. Doing better needs a faster search for the most pairs.
 
 ## Rules that must always hold
 1. Nobody is paired twice, only pairs that I allowed are used, and every required item is paired.
@@ -22,6 +25,7 @@ None.
 10. If an answer's pairs are given back as the earlier pairs, and nothing else has changed, I get
     the same pairs again.
 11. The checker never accepts a cost for an item that the certificate doesn't list.
+12. Making an ordinary mesh's costs large doesn't turn seconds into minutes.
 
 ## Other rules
 - Floats can't be items. Both goals share one limit, and sparse inputs need only the cubic bound.

@@ -197,22 +197,45 @@ bench/ has the inputs.
 
 The jittered mesh is a grid of equilateral triangles with their corners moved a little, and each
 weight says how square a quadrilateral would be. With `:most_pairs` its time grows almost with the
-square of its size: about 1 s for 125,000 triangles, and 13 s for 500,000. So the time depends on
-the weights as well as the size, and these rows aren't a limit. If a few triangles may be left over
-(1% here), `:most_weight` is much faster.
+square of its size: about 1 s for 125,000 triangles, and 13 s for 500,000. With those weights
+`:most_weight` is much faster, and leaves 1% of the triangles over.
+
+But these rows aren't a limit, and neither goal is always quick. The items' order and any holes
+matter too. These are for the jittered mesh of 999,698 with equal weights and `:most_weight`.
+
+| The triangles are | Time |
+|-|-:|
+| In order, row by row | under 2 s |
+| Shuffled | 67 to 87 s |
+| Sorted by height alone, which parts each from its neighbors | 86 s |
+| In order, with a random 1% removed | 16 to 29 s |
+
+**A mesh tool should list its triangles so that neighbors are next to each other,** as they are row
+by row with the two halves of each cell together. A Z-order curve over the cells did as well, and so
+did a breadth-first walk from one triangle, which needs no grid. Holes are slow even in order.
 
 A sparse input can take quadratic time with either goal. A chain of triangles that share corners,
 each lighter than the one before, takes 1.5 s for 10,001 items and 6 s for 20,001.
 
-These are for `solve_with`, on the slower machine, with a random cost for every item that's as large
-as the weights. Costs like that make a dense input one of the hard ones. Finding a reason takes a
-second search, on twice as many items.
+These are for `solve_with`, with either goal, on the slower machine. Every item has a random cost.
+Finding a reason takes a second search, on twice as many items.
 
-| Input | Required | Time | Memory |
-|-|-|-:|-:|
-| Triangle mesh of 1,000,001 | About half | 4 to 8 s | 650 MB |
-| The same | Nine in ten, which is impossible | 15 to 21 s | 1.2 GB |
-| Every pair of 2,001 | Either of those | 23 to 35 s | 470 MB |
+| Input | Costs | Required | Time | Memory |
+|-|-|-|-:|-:|
+| Triangle mesh of 1,000,000, equal weights | Up to a million | None | under 2 s | 600 MB |
+| The same, with a random 5% removed | Up to a million | None | 4 s | 600 MB |
+| Triangle mesh of 1,000,000, weights up to 100 | Up to a million | None | 6 s | 650 MB |
+| Triangle mesh of 1,000,001, random weights | As large as the weights | About half | 5 to 7 s | 680 MB |
+| The same | The same | Nine in ten, which is impossible | 14 to 18 s | 1.2 GB |
+| Every pair of 2,001, equal weights | Up to a million | None | under 1 s | 270 MB |
+| Every pair of 2,001, random weights | As large as the weights | About half, or nine in ten | 2 s | 400 MB |
+
+The size of the costs matters little in itself. But large ones ask for nearly the most pairs, so
+with either goal, expect one to three times what `:most_pairs` takes without them. On the jittered
+mesh of 999,698, weighted by squareness, that goal takes 44 s on this machine. With costs of up to a
+million, `:most_weight` takes from 11 to 91 s, depending on their pattern, and 3 s without them.
+Where many items compete for the same partners, costs can add more: 1,334 who may each go with any
+of 667 others take up to 4 s, and 0.2 s without costs.
 
 Earlier pairs take a second search, among just the pairs that a best pairing might use. These are
 for `solve_keeping`, on the slower machine.
@@ -227,6 +250,11 @@ for `solve_keeping`, on the slower machine.
 
 The last is the slowest that was tried. With equal weights, its second search is as hard as
 `:most_pairs` on a weighted mesh.
+
+Earlier pairs can multiply the time even when nothing has changed. For `:most_pairs`, a chain of
+triangles with 1,000,001 items and random weights up to 1,000 takes 8 s, and 60 s when its own
+answer is given back. With 160,000 triangles that all share one item, and weights up to a million,
+giving back a random half of the answer turns 2 s into 22 s.
 
 `verify` took at most 1.5 s on the first table's inputs. However deeply a certificate's sets nest,
 each pair and each set costs it only logarithmic time.
