@@ -283,7 +283,9 @@ For every input, as long as memory doesn't run out:
   items are paired together again.
 - If `verify` or `verify_with` succeeds, the pairs are allowed, no item is used twice, every
   required item is paired, and no other such pairing is better, whatever the certificate holds.
-- They accept exactly the pairings whose certificate meets the conditions above.
+- They accept exactly the pairings whose certificate meets the conditions above, and so never a cost
+  for an item that it doesn't list. The earliest such cost is named, unless the chosen pairs have a
+  fault, a required item is left out or an item has two costs.
 - `verify_reason` accepts exactly the reasons that meet the four conditions, and never one when the
   required items can all be paired.
 - All three checks always end, and never panic or overflow. A rejection names a real fault.
@@ -304,10 +306,13 @@ A function that passes earlier pairs can't claim that it never panics, because o
 **Only tested:**
 - The cubic bound, which is argued in solver/search.stet. test/growth.stet counts the work on four
   dense shapes of up to 513 items, one of them built as a worst case, and fails if twice the items
-  take over 8 times the work. It also limits the growth on five sparse shapes, and does the same for
-  `solve_with` and `solve_keeping` on all nine, with inputs that make them search twice.
+  take over 8 times the work. It also limits the growth on six sparse shapes, and does the same for
+  `solve_with` and `solve_keeping` on all ten, with inputs that make them search twice.
+- That large costs don't make an easy input hard. On those ten shapes, with up to 6,001 items,
+  test/work_with_costs.stet fails if any of seven patterns of costs takes over 3 times the work of
+  the harder goal without them. test/large_costs.stet allows 10 s for each of five large inputs.
 - The choice among ties: that it repeats, ignores the order of the allowed pairs and of the terms,
-  and doesn't change from one version to the next. Empty terms give `solve`'s choice.
+  and stays the same on fixed samples, with and without costs. Empty terms give `solve`'s choice.
 - The same for the ties that earlier pairs leave, and that their order and any repeated or ignored
   ones make no difference. With none, the choice is that of `solve` or `solve_with`.
 - The choice of reason: that it repeats, ignores those orders, and names only the items that
@@ -316,8 +321,9 @@ A function that passes earlier pairs can't claim that it never panics, because o
 - The speed of `verify`. test/growth.stet counts its work on six kinds of deeply nested certificate.
 
 The tests also compare `solve` with trying every pairing on up to 9 items, `solve_with` on up to 12,
-and the calls with earlier pairs on up to 9. They solve inputs of up to 100,001 items, 40,002
-with terms and 20,000 with earlier pairs. The times under Speed were measured by hand.
+and the calls with earlier pairs on up to 9. They solve inputs of up to 100,001 items without terms,
+40,002 with required items, and 500,000 with costs and earlier pairs. The times under Speed were
+measured by hand.
 
 The proofs' words are defined in pairs.stet, input.stet, conditions.stet, faults.stet and
 reasons.stet. Their reasoning is in proofs/ and solver/proofs/, and the tops of solver/search.stet,
