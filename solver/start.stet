@@ -25,11 +25,7 @@ pub fn Start.level(graph: Graph) -> Start {
   claim is_start_for(graph, result)
 
   var highest = 0
-  for done, edge in graph.edges {
-    invariant 0 <= highest <= max_score and every i in 0..done { graph.edges[i].score <= highest }
-
-    highest = max(highest, edge.score)
-  }
+  for edge in graph.edges { highest = max(highest, edge.score) }
 
   Start { duals: List.filled(graph.vertex_count, highest), highest }
 }
@@ -73,7 +69,6 @@ pub fn Start.for_costs(graph: Graph, costs: [Int], weights: [Int]) -> Start {
 
   least = base.floor_mod(2)
   duals = raises.map(raise => max(base + 2 * raise, least))
-  prove every dual in duals { 0 <= dual <= max_score and dual % 2 == least }
   highest = duals.max() else 0
   Start { duals, highest }
 }

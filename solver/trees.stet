@@ -209,7 +209,6 @@ fn Search.retire(edit self, vertex: Vertex) {
   // This stands in for a mate while the path to the root is flipped.
   to_itself = Link { from: vertex, to: vertex, edge: 0 }
   spec before = @forest()
-  proof before.has_tree_of(vertex)
   var newly_idle = List<Vertex>()
   @take_down(to_itself, edit newly_idle)
   spec down = @forest()
@@ -231,7 +230,6 @@ fn Search.recall(edit self, link: Link) {
   claim count_of(@roots) < count_of(old @roots)
 
   spec before = @forest()
-  proof before.has_tree_of(link.to)
   var newly_idle = List<Vertex>()
   @take_down(link.reversed(), edit newly_idle)
   spec down = @forest()

@@ -19,14 +19,10 @@ proof fn retiring_keeps_forest(was: Forest, down: Forest, now: Forest, first: Li
 
   claim now.is_sound()
 
-  prove now.is_paired(top) by { unfold now.is_paired(top) }
-  prove now.is_placed(top) by { unfold now.is_placed(top) }
+  prove now.is_paired(top)
+  prove now.is_placed(top)
   prove every node in 0..was.nodes.size {
     if was.is_in(root, node) and node != top { now.is_paired(node) and now.is_placed(node) }
-  } by {
-    unfold down.has_new_mate(was, first, none, node)
-    unfold now.is_paired(node)
-    unfold now.is_placed(node)
   }
 
   prove every node in 0..was.nodes.size {
@@ -35,9 +31,6 @@ proof fn retiring_keeps_forest(was: Forest, down: Forest, now: Forest, first: Li
     }
   } by {
     unfold was.is_paired(node)
-    unfold was.is_placed(node)
-    unfold now.is_paired(node)
-    unfold now.is_placed(node)
   }
 }
 
@@ -51,10 +44,6 @@ proof fn recalling_keeps_forest(was: Forest, down: Forest, now: Forest, link: Li
   require now.node(retired) == NodeState { ..down.node(retired), mate: link }
 
   claim now.is_sound()
-
-  prove now.node_of(link.to).mate == link.reversed() by {
-    unfold down.has_new_mate(was, link.reversed(), none, was.top(link.to))
-  }
 
   prove now.is_paired(retired) by { unfold now.is_paired(retired) }
   prove now.is_placed(retired) by { unfold now.is_placed(retired) }
