@@ -231,11 +231,11 @@ Finding a reason takes a second search, on twice as many items.
 | Every pair of 2,001, random weights | As large as the weights | About half, or nine in ten | 2 s | 400 MB |
 
 The size of the costs matters little in itself. But large ones ask for nearly the most pairs, so
-with either goal, expect one to three times what `:most_pairs` takes without them. On the jittered
-mesh of 999,698, weighted by squareness, that goal takes 44 s on this machine. With costs of up to a
-million, `:most_weight` takes from 11 to 91 s, depending on their pattern, and 3 s without them.
-Where many items compete for the same partners, costs can add more: 1,334 who may each go with any
-of 667 others take up to 4 s, and 0.2 s without costs.
+with either goal they usually take one to three times as long as `:most_pairs` does without them.
+That goal is slow on the jittered mesh of 999,698, weighted by squareness. There, costs of up to a
+million turn 3 s for `:most_weight` into 11 to 91 s, depending on their pattern. Costs can also add
+more where many items compete for the same partners: 1,334 who may each go with any of 667 others
+take up to 4 s, and 0.2 s without costs.
 
 Earlier pairs take a second search, among just the pairs that a best pairing might use. These are
 for `solve_keeping`, on the slower machine.
