@@ -33,8 +33,7 @@ pub fn Start.level(graph: Graph) -> Start {
 // The largest cost that `for_costs` takes, ignoring its sign.
 pub const max_cost = max_score / 32
 
-// Whether an edge's score would still fit, if each end's cost were made positive and then raised by
-// the most that a cost can be.
+// Whether an edge's score, leaving aside any negative costs, has room for two of the largest cost.
 pub spec fn leaves_room(costs: [Int], edge: Edge) -> Bool {
   edge.high < costs.size
     and edge.score - min(costs[edge.low], 0) - min(costs[edge.high], 0) <= max_score - 2 * max_cost
@@ -53,6 +52,7 @@ pub fn Start.for_costs(graph: Graph, costs: [Int], weights: [Int]) -> Start {
   )
   claim is_start_for(graph, result)
 
+  // The weights count as taking back at least none of a cost, and at most all of it.
   share = share_offset(graph, costs, weights)
   raises = costs.map(cost => cost - (share * F64(cost)).to_int_clamped(min(cost, 0), max(cost, 0)))
   prove every vertex, cost in costs { min(cost, 0) <= raises[vertex] <= max(cost, 0) }
