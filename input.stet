@@ -1,4 +1,6 @@
 // Checks a caller's items, pairs and terms, and turns them into the solver's graph.
+part refusals, numbering, proofs/costs
+
 import ./pairs {
   Cost, Goal, Pair, Terms, cost_of, gain_of, has_no_repeated_cost, is_among, is_repeated_cost,
 }
@@ -66,142 +68,6 @@ pub fn limit_with_terms(item_count: Size) -> Int {
   (max_score / 16 - 1) / (item_count + 1)
 }
 
-// The items all differ, and the terms are about them. Each allowed pair has two of them and a
-// weight within the limit.
-pub spec fn is_acceptable<Item: Key>(
-  items: [Item],
-  allowed: [Pair<Item>],
-  terms: Terms<Item>,
-) -> Bool {
-  are_distinct(items) and are_terms_for(items, terms) and every pair in allowed {
-    joins_two_of(items, pair) and is_safe(pair.weight, items.size, has_any(terms))
-  }
-}
-
-spec fn has_any<Item: Key>(terms: Terms<Item>) -> Bool {
-  terms.required.size + terms.costs.size > 0
-}
-
-spec fn are_terms_for<Item: Key>(items: [Item], terms: Terms<Item>) -> Bool {
-  (every item in terms.required { items.has(item) })
-    and every index in 0..terms.costs.size { is_good_cost(items, terms.costs, index) }
-}
-
-pub spec fn is_good_cost<Item: Key>(items: [Item], costs: [Cost<Item>], index: Int) -> Bool {
-  cost = costs.get(index) else return false
-  items.has(cost.item)
-    and not is_repeated_cost(costs, index)
-    and is_safe(cost.amount, items.size, true)
-}
-
-// Whether a refusal names a real fault, and the first one. A repeated item comes before the terms,
-// those before any weight, and a weight before any bad pair. Within each kind, the earliest in its
-// list comes first.
-pub spec fn is_first_fault<Item: Key>(
-  items: [Item],
-  allowed: [Pair<Item>],
-  terms: Terms<Item>,
-  refusal: Refusal,
-) -> Bool {
-  match refusal {
-    :repeated_item(index) => is_first_repeat(items, index)
-    :weight_out_of_range(index, limit) => are_distinct(items)
-      and are_terms_for(items, terms)
-      and is_first_unsafe(allowed, items.size, has_any(terms), index)
-      and is_limit(limit, items.size, has_any(terms))
-    :unknown_item(index) => is_first_bad_pair(items, allowed, terms, index)
-      and not (items.has(allowed[index].first) and items.has(allowed[index].second))
-    :paired_with_itself(index) => is_first_bad_pair(items, allowed, terms, index)
-      and items.has(allowed[index].first)
-      and allowed[index].first == allowed[index].second
-  }
-}
-
-// The same for the terms, where the required items come before the costs.
-pub spec fn is_first_terms_fault<Item: Key>(
-  items: [Item],
-  terms: Terms<Item>,
-  refusal: TermsRefusal,
-) -> Bool {
-  are_distinct(items)
-    and if refusal is :unknown_required_item(index) {
-      terms.required.find_where(item => not items.has(item)) == index
-    } else {
-      (every item in terms.required { items.has(item) })
-        and is_first_bad_cost(items, terms.costs, refusal)
-    }
-}
-
-spec fn is_first_bad_cost<Item: Key>(
-  items: [Item],
-  costs: [Cost<Item>],
-  refusal: TermsRefusal,
-) -> Bool {
-  match refusal {
-    :unknown_required_item(_) => false
-    :cost_for_unknown_item(index) =>
-      follows_good_costs(items, costs, index) and not items.has(costs[index].item)
-    :repeated_cost(index) =>
-      follows_good_costs(items, costs, index) and is_repeated_cost(costs, index)
-    :cost_out_of_range(index, limit) => follows_good_costs(items, costs, index)
-      and items.has(costs[index].item)
-      and not is_repeated_cost(costs, index)
-      and not is_safe(costs[index].amount, items.size, true)
-      and is_limit(limit, items.size, true)
-  }
-}
-
-spec fn follows_good_costs<Item: Key>(items: [Item], costs: [Cost<Item>], index: Size) -> Bool {
-  index < costs.size and every i in 0..index { is_good_cost(items, costs, i) }
-}
-
-spec fn is_first_repeat<Item: Key>(items: [Item], index: Size) -> Bool {
-  index < items.size and are_distinct(items[..index]) and items[..index].has(items[index])
-}
-
-spec fn is_first_unsafe<Item: Key>(
-  allowed: [Pair<Item>],
-  item_count: Int,
-  has_terms: Bool,
-  index: Size,
-) -> Bool {
-  index < allowed.size
-    and not is_safe(allowed[index].weight, item_count, has_terms)
-    and every i in 0..index { is_safe(allowed[i].weight, item_count, has_terms) }
-}
-
-spec fn is_limit(limit: Int, item_count: Int, has_terms: Bool) -> Bool {
-  is_safe(limit, item_count, has_terms) and not is_safe(limit + 1, item_count, has_terms)
-}
-
-spec fn is_first_bad_pair<Item: Key>(
-  items: [Item],
-  allowed: [Pair<Item>],
-  terms: Terms<Item>,
-  index: Size,
-) -> Bool {
-  are_distinct(items)
-    and are_terms_for(items, terms)
-    and (every pair in allowed { is_safe(pair.weight, items.size, has_any(terms)) })
-    and index < allowed.size
-    and not joins_two_of(items, allowed[index])
-    and every i in 0..index { joins_two_of(items, allowed[i]) }
-}
-
-pub spec fn are_distinct<Item: Key>(items: [Item]) -> Bool {
-  every i, item in items {
-    every j in 0..i { items[j] != item }
-  }
-}
-
-spec fn joins_two_of<Item: Key>(items: [Item], pair: Pair<Item>) -> Bool {
-  items.has(pair.first) and items.has(pair.second) and pair.first != pair.second
-}
-
-pub spec fn is_safe(number: Int, item_count: Int, has_terms: Bool) -> Bool {
-  max(number, -number) * (item_count + 1) < if has_terms { 1 << 56 } else { 1 << 60 }
-}
-
 // A vertex is an index into the items, and an edge's source is an index into the allowed pairs. An
 // edge's score is its pair's gain, plus the bonus for a pair and one for each required end.
 pub data Input {
@@ -211,86 +77,6 @@ pub data Input {
   pair_bonus: Int,
   required_bonus: Int,
   largest_gain: ProofOnly<Int>,
-}
-
-pub spec fn is_input_for<Item: Key>(
-  items: [Item],
-  allowed: [Pair<Item>],
-  goal: Goal,
-  terms: Terms<Item>,
-  input: Input,
-) -> Bool {
-  input.graph.vertex_count == items.size
-    and marks(input.is_required, items, terms.required)
-    and bounds_gains(allowed, terms.costs, input.largest_gain)
-    and input.pair_bonus
-      == (if goal == :most_pairs { items.size * input.largest_gain + 1 } else { 0 })
-    and input.required_bonus == 2 * (items.size + 1) * input.largest_gain + 1
-    and input.required_bonus <= 2 * max_score
-    and are_edges_for(items, allowed, scoring_of(terms, input), input.graph.edges)
-}
-
-spec fn marks<Item: Key>(is_marked: [Bool], items: [Item], marked: [Item]) -> Bool {
-  is_marked.size == items.size
-    and every vertex, item in items { is_marked[vertex] == marked.has(item) }
-}
-
-spec fn bounds_gains<Item: Key>(allowed: [Pair<Item>], costs: [Cost<Item>], largest: Int) -> Bool {
-  largest >= 0 and every pair in allowed { -largest <= gain_of(costs, pair) <= largest }
-}
-
-// How a pair's score is worked out.
-pub spec data Scoring<Item> { terms: Terms<Item>, pair_bonus: Int, required_bonus: Int }
-
-pub spec fn scoring_of<Item: Key>(terms: Terms<Item>, input: Input) -> Scoring<Item> {
-  Scoring { terms, pair_bonus: input.pair_bonus, required_bonus: input.required_bonus }
-}
-
-pub spec fn score_of<Item: Key>(scoring: Scoring<Item>, pair: Pair<Item>) -> Int {
-  gain_of(scoring.terms.costs, pair)
-    + scoring.pair_bonus
-    + bonus_of(scoring, pair.first)
-    + bonus_of(scoring, pair.second)
-}
-
-pub spec fn bonus_of<Item: Key>(scoring: Scoring<Item>, item: Item) -> Int {
-  if scoring.terms.required.has(item) { scoring.required_bonus } else { 0 }
-}
-
-spec fn are_edges_for<Item: Key>(
-  items: [Item],
-  allowed: [Pair<Item>],
-  scoring: Scoring<Item>,
-  edges: [Edge],
-) -> Bool {
-  (every edge in edges {
-    allowed.get(edge.source) is some(pair)
-      and is_edge_for(items, pair, score_of(scoring, pair), edge)
-  }) and every pair in allowed { has_edge_for(items, pair, score_of(scoring, pair), edges) }
-}
-
-pub spec fn is_edge_for<Item: Key>(
-  items: [Item],
-  pair: Pair<Item>,
-  score: Int,
-  edge: Edge,
-) -> Bool {
-  has_ends_of(items, pair, edge) and edge.score == score
-}
-
-pub spec fn has_edge_for<Item: Key>(
-  items: [Item],
-  pair: Pair<Item>,
-  score: Int,
-  edges: [Edge],
-) -> Bool {
-  score <= 0 or any edge in edges { has_ends_of(items, pair, edge) and edge.score >= score }
-}
-
-pub spec fn has_ends_of<Item: Key>(items: [Item], pair: Pair<Item>, edge: Edge) -> Bool {
-  edge.high < items.size
-    and ((items[edge.low] == pair.first and items[edge.high] == pair.second)
-      or (items[edge.low] == pair.second and items[edge.high] == pair.first))
 }
 
 pub fn read_input<Item: Key + Copy>(
@@ -395,15 +181,6 @@ pub fn read_earlier<Item: Key + Copy>(items: [Item], earlier: [Pair<Item>]) -> E
   ends
 }
 
-pub spec fn are_ends_of<Item: Key>(items: [Item], earlier: [Pair<Item>], ends: Earlier) -> Bool {
-  every low in 0..items.size {
-    every high in low + 1..items.size {
-      ends.has((low, high))
-        == is_among(earlier, Pair { first: items[low], second: items[high], weight: 0 })
-    }
-  }
-}
-
 fn number_items<Item: Key + Copy>(items: [Item]) -> Map<Item, Size> fails Refusal {
   claim succeeds == are_distinct(items)
   claim if succeeds { is_numbering(result, items) }
@@ -419,11 +196,6 @@ fn number_items<Item: Key + Copy>(items: [Item]) -> Map<Item, Size> fails Refusa
   }
 
   vertex_of
-}
-
-spec fn is_numbering<Item: Key>(vertex_of: Map<Item, Size>, items: [Item]) -> Bool {
-  (every vertex, item in items { vertex_of.get(item) == vertex })
-    and every item, vertex in vertex_of { vertex < items.size and items[vertex] == item }
 }
 
 fn mark_required<Item: Key>(
@@ -474,13 +246,6 @@ fn read_costs<Item: Key>(
   amounts
 }
 
-spec fn are_amounts_of<Item: Key>(amounts: [Int?], items: [Item], costs: [Cost<Item>]) -> Bool {
-  amounts.size == items.size and every vertex, item in items {
-    (amounts[vertex] else 0) == cost_of(costs, item)
-      and (amounts[vertex] is not none) == any cost in costs { cost.item == item }
-  }
-}
-
 // This ignores signs, and so does the next.
 fn largest_weight<Item: Key>(allowed: [Pair<Item>], item_count: Size, has_terms: Bool) -> Int
     fails Refusal {
@@ -516,17 +281,4 @@ fn largest_cost<Item: Key>(costs: [Cost<Item>], item_count: Size) -> Int {
   for cost in costs { largest = max(largest, cost.amount.abs()) }
 
   largest
-}
-
-proof fn cost_is_bounded<Item: Key>(costs: [Cost<Item>], item: Item, largest: Int) {
-  require has_no_repeated_cost(costs),
-    largest >= 0,
-    every cost in costs { -largest <= cost.amount <= largest }
-  decreases costs.size
-  claim -largest <= cost_of(costs, item) <= largest
-
-  if costs.last() is some(last) {
-    rest = costs[..costs.size - 1]
-    cost_is_bounded(rest, item, largest)
-  }
 }
