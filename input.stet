@@ -1,11 +1,9 @@
-// Checks a caller's items, pairs and terms, and turns them into the solver's graph.
+// Checks a caller's items, pairs and terms, and numbers the items for the solver. Every refusal
+// comes from here.
 part refusals, numbering, proofs/costs
 
-import ./pairs {
-  Cost, Goal, Pair, Terms, cost_of, gain_of, has_no_repeated_cost, is_among, is_repeated_cost,
-}
-import ./solver/graph { Edge, Graph, max_score }
-import ./solver/start as starts { Start, is_start_for, leaves_room, max_cost }
+import ./pairs { Cost, Pair, Terms, cost_of, has_no_repeated_cost, is_among, is_repeated_cost }
+import ./solver/graph { Vertex, max_score }
 import ./solver/ties { Earlier }
 
 // Why an input was refused. Each index is into the list named there.
@@ -68,117 +66,49 @@ pub fn limit_with_terms(item_count: Size) -> Int {
   (max_score / 16 - 1) / (item_count + 1)
 }
 
-// A vertex is an index into the items, and an edge's source is an index into the allowed pairs. An
-// edge's score is its pair's gain, plus the bonus for a pair and one for each required end.
-pub data Input {
-  graph: Graph,
-  start: Start,
+// An input that has been accepted. A vertex is an index into the items.
+pub data Numbered {
   is_required: List<Bool>,
-  pair_bonus: Int,
-  required_bonus: Int,
-  largest_gain: ProofOnly<Int>,
+  costs: List<Int>,              // Each vertex's cost, or 0.
+  ends: List<(Vertex, Vertex)>,  // Each allowed pair's vertices.
+  earlier: Earlier,
+  // These two ignore signs.
+  largest_weight: Int,
+  largest_cost: Int,
 }
 
+// The order of these steps decides which fault a refusal names.
 pub fn read_input<Item: Key + Copy>(
   items: [Item],
   allowed: [Pair<Item>],
-  goal: Goal,
   terms: Terms<Item>,
-) -> Input fails Refusal | TermsRefusal {
+  earlier: [Pair<Item>],
+) -> Numbered fails Refusal | TermsRefusal {
   claim succeeds == is_acceptable(items, allowed, terms)
-  claim if fails failure {
-    match failure {
-      Refusal(refusal) => is_first_fault(items, allowed, terms, refusal)
-      TermsRefusal(refusal) => is_first_terms_fault(items, terms, refusal)
-    }
-  }
-
-  claim if succeeds { is_input_for(items, allowed, goal, terms, result) }
-  claim if succeeds { is_start_for(result.graph, result.start) }
+  claim if fails Refusal(refusal) { is_first_fault(items, allowed, terms, refusal) }
+  claim if fails TermsRefusal(refusal) { is_first_terms_fault(items, terms, refusal) }
+  claim if succeeds { is_numbered(items, allowed, terms, result) }
+  claim if succeeds { are_ends_of(items, earlier, result.earlier) }
 
   vertex_of = number_items(items)
   is_required = mark_required(items, vertex_of, terms.required)
   costs = read_costs(items, vertex_of, terms.costs)
   has_terms = not terms.required.is_empty() or not terms.costs.is_empty()
   weight = largest_weight(allowed, items.size, has_terms)
-  amount = largest_cost(terms.costs, items.size)
-  prove every item: Item { -amount <= cost_of(terms.costs, item) <= amount } by {
-    cost_is_bounded(terms.costs, item, amount)
+  ends = read_pairs(items, vertex_of, allowed)
+  cost = largest_cost(terms.costs, items.size)
+  prove every item: Item { -cost <= cost_of(terms.costs, item) <= cost } by {
+    cost_is_bounded(terms.costs, item, cost)
   }
 
-  // No pair's gain is larger than this, ignoring its sign.
-  largest = weight + 2 * amount
-  prove (items.size + 1) * largest < if has_terms { 3 << 56 } else { 1 << 60 }
-  pair_bonus = if goal == :most_pairs { items.size * largest + 1 } else { 0 }
-
-  // This only has to outweigh the gains, and not the bonus for a pair. If one more required item
-  // can be paired, it can be without losing a pair.
-  required_bonus = 2 * (items.size + 1) * largest + 1
-  amounts = costs.map(cost => cost else 0)
-  prizes = List.filled_by(
-    items.size,
-    vertex => amounts[vertex] + if is_required[vertex] { required_bonus } else { 0 },
-  )
-
-  spec scoring = Scoring<Item> { terms, pair_bonus, required_bonus }
-  prove every vertex, item in items {
-    prizes[vertex] == cost_of(terms.costs, item) + bonus_of(scoring, item)
-  }
-
-  prove every vertex in 0..items.size { -amount <= amounts[vertex] <= amount }
-  prove items.size == 0 or amount <= max_cost
-  prove not has_terms or largest + pair_bonus + 2 * required_bonus <= max_score - 2 * max_cost
-  var edges = List<Edge>()
-  for source, pair in allowed {
-    invariant every i in 0..source { joins_two_of(items, allowed[i]) }
-    invariant are_edges_for(items, allowed[..source], scoring, edges)
-    invariant every edge in edges { not has_terms or leaves_room(amounts, edge) }
-
-    a = vertex_of.get(pair.first) else fail Refusal.unknown_item(source)
-    b = vertex_of.get(pair.second) else fail Refusal.unknown_item(source)
-    if a == b { fail Refusal.paired_with_itself(source) }
-
-    // A pair that adds nothing to the score is never needed, and any certificate covers it.
-    score = pair.weight + pair_bonus + prizes[a] + prizes[b]
-    if score > 0 {
-      edges.push(Edge { low: min(a, b), high: max(a, b), score, source })
-    }
-  }
-
-  whole = Graph.new(items.size, edges)
-  start = if terms.costs.is_empty() {
-    Start.level(whole)
-  } else {
-    Start.for_costs(whole, amounts, whole.edges.map(edge => allowed[edge.source].weight))
-  }
-
-  Input {
-    graph: whole,
-    start,
+  Numbered {
     is_required,
-    pair_bonus,
-    required_bonus,
-    largest_gain: proof_only(largest),
+    costs,
+    ends,
+    earlier: read_earlier(items, vertex_of, earlier),
+    largest_weight: weight,
+    largest_cost: cost,
   }
-}
-
-// The earlier pairs whose items are both still here.
-pub fn read_earlier<Item: Key + Copy>(items: [Item], earlier: [Pair<Item>]) -> Earlier
-    fails Refusal {
-  claim succeeds == are_distinct(items)
-  claim if succeeds { are_ends_of(items, earlier, result) }
-
-  vertex_of = number_items(items)
-  var ends = Earlier()
-  for done, pair in earlier {
-    invariant are_ends_of(items, earlier[..done], ends)
-
-    a = vertex_of.get(pair.first) else continue
-    b = vertex_of.get(pair.second) else continue
-    ends.add((min(a, b), max(a, b)))
-  }
-
-  ends
 }
 
 fn number_items<Item: Key + Copy>(items: [Item]) -> Map<Item, Size> fails Refusal {
@@ -220,30 +150,79 @@ fn mark_required<Item: Key>(
   is_required
 }
 
-// Returns each vertex's cost, if it has one.
 fn read_costs<Item: Key>(
   items: [Item],
   vertex_of: Map<Item, Size>,
   costs: [Cost<Item>],
-) -> List<Int?> fails TermsRefusal {
+) -> List<Int> fails TermsRefusal {
   proved require is_numbering(vertex_of, items)
   claim succeeds == every index in 0..costs.size { is_good_cost(items, costs, index) }
   claim if succeeds { are_amounts_of(result, items, costs) }
   claim if fails refusal { is_first_bad_cost(items, costs, refusal) }
 
   limit = limit_with_terms(items.size)
-  var amounts = List<Int?>.filled(items.size, none)
+  var amounts = List.filled(items.size, 0), has_cost = List.filled(items.size, false)
   for index, cost in costs {
     invariant every i in 0..index { is_good_cost(items, costs, i) }
-    invariant are_amounts_of(amounts, items, costs[..index])
+    invariant are_amounts_of(amounts, items, costs[..index]) and has_cost.size == items.size
+    invariant every vertex, item in items {
+      has_cost[vertex] == any done in costs[..index] { done.item == item }
+    }
 
     vertex = vertex_of.get(cost.item) else fail :cost_for_unknown_item(index)
-    if amounts[vertex] is not none { fail :repeated_cost(index) }
+    if has_cost[vertex] { fail :repeated_cost(index) }
     if not -limit <= cost.amount <= limit { fail :cost_out_of_range(index, limit) }
+    has_cost[vertex] = true
     amounts[vertex] = cost.amount
   }
 
   amounts
+}
+
+fn read_pairs<Item: Key>(
+  items: [Item],
+  vertex_of: Map<Item, Size>,
+  allowed: [Pair<Item>],
+) -> List<(Vertex, Vertex)> fails Refusal {
+  proved require is_numbering(vertex_of, items)
+  claim succeeds == every pair in allowed { joins_two_of(items, pair) }
+  claim if succeeds { are_vertices_of(result, items, allowed) }
+  claim if fails refusal { is_first_bad_pair(items, allowed, refusal) }
+
+  var ends = List<(Vertex, Vertex)>()
+  ends.reserve(allowed.size)
+  for index, pair in allowed {
+    invariant every i in 0..index { joins_two_of(items, allowed[i]) }
+    invariant are_vertices_of(ends, items, allowed[..index])
+
+    a = vertex_of.get(pair.first) else fail :unknown_item(index)
+    b = vertex_of.get(pair.second) else fail :unknown_item(index)
+    if a == b { fail :paired_with_itself(index) }
+    ends.push((a, b))
+  }
+
+  ends
+}
+
+// The earlier pairs whose items are both still here.
+fn read_earlier<Item: Key>(
+  items: [Item],
+  vertex_of: Map<Item, Size>,
+  earlier: [Pair<Item>],
+) -> Earlier {
+  proved require is_numbering(vertex_of, items)
+  claim are_ends_of(items, earlier, result)
+
+  var ends = Earlier()
+  for done, pair in earlier {
+    invariant are_ends_of(items, earlier[..done], ends)
+
+    a = vertex_of.get(pair.first) else continue
+    b = vertex_of.get(pair.second) else continue
+    ends.add((min(a, b), max(a, b)))
+  }
+
+  ends
 }
 
 // This ignores signs, and so does the next.

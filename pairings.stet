@@ -12,7 +12,8 @@ import ./conditions {
   has_enough_for, has_no_negative_value, is_right_bonus, lists_no_item_twice, meets_conditions,
   reaches_bound, value_of_sets_with,
 }
-import ./input { Input, Scoring, bonus_of, score_of, scoring_of }
+import ./input
+import ./problem as problems { Problem, Scoring, bonus_of, score_of, scoring_of }
 import ./pairs as words {
   are_ordered_by, are_same_pairs, cost_paid, could_be_given, count_kept, gain_of,
   has_no_repeated_cost, is_among, is_best, is_paired, is_pairing, is_worth_choosing, keeps_most,
@@ -114,7 +115,7 @@ pub fn solve<Item: Key + Copy>(
   // This call protects the types of item that the proofs aren't checked for.
   claim if succeeds { verify returned _ }
 
-  problem = input.read_input(items, allowed, goal, Terms<Item> {}) catch input.TermsRefusal(_) {
+  problem = Problem.new(items, allowed, goal, Terms<Item> {}, []) catch input.TermsRefusal(_) {
     panic("there are no terms to refuse")
   }
 
@@ -156,7 +157,7 @@ pub fn solve_with<Item: Key + Copy + Owned>(
   claim if succeeds { verify_with returned _ }
   claim if fails Impossible(_) { verify_reason returned _ }
 
-  problem = input.read_input(items, allowed, goal, terms)
+  problem = Problem.new(items, allowed, goal, terms, [])
   checked_with(
     items,
     allowed,
@@ -198,16 +199,15 @@ pub fn solve_keeping<Item: Key + Copy>(
   claim if succeeds { verify returned _ }
 
   terms = Terms<Item> {}
-  problem = input.read_input(items, allowed, goal, terms) catch input.TermsRefusal(_) {
+  problem = Problem.new(items, allowed, goal, terms, earlier) catch input.TermsRefusal(_) {
     panic("there are no terms to refuse")
   }
 
-  ends = input.read_earlier(items, earlier)
-  optimum = ties.find_optimum_keeping(problem.graph, problem.start, ends)
+  optimum = ties.find_optimum_keeping(problem.graph, problem.start, problem.earlier)
   spec found = optimum
   solution = checked(items, allowed, goal, problem, optimum)
   spec reading = Reading<Item> { items, allowed, goal, terms, problem }
-  proof answer_keeps_most(reading, earlier, ends, found, solution.pairs)
+  proof answer_keeps_most(reading, earlier, problem.earlier, found, solution.pairs)
   proof answer_repeats(allowed, goal, terms, earlier, solution.pairs)
   solution
 }
@@ -245,13 +245,12 @@ pub fn solve_keeping_with<Item: Key + Copy + Owned>(
   claim if succeeds { verify_with returned _ }
   claim if fails Impossible(_) { verify_reason returned _ }
 
-  problem = input.read_input(items, allowed, goal, terms)
-  ends = input.read_earlier(items, earlier)
-  optimum = ties.find_optimum_keeping(problem.graph, problem.start, ends)
+  problem = Problem.new(items, allowed, goal, terms, earlier)
+  optimum = ties.find_optimum_keeping(problem.graph, problem.start, problem.earlier)
   spec found = optimum
   solution = checked_with(items, allowed, goal, terms, problem, optimum)
   spec reading = Reading<Item> { items, allowed, goal, terms, problem }
-  proof answer_keeps_most(reading, earlier, ends, found, solution.pairs)
+  proof answer_keeps_most(reading, earlier, problem.earlier, found, solution.pairs)
   proof answer_repeats(allowed, goal, terms, earlier, solution.pairs)
   solution
 }
@@ -381,11 +380,11 @@ fn checked<Item: Key + Copy>(
   items: [Item],
   allowed: [Pair<Item>],
   goal: Goal,
-  problem: Input,
+  problem: Problem,
   take optimum: Optimum,
 ) -> Solution<Item> {
   proved require input.is_acceptable(items, allowed, Terms<Item> {}),
-    input.is_input_for(items, allowed, goal, Terms<Item> {}, problem)
+    problems.is_problem_for(items, allowed, goal, Terms<Item> {}, problem)
   proved require search.is_optimum_of(problem.graph, optimum)
   claim is_answer(items, allowed, goal, Terms<Item> {}, with_no_cost(result))
   claim are_pairs_of(allowed, old optimum, result.pairs)
@@ -407,11 +406,11 @@ fn checked_with<Item: Key + Copy + Owned>(
   allowed: [Pair<Item>],
   goal: Goal,
   terms: Terms<Item>,
-  problem: Input,
+  problem: Problem,
   take optimum: Optimum,
 ) -> NetSolution<Item> fails Impossible<Item> {
   proved require input.is_acceptable(items, allowed, terms),
-    input.is_input_for(items, allowed, goal, terms, problem)
+    problems.is_problem_for(items, allowed, goal, terms, problem)
   proved require search.is_optimum_of(problem.graph, optimum)
   claim if fails failure {
     reasons.is_impossible(allowed, terms.required)
@@ -457,11 +456,11 @@ fn solution_of<Item: Key + Copy>(
   allowed: [Pair<Item>],
   goal: Goal,
   terms: Terms<Item>,
-  problem: Input,
+  problem: Problem,
   take optimum: Optimum,
 ) -> NetSolution<Item> {
   proved require input.is_acceptable(items, allowed, terms),
-    input.is_input_for(items, allowed, goal, terms, problem)
+    problems.is_problem_for(items, allowed, goal, terms, problem)
   proved require search.is_optimum_of(problem.graph, optimum)
   claim is_faithful(items, allowed, goal, terms, result)
   claim are_pairs_of(allowed, old optimum, result.pairs)
@@ -478,10 +477,10 @@ fn solution_of<Item: Key + Copy>(
   certificate = Certificate<Item> {
     items: optimum.duals.map(((vertex, dual)) => ItemValue<Item> {
       item: items[vertex],
-      value: if problem.is_required[vertex] { dual - 2 * problem.required_bonus } else { dual },
+      value: if problem.is_required[vertex] { dual - 2 * problem.bonuses.required } else { dual },
     }),
     odd_sets: optimum.odd_sets,
-    pair_bonus: problem.pair_bonus,
+    pair_bonus: problem.bonuses.pair,
   }
 
   proof answer_is_pairing(items, allowed, goal, terms, problem, found, pairs)

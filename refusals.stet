@@ -14,7 +14,7 @@ pub spec fn is_acceptable<Item: Key>(
   }
 }
 
-spec fn has_any<Item: Key>(terms: Terms<Item>) -> Bool {
+pub spec fn has_any<Item: Key>(terms: Terms<Item>) -> Bool {
   terms.required.size + terms.costs.size > 0
 }
 
@@ -45,11 +45,10 @@ pub spec fn is_first_fault<Item: Key>(
       and are_terms_for(items, terms)
       and is_first_unsafe(allowed, items.size, has_any(terms), index)
       and is_limit(limit, items.size, has_any(terms))
-    :unknown_item(index) => is_first_bad_pair(items, allowed, terms, index)
-      and not (items.has(allowed[index].first) and items.has(allowed[index].second))
-    :paired_with_itself(index) => is_first_bad_pair(items, allowed, terms, index)
-      and items.has(allowed[index].first)
-      and allowed[index].first == allowed[index].second
+    :unknown_item(_) | :paired_with_itself(_) => are_distinct(items)
+      and are_terms_for(items, terms)
+      and (every pair in allowed { is_safe(pair.weight, items.size, has_any(terms)) })
+      and is_first_bad_pair(items, allowed, refusal)
   }
 }
 
@@ -113,15 +112,20 @@ spec fn is_limit(limit: Int, item_count: Int, has_terms: Bool) -> Bool {
 spec fn is_first_bad_pair<Item: Key>(
   items: [Item],
   allowed: [Pair<Item>],
-  terms: Terms<Item>,
-  index: Size,
+  refusal: Refusal,
 ) -> Bool {
-  are_distinct(items)
-    and are_terms_for(items, terms)
-    and (every pair in allowed { is_safe(pair.weight, items.size, has_any(terms)) })
-    and index < allowed.size
-    and not joins_two_of(items, allowed[index])
-    and every i in 0..index { joins_two_of(items, allowed[i]) }
+  match refusal {
+    :repeated_item(_) | :weight_out_of_range(_, _) => false
+    :unknown_item(index) => follows_good_pairs(items, allowed, index)
+      and not (items.has(allowed[index].first) and items.has(allowed[index].second))
+    :paired_with_itself(index) => follows_good_pairs(items, allowed, index)
+      and items.has(allowed[index].first)
+      and allowed[index].first == allowed[index].second
+  }
+}
+
+spec fn follows_good_pairs<Item: Key>(items: [Item], allowed: [Pair<Item>], index: Size) -> Bool {
+  index < allowed.size and every i in 0..index { joins_two_of(items, allowed[i]) }
 }
 
 pub spec fn are_distinct<Item: Key>(items: [Item]) -> Bool {

@@ -7,12 +7,12 @@ spec data Reading<Item> {
   allowed: List<Pair<Item>>,
   goal: Goal,
   terms: Terms<Item>,
-  problem: Input,
+  problem: Problem,
 }
 
 spec fn Reading.is_right<Item: Key>(self) -> Bool {
   input.is_acceptable(@items, @allowed, @terms)
-    and input.is_input_for(@items, @allowed, @goal, @terms, @problem)
+    and problems.is_problem_for(@items, @allowed, @goal, @terms, @problem)
 }
 
 proof fn answer_keeps_most<Item: Key>(
@@ -34,7 +34,7 @@ proof fn answer_keeps_most<Item: Key>(
   claim keeps_most(allowed, reading.goal, reading.terms, earlier, pairs)
 
   (items, goal, terms) = (reading.items, reading.goal, reading.terms)
-  scoring = scoring_of(terms, reading.problem)
+  scoring = scoring_of(terms, reading.problem.bonuses)
   answer_is_pairing(items, allowed, goal, terms, reading.problem, optimum, pairs)
   kept_carries_over(items, earlier, ends, pairs, optimum.edges)
   prove covering.score_of(optimum.edges) == pairs.sum(pair => score_of(scoring, pair))
@@ -53,8 +53,8 @@ proof fn answer_keeps_most<Item: Key>(
 }
 
 spec fn stands_for<Item: Key>(reading: Reading<Item>, edge: Edge, pair: Pair<Item>) -> Bool {
-  input.has_ends_of(reading.items, pair, edge)
-    and edge.score >= score_of(scoring_of(reading.terms, reading.problem), pair)
+  problems.has_ends_of(reading.items, pair, edge)
+    and edge.score >= score_of(scoring_of(reading.terms, reading.problem.bonuses), pair)
 }
 
 spec fn edges_for<Item: Key>(reading: Reading<Item>, pairs: [Pair<Item>]) -> [Edge] {
@@ -65,12 +65,13 @@ spec fn edges_for<Item: Key>(reading: Reading<Item>, pairs: [Pair<Item>]) -> [Ed
 }
 
 spec fn have_ends_of<Item: Key>(items: [Item], pairs: [Pair<Item>], edges: [Edge]) -> Bool {
-  pairs.size == edges.size and every i, edge in edges { input.has_ends_of(items, pairs[i], edge) }
+  pairs.size == edges.size
+    and every i, edge in edges { problems.has_ends_of(items, pairs[i], edge) }
 }
 
 // A pair that's worth choosing scores more than 0, so the graph has an edge for it.
 proof fn rival_is_in_graph<Item: Key>(reading: Reading<Item>, rival: [Pair<Item>], edges: [Edge]) {
-  spec scoring = scoring_of(reading.terms, reading.problem)
+  spec scoring = scoring_of(reading.terms, reading.problem.bonuses)
 
   require reading.is_right(), is_pairing(reading.allowed, rival), edges == edges_for(reading, rival)
   require every pair in rival { is_worth_choosing(reading.goal, reading.terms, pair) }
@@ -101,7 +102,7 @@ proof fn kept_carries_over<Item: Key>(
 }
 
 proof fn best_score_alike<Item: Key>(reading: Reading<Item>, a: [Pair<Item>], b: [Pair<Item>]) {
-  spec scoring = scoring_of(reading.terms, reading.problem)
+  spec scoring = scoring_of(reading.terms, reading.problem.bonuses)
 
   require reading.is_right(), a.size <= 1 << 48, b.size <= 1 << 48
   require is_best(reading.allowed, reading.goal, reading.terms, a),

@@ -31,14 +31,19 @@ proof fn answer_is_pairing<Item: Key>(
   allowed: [Pair<Item>],
   goal: Goal,
   terms: Terms<Item>,
-  problem: Input,
+  problem: Problem,
   optimum: Optimum,
   pairs: [Pair<Item>],
 ) {
-  require input.are_distinct(items), input.is_input_for(items, allowed, goal, terms, problem)
+  require input.are_distinct(items), problems.is_problem_for(items, allowed, goal, terms, problem)
   require search.is_matching_of(problem.graph, optimum.edges), are_pairs_of(allowed, optimum, pairs)
   claim every i, edge in optimum.edges {
-    input.is_edge_for(items, pairs[i], score_of(scoring_of(terms, problem), pairs[i]), edge)
+    problems.is_edge_for(
+      items,
+      pairs[i],
+      score_of(scoring_of(terms, problem.bonuses), pairs[i]),
+      edge,
+    )
   }
 
   claim is_pairing(allowed, pairs)
@@ -50,15 +55,15 @@ proof fn answer_meets_conditions<Item: Key>(
   allowed: [Pair<Item>],
   goal: Goal,
   terms: Terms<Item>,
-  problem: Input,
+  problem: Problem,
   optimum: Optimum,
   pairs: [Pair<Item>],
   certificate: Certificate<Item>,
 ) {
-  spec scoring = scoring_of(terms, problem)
+  spec scoring = scoring_of(terms, problem.bonuses)
 
   require input.is_acceptable(items, allowed, terms),
-    input.is_input_for(items, allowed, goal, terms, problem)
+    problems.is_problem_for(items, allowed, goal, terms, problem)
   require search.is_optimum_of(problem.graph, optimum),
     lists_duals(items, scoring, optimum, certificate)
   require pairs.size == optimum.edges.size,
@@ -181,7 +186,7 @@ proof fn bonus_is_listed<Item: Key>(
 proof fn pair_has_enough<Item: Key>(
   items: [Item],
   scoring: Scoring<Item>,
-  problem: Input,
+  problem: Problem,
   optimum: Optimum,
   certificate: Certificate<Item>,
   pair: Pair<Item>,
@@ -190,7 +195,7 @@ proof fn pair_has_enough<Item: Key>(
     problem.graph.vertex_count == items.size
   require lists_no_item_twice(certificate.items), lists_duals(items, scoring, optimum, certificate)
   require items.has(pair.first), items.has(pair.second)
-  require input.has_edge_for(items, pair, score_of(scoring, pair), problem.graph.edges)
+  require problems.has_edge_for(items, pair, score_of(scoring, pair), problem.graph.edges)
 
   claim has_enough_for(certificate, scoring.terms.costs, pair)
 }
@@ -213,22 +218,22 @@ proof fn nothing_covers<Item: Key>(
   allowed: [Pair<Item>],
   goal: Goal,
   terms: Terms<Item>,
-  problem: Input,
+  problem: Problem,
   optimum: Optimum,
   pairs: [Pair<Item>],
 ) {
-  require input.is_input_for(items, allowed, goal, terms, problem),
+  require problems.is_problem_for(items, allowed, goal, terms, problem),
     search.is_optimum_of(problem.graph, optimum)
   require pairs.size == optimum.edges.size,
-    every i, edge in optimum.edges { input.has_ends_of(items, pairs[i], edge) }
+    every i, edge in optimum.edges { problems.has_ends_of(items, pairs[i], edge) }
   require every item in terms.required { items.has(item) }
   require not pairs_all(pairs, terms.required)
   claim cannot_cover(problem.graph, problem.is_required)
 
   scale = Scale {
-    base: problem.pair_bonus,
-    spread: problem.largest_gain,
-    prize: problem.required_bonus,
+    base: problem.bonuses.pair,
+    spread: problem.bonuses.largest_gain,
+    prize: problem.bonuses.required,
   }
 
   if items.find_where(item => terms.required.has(item) and not is_paired(pairs, item))
@@ -244,11 +249,11 @@ proof fn reason_carries_over<Item: Key>(
   allowed: [Pair<Item>],
   goal: Goal,
   terms: Terms<Item>,
-  problem: Input,
+  problem: Problem,
   found: Reason<Size>,
   reason: Reason<Item>,
 ) {
-  require input.are_distinct(items), input.is_input_for(items, allowed, goal, terms, problem)
+  require input.are_distinct(items), problems.is_problem_for(items, allowed, goal, terms, problem)
   require shortage.is_reason_in(problem.graph, problem.is_required, found),
     found.groups.size > found.shared_partners.size
   require reason.groups.size == found.groups.size,
