@@ -207,7 +207,7 @@ pub fn solve_keeping<Item: Key + Copy>(
   spec found = optimum
   solution = checked(items, allowed, goal, problem, optimum)
   spec reading = Reading<Item> { items, allowed, goal, terms, problem }
-  proof answer_keeps_most(reading, earlier, problem.earlier, found, solution.pairs)
+  proof answer_keeps_most(reading, earlier, found, solution.pairs)
   proof answer_repeats(allowed, goal, terms, earlier, solution.pairs)
   solution
 }
@@ -250,7 +250,7 @@ pub fn solve_keeping_with<Item: Key + Copy + Owned>(
   spec found = optimum
   solution = checked_with(items, allowed, goal, terms, problem, optimum)
   spec reading = Reading<Item> { items, allowed, goal, terms, problem }
-  proof answer_keeps_most(reading, earlier, problem.earlier, found, solution.pairs)
+  proof answer_keeps_most(reading, earlier, found, solution.pairs)
   proof answer_repeats(allowed, goal, terms, earlier, solution.pairs)
   solution
 }
@@ -383,9 +383,8 @@ fn checked<Item: Key + Copy>(
   problem: Problem,
   take optimum: Optimum,
 ) -> Solution<Item> {
-  proved require input.is_acceptable(items, allowed, Terms<Item> {}),
-    problems.is_problem_for(items, allowed, goal, Terms<Item> {}, problem)
-  proved require search.is_optimum_of(problem.graph, optimum)
+  spec reading = Reading<Item> { items, allowed, goal, terms: Terms {}, problem }
+  proved require reading.is_right(), search.is_optimum_of(problem.graph, optimum)
   claim is_answer(items, allowed, goal, Terms<Item> {}, with_no_cost(result))
   claim are_pairs_of(allowed, old optimum, result.pairs)
 
@@ -409,9 +408,8 @@ fn checked_with<Item: Key + Copy + Owned>(
   problem: Problem,
   take optimum: Optimum,
 ) -> NetSolution<Item> fails Impossible<Item> {
-  proved require input.is_acceptable(items, allowed, terms),
-    problems.is_problem_for(items, allowed, goal, terms, problem)
-  proved require search.is_optimum_of(problem.graph, optimum)
+  spec reading = Reading<Item> { items, allowed, goal, terms, problem }
+  proved require reading.is_right(), search.is_optimum_of(problem.graph, optimum)
   claim if fails failure {
     reasons.is_impossible(allowed, terms.required)
       and reasons.is_reason(allowed, terms.required, failure.reason)
@@ -435,7 +433,7 @@ fn checked_with<Item: Key + Copy + Owned>(
       shared_partners: found.shared_partners.map(vertex => items[vertex]),
     }
 
-    proof reason_carries_over(items, allowed, goal, terms, problem, found, reason)
+    proof reason_carries_over(reading, found, reason)
     verify_reason(allowed, terms.required, reason) catch rejection {
       panic("the solver has a bug: {rejection}")
     }
@@ -459,9 +457,8 @@ fn solution_of<Item: Key + Copy>(
   problem: Problem,
   take optimum: Optimum,
 ) -> NetSolution<Item> {
-  proved require input.is_acceptable(items, allowed, terms),
-    problems.is_problem_for(items, allowed, goal, terms, problem)
-  proved require search.is_optimum_of(problem.graph, optimum)
+  spec reading = Reading<Item> { items, allowed, goal, terms, problem }
+  proved require reading.is_right(), search.is_optimum_of(problem.graph, optimum)
   claim is_faithful(items, allowed, goal, terms, result)
   claim are_pairs_of(allowed, old optimum, result.pairs)
   claim if pairs_all(result.pairs, terms.required) {
@@ -483,17 +480,17 @@ fn solution_of<Item: Key + Copy>(
     pair_bonus: problem.bonuses.pair,
   }
 
-  proof answer_is_pairing(items, allowed, goal, terms, problem, found, pairs)
+  proof answer_is_pairing(reading, found, pairs)
   proof {
     if pairs_all(pairs, terms.required) {
-      answer_meets_conditions(items, allowed, goal, terms, problem, found, pairs, certificate)
+      answer_meets_conditions(reading, found, pairs, certificate)
     } else {
-      nothing_covers(items, allowed, goal, terms, problem, found, pairs)
+      nothing_covers(reading, found, pairs)
     }
   }
 
-  proof weights_fit(items, allowed, terms, pairs)
-  proof costs_fit(items, allowed, terms, pairs)
+  proof weights_fit(reading, pairs)
+  proof costs_fit(reading, pairs)
   paired = items_in(pairs)
   NetSolution {
     pairs,

@@ -1,27 +1,13 @@
 // Why the matching that keeps the most earlier edges is the pairing that keeps the most pairs.
 part of pairings
 
-// A call's input, and how it was read.
-spec data Reading<Item> {
-  items: List<Item>,
-  allowed: List<Pair<Item>>,
-  goal: Goal,
-  terms: Terms<Item>,
-  problem: Problem,
-}
-
-spec fn Reading.is_right<Item: Key>(self) -> Bool {
-  input.is_acceptable(@items, @allowed, @terms)
-    and problems.is_problem_for(@items, @allowed, @goal, @terms, @problem)
-}
-
 proof fn answer_keeps_most<Item: Key>(
   reading: Reading<Item>,
   earlier: [Pair<Item>],
-  ends: Earlier,
   optimum: Optimum,
   pairs: [Pair<Item>],
 ) {
+  spec ends = reading.problem.earlier
   spec allowed = reading.allowed
   spec graph = reading.problem.graph
 
@@ -34,8 +20,8 @@ proof fn answer_keeps_most<Item: Key>(
   claim keeps_most(allowed, reading.goal, reading.terms, earlier, pairs)
 
   (items, goal, terms) = (reading.items, reading.goal, reading.terms)
-  scoring = scoring_of(terms, reading.problem.bonuses)
-  answer_is_pairing(items, allowed, goal, terms, reading.problem, optimum, pairs)
+  scoring = reading.scoring()
+  answer_is_pairing(reading, optimum, pairs)
   kept_carries_over(items, earlier, ends, pairs, optimum.edges)
   prove covering.score_of(optimum.edges) == pairs.sum(pair => score_of(scoring, pair))
   prove every rival: List<Pair<Item>> {
@@ -54,7 +40,7 @@ proof fn answer_keeps_most<Item: Key>(
 
 spec fn stands_for<Item: Key>(reading: Reading<Item>, edge: Edge, pair: Pair<Item>) -> Bool {
   problems.has_ends_of(reading.items, pair, edge)
-    and edge.score >= score_of(scoring_of(reading.terms, reading.problem.bonuses), pair)
+    and edge.score >= score_of(reading.scoring(), pair)
 }
 
 spec fn edges_for<Item: Key>(reading: Reading<Item>, pairs: [Pair<Item>]) -> [Edge] {
@@ -71,7 +57,7 @@ spec fn have_ends_of<Item: Key>(items: [Item], pairs: [Pair<Item>], edges: [Edge
 
 // A pair that's worth choosing scores more than 0, so the graph has an edge for it.
 proof fn rival_is_in_graph<Item: Key>(reading: Reading<Item>, rival: [Pair<Item>], edges: [Edge]) {
-  spec scoring = scoring_of(reading.terms, reading.problem.bonuses)
+  spec scoring = reading.scoring()
 
   require reading.is_right(), is_pairing(reading.allowed, rival), edges == edges_for(reading, rival)
   require every pair in rival { is_worth_choosing(reading.goal, reading.terms, pair) }
@@ -102,7 +88,7 @@ proof fn kept_carries_over<Item: Key>(
 }
 
 proof fn best_score_alike<Item: Key>(reading: Reading<Item>, a: [Pair<Item>], b: [Pair<Item>]) {
-  spec scoring = scoring_of(reading.terms, reading.problem.bonuses)
+  spec scoring = reading.scoring()
 
   require reading.is_right(), a.size <= 1 << 48, b.size <= 1 << 48
   require is_best(reading.allowed, reading.goal, reading.terms, a),

@@ -2,6 +2,23 @@
 // else a reason in those items.
 part of pairings
 
+// A call's input, and the problem that it was turned into. It's only for proofs, since an answer
+// made from a real one would borrow its terms, which `solve` doesn't keep.
+spec data Reading<Item> {
+  items: List<Item>,
+  allowed: List<Pair<Item>>,
+  goal: Goal,
+  terms: Terms<Item>,
+  problem: Problem,
+}
+
+spec fn Reading.is_right<Item: Key>(self) -> Bool {
+  input.is_acceptable(@items, @allowed, @terms)
+    and problems.is_problem_for(@items, @allowed, @goal, @terms, @problem)
+}
+
+spec fn Reading.scoring<Item: Key>(self) -> Scoring<Item> { scoring_of(@terms, @problem.bonuses) }
+
 spec fn are_pairs_of<Item: Key>(
   allowed: [Pair<Item>],
   optimum: Optimum,
@@ -27,58 +44,48 @@ spec fn lists_duals<Item: Key>(
 }
 
 proof fn answer_is_pairing<Item: Key>(
-  items: [Item],
-  allowed: [Pair<Item>],
-  goal: Goal,
-  terms: Terms<Item>,
-  problem: Problem,
+  reading: Reading<Item>,
   optimum: Optimum,
   pairs: [Pair<Item>],
 ) {
-  require input.are_distinct(items), problems.is_problem_for(items, allowed, goal, terms, problem)
-  require search.is_matching_of(problem.graph, optimum.edges), are_pairs_of(allowed, optimum, pairs)
+  require reading.is_right()
+  require search.is_matching_of(reading.problem.graph, optimum.edges),
+    are_pairs_of(reading.allowed, optimum, pairs)
   claim every i, edge in optimum.edges {
-    problems.is_edge_for(
-      items,
-      pairs[i],
-      score_of(scoring_of(terms, problem.bonuses), pairs[i]),
-      edge,
-    )
+    problems.is_edge_for(reading.items, pairs[i], score_of(reading.scoring(), pairs[i]), edge)
   }
 
-  claim is_pairing(allowed, pairs)
-  claim are_ordered_by(items, pairs)
+  claim is_pairing(reading.allowed, pairs)
+  claim are_ordered_by(reading.items, pairs)
 }
 
 proof fn answer_meets_conditions<Item: Key>(
-  items: [Item],
-  allowed: [Pair<Item>],
-  goal: Goal,
-  terms: Terms<Item>,
-  problem: Problem,
+  reading: Reading<Item>,
   optimum: Optimum,
   pairs: [Pair<Item>],
   certificate: Certificate<Item>,
 ) {
-  spec scoring = scoring_of(terms, problem.bonuses)
+  spec allowed = reading.allowed
+  spec terms = reading.terms
+  spec scoring = reading.scoring()
 
-  require input.is_acceptable(items, allowed, terms),
-    problems.is_problem_for(items, allowed, goal, terms, problem)
-  require search.is_optimum_of(problem.graph, optimum),
-    lists_duals(items, scoring, optimum, certificate)
+  require reading.is_right()
+  require search.is_optimum_of(reading.problem.graph, optimum),
+    lists_duals(reading.items, scoring, optimum, certificate)
   require pairs.size == optimum.edges.size,
     every i, edge in optimum.edges { edge.score == score_of(scoring, pairs[i]) }
   require is_pairing(allowed, pairs), pairs_all(pairs, terms.required)
 
-  claim meets_conditions(allowed, goal, terms, pairs, certificate)
+  claim meets_conditions(allowed, reading.goal, terms, pairs, certificate)
 
   prove every index in 0..terms.costs.size {
-    input.is_good_cost(items, terms.costs, index) and not words.is_repeated_cost(terms.costs, index)
+    input.is_good_cost(reading.items, terms.costs, index)
+      and not words.is_repeated_cost(terms.costs, index)
   }
 
-  prove is_right_bonus(allowed, goal, terms.costs, certificate)
+  prove is_right_bonus(allowed, reading.goal, terms.costs, certificate)
   prove every pair in allowed { has_enough_for(certificate, terms.costs, pair) } by {
-    pair_has_enough(items, scoring, problem, optimum, certificate, pair)
+    pair_has_enough(reading, optimum, certificate, pair)
   }
 
   scores_add_up(scoring, pairs, optimum.edges)
@@ -184,13 +191,15 @@ proof fn bonus_is_listed<Item: Key>(
 }
 
 proof fn pair_has_enough<Item: Key>(
-  items: [Item],
-  scoring: Scoring<Item>,
-  problem: Problem,
+  reading: Reading<Item>,
   optimum: Optimum,
   certificate: Certificate<Item>,
   pair: Pair<Item>,
 ) {
+  spec items = reading.items
+  spec problem = reading.problem
+  spec scoring = reading.scoring()
+
   require search.are_duals_of(problem.graph, optimum.duals, certificate.odd_sets),
     problem.graph.vertex_count == items.size
   require lists_no_item_twice(certificate.items), lists_duals(items, scoring, optimum, certificate)
@@ -213,21 +222,14 @@ proof fn missed_counts_required<Item: Key>(
 }
 
 // If the best-scoring pairing leaves out a required item, every matching does.
-proof fn nothing_covers<Item: Key>(
-  items: [Item],
-  allowed: [Pair<Item>],
-  goal: Goal,
-  terms: Terms<Item>,
-  problem: Problem,
-  optimum: Optimum,
-  pairs: [Pair<Item>],
-) {
-  require problems.is_problem_for(items, allowed, goal, terms, problem),
-    search.is_optimum_of(problem.graph, optimum)
+proof fn nothing_covers<Item: Key>(reading: Reading<Item>, optimum: Optimum, pairs: [Pair<Item>]) {
+  spec problem = reading.problem
+
+  require reading.is_right(), search.is_optimum_of(problem.graph, optimum)
   require pairs.size == optimum.edges.size,
-    every i, edge in optimum.edges { problems.has_ends_of(items, pairs[i], edge) }
-  require every item in terms.required { items.has(item) }
-  require not pairs_all(pairs, terms.required)
+    every i, edge in optimum.edges { problems.has_ends_of(reading.items, pairs[i], edge) }
+  require not pairs_all(pairs, reading.terms.required)
+
   claim cannot_cover(problem.graph, problem.is_required)
 
   scale = Scale {
@@ -236,8 +238,9 @@ proof fn nothing_covers<Item: Key>(
     prize: problem.bonuses.required,
   }
 
-  if items.find_where(item => terms.required.has(item) and not is_paired(pairs, item))
-      is some(vertex) {
+  if reading.items.find_where(
+    item => reading.terms.required.has(item) and not is_paired(pairs, item)
+  ) is some(vertex) {
     covering.optimum_covers_if_any_does(problem.graph, problem.is_required, scale, optimum, vertex)
   }
 }
@@ -245,21 +248,20 @@ proof fn nothing_covers<Item: Key>(
 // A pair with a required item always scores more than 0, so the graph has all that a reason is
 // about.
 proof fn reason_carries_over<Item: Key>(
-  items: [Item],
-  allowed: [Pair<Item>],
-  goal: Goal,
-  terms: Terms<Item>,
-  problem: Problem,
+  reading: Reading<Item>,
   found: Reason<Size>,
   reason: Reason<Item>,
 ) {
-  require input.are_distinct(items), problems.is_problem_for(items, allowed, goal, terms, problem)
-  require shortage.is_reason_in(problem.graph, problem.is_required, found),
+  spec items = reading.items
+
+  require reading.is_right()
+  require shortage.is_reason_in(reading.problem.graph, reading.problem.is_required, found),
     found.groups.size > found.shared_partners.size
   require reason.groups.size == found.groups.size,
     every group, members in reason.groups { are_named(items, found.groups[group], members) }
   require are_named(items, found.shared_partners, reason.shared_partners)
-  claim reasons.is_reason(allowed, terms.required, reason)
+
+  claim reasons.is_reason(reading.allowed, reading.terms.required, reason)
 
   prove every group, members in reason.groups {
     every vertex, item in items { members.has(item) == found.groups[group].has(vertex) }
@@ -275,17 +277,10 @@ spec fn are_named<Item: Key>(items: [Item], vertices: [Size], names: [Item]) -> 
 }
 
 // A pairing has no more pairs than items, so no sum of some of its weights overflows.
-proof fn weights_fit<Item: Key>(
-  items: [Item],
-  allowed: [Pair<Item>],
-  terms: Terms<Item>,
-  pairs: [Pair<Item>],
-) {
-  spec limit = ((1 << 60) - 1) / (items.size + 1)
+proof fn weights_fit<Item: Key>(reading: Reading<Item>, pairs: [Pair<Item>]) {
+  spec limit = ((1 << 60) - 1) / (reading.items.size + 1)
 
-  require input.is_acceptable(items, allowed, terms),
-    is_pairing(allowed, pairs),
-    pairs.size <= items.size
+  require reading.is_right(), is_pairing(reading.allowed, pairs), pairs.size <= reading.items.size
 
   claim every n in 0..=pairs.size { -(1 << 60) <= weight_of(pairs[..n]) <= 1 << 60 } by {
     sum_bounds(pairs[..n], pair => pair.weight, -limit, limit)
@@ -293,16 +288,11 @@ proof fn weights_fit<Item: Key>(
 }
 
 // Nor are there more costs than items.
-proof fn costs_fit<Item: Key>(
-  items: [Item],
-  allowed: [Pair<Item>],
-  terms: Terms<Item>,
-  pairs: [Pair<Item>],
-) {
-  spec limit = ((1 << 56) - 1) / (items.size + 1)
-  spec costs = terms.costs
+proof fn costs_fit<Item: Key>(reading: Reading<Item>, pairs: [Pair<Item>]) {
+  spec limit = ((1 << 56) - 1) / (reading.items.size + 1)
+  spec costs = reading.terms.costs
 
-  require input.is_acceptable(items, allowed, terms)
+  require reading.is_right()
 
   claim every n in 0..=costs.size { -(1 << 56) <= cost_paid(costs[..n], pairs) <= 1 << 56 } by {
     sum_bounds(
@@ -313,5 +303,5 @@ proof fn costs_fit<Item: Key>(
     )
   }
 
-  pigeonhole(costs, cost => cost.item, items)
+  pigeonhole(costs, cost => cost.item, reading.items)
 }
