@@ -15,9 +15,20 @@ spec data Reading<Item> {
 spec fn Reading.is_right<Item: Key>(self) -> Bool {
   input.is_acceptable(@items, @allowed, @terms)
     and problems.is_problem_for(@items, @allowed, @goal, @terms, @problem)
+    and is_start_for(@problem.graph, @problem.start)
 }
 
 spec fn Reading.scoring<Item: Key>(self) -> Scoring<Item> { scoring_of(@terms, @problem.bonuses) }
+
+// Either the pairing has a certificate, or it leaves out a required item, as every pairing has to.
+spec fn Reading.scores_most<Item: Key>(self, solution: NetSolution<Item>) -> Bool {
+  is_faithful(@items, @allowed, @goal, @terms, solution)
+    and if pairs_all(solution.pairs, @terms.required) {
+      meets_conditions(@allowed, @goal, @terms, solution.pairs, solution.certificate)
+    } else {
+      cannot_cover(@problem.graph, @problem.is_required)
+    }
+}
 
 spec fn are_pairs_of<Item: Key>(
   allowed: [Pair<Item>],
@@ -57,6 +68,26 @@ proof fn answer_is_pairing<Item: Key>(
 
   claim is_pairing(reading.allowed, pairs)
   claim are_ordered_by(reading.items, pairs)
+}
+
+proof fn certificate_lists_items<Item: Key>(
+  reading: Reading<Item>,
+  optimum: Optimum,
+  certificate: Certificate<Item>,
+) {
+  spec items = reading.items
+
+  require search.are_duals_of(reading.problem.graph, optimum.duals, optimum.odd_sets),
+    reading.problem.graph.vertex_count == items.size
+  require lists_duals(items, reading.scoring(), optimum, certificate)
+
+  claim every item: Item {
+    items.has(item) == any entry in certificate.items { entry.item == item }
+  }
+
+  prove every vertex, item in items {
+    any entry in certificate.items { entry.item == item }
+  }
 }
 
 proof fn answer_meets_conditions<Item: Key>(
