@@ -180,7 +180,7 @@ fn Search.add_matched(self, edit optimum: Optimum, credits: ProofOnly<Numbers>) 
     invariant forest.has_chosen(vertex, optimum.edges, left)
 
     proof forest.choosing_goes_on(vertex, optimum.edges, left)
-    if @nodes[vertex].mate is some(mate) and vertex < mate.to {
+    if @nodes[vertex].base is :matched(mate) and vertex < mate.to {
       optimum.matched.push(@graph.edges[mate.edge].source)
       optimum.edges = proof_only(optimum.edges + [@graph.edges[mate.edge]])
       spec left = forest.left_after(vertex, left)

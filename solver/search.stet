@@ -76,13 +76,25 @@ type VertexState {
   nearest: Approach? = none,
 }
 
-// Only a top-level node has a label or a mate. The mates inside a blossom are worked out when it's
-// opened, so an augmentation never has to look inside one. Both links lead out of the node.
+// A node's base is its one vertex that isn't matched inside it. Either a link leads from there to
+// the node's mate, or it's unmatched. Then it's the root of the node's tree, or else it has
+// retired.
+type Base = matched(Link) | unmatched(Vertex)
+
+fn Base.vertex(self) -> Vertex {
+  match self {
+    :matched(link) => link.from
+    :unmatched(vertex) => vertex
+  }
+}
+
+// Only a top-level node has a label or a base. The mates inside a blossom are worked out when it's
+// opened, so an augmentation never has to look inside one.
 type NodeState {
   label: Label = :idle,
-  mate: Link? = none,
-  parent: Link? = none,  // This is for an odd node. An even one's parent is its mate.
-  root: Vertex = 0,      // In an idle node with no mate, this is the retired vertex.
+  base: Base = :unmatched(0),
+  parent: Link? = none,  // This leads out of an odd node. An even one's parent is its mate.
+  root: Vertex = 0,      // This is for a node in a tree.
   dual: Dual = Dual {},  // This is for a blossom.
   is_marked: Bool = false,
 }
@@ -147,7 +159,7 @@ pub fn find_optimum_from(graph: Graph, start: Start) -> Optimum {
   claim is_optimum_of(graph, result)
 
   var search = Search.new(graph, start)
-  search.start()
+  search.plant_trees()
   search.run()
   search.into_optimum()
 }
@@ -177,11 +189,15 @@ fn Search.new(graph: Graph, start: Start) -> Search {
   }
 }
 
-fn Search.start(edit self) {
+// Makes every vertex the root of a tree of its own.
+fn Search.plant_trees(edit self) {
   proved require @is_starting(0)
   claim @is_sound() and @has_answered()
 
-  for root in 0..@graph.vertex_count { @join_as_even(root, root) }
+  for root in 0..@graph.vertex_count {
+    @nodes[root].base = :unmatched(root)
+    @join_as_even(root, root)
+  }
 
   proof @starts_sound()
 }
@@ -260,7 +276,7 @@ fn Search.on_idle_alarm(edit self, vertex: Vertex) {
   time = nearest.reach + @vertices[vertex].dual.at_zero
   if time != @alarms.now {
     @alarms.ring_by(vertex, time)
-  } else if @nodes[@blossoms.top(vertex)].mate is none {
+  } else if @nodes[@blossoms.top(vertex)].base is :unmatched(_) {
     @recall(nearest.link)
   } else {
     @grow(nearest.link)

@@ -1,11 +1,11 @@
 // The steps that change the alternating trees: grow, shrink, expand, augment, retire and recall.
 part of search
 
-// Adds an idle node and its mate to a tree. The link leads from that node to an even one.
+// Adds a matched idle node and its mate to a tree. The link leads from that node to an even one.
 fn Search.grow(edit self, link: Link) {
   proved require @is_sound(), @forest().is_tight(link)
   proved require @label_of(link.from) == :idle, @label_of(link.to) == :even
-  proved require @forest().node_of(link.from).mate is not none
+  proved require @forest().node_of(link.from).base is :matched(_)
   claim @is_sound() and @alarms.is_no_later_than(old @alarms) and @label_of(link.from) == :odd
   claim @has_more_even(old self)
 
@@ -25,13 +25,13 @@ fn Search.attach(edit self, link: Link, gap: ProofOnly<Node?>) {
   claim @has_relabeled(old self, was.partner(was.top(link.from)), :even)
 
   proof {
-    unfold was.is_paired(was.top(link.from))
+    unfold was.has_sound_base(was.top(link.from))
     unfold was.is_placed(was.top(link.from))
   }
 
   node = @blossoms.top(link.from)
   root = @nodes[@blossoms.top(link.to)].root
-  mate = @nodes[node].mate else panic("an idle node is matched")
+  :matched(mate) = @nodes[node].base else panic("a tree only grows into a matched node")
   @join_as_odd(node, root, link)
   @join_as_even(@blossoms.top(mate.to), root)
   @ranks = proof_only(was.ranks_after_growing(link))
@@ -46,22 +46,22 @@ fn Search.shrink(edit self, link: Link) {
 
   petals = @cycle_through(link)
   spec cycle = petals
-  base = petals[0].child
-  (mate, root) = (@nodes[base].mate, @nodes[base].root)
+  apex = petals[0].child
+  (base, root) = (@nodes[apex].base, @nodes[apex].root)
   newly_even = @leave_tree(petals)
 
   spec unshrunk = self
   blossom = @blossoms.shrink(petals)
-  @nodes[blossom] = NodeState { mate }
+  @nodes[blossom] = NodeState { base }
   @births = proof_only(@births.with_item_at(blossom, @duals))
   @duals = proof_only(@duals.set(blossom, 0))
-  @ranks = proof_only(@ranks.set(blossom, @ranks.of(base)))
+  @ranks = proof_only(@ranks.set(blossom, @ranks.of(apex)))
   @join(blossom, :even, root)
   proof shrinking_keeps_search(old self, unshrunk, self, blossom, cycle, newly_even)
   @scan_all(newly_even)
 }
 
-// The cycle goes down from the base, across the link, and up again.
+// The cycle goes down from its apex, which is nearest the root, across the link, and up again.
 fn Search.cycle_through(edit self, link: Link) -> List<Petal> {
   spec was = (old self).forest()
   proved require was.is_sound(), was.closes_cycle(link)
@@ -71,8 +71,8 @@ fn Search.cycle_through(edit self, link: Link) -> List<Petal> {
   (first, second) = (@blossoms.top(link.from), @blossoms.top(link.to))
   proof was.has_tree_of(link.from)
   var sides: ProofOnly<Numbers> = proof_only(Numbers { list: [] })
-  base = @common_ancestor(first, second, edit sides)
-  (down, up) = (@path_up(first, base, sides), @path_up(second, base, sides))
+  apex = @common_ancestor(first, second, edit sides)
+  (down, up) = (@path_up(first, apex, sides), @path_up(second, apex, sides))
 
   var petals = List<Petal>()
   for at, petal in reverse down {
@@ -85,7 +85,7 @@ fn Search.cycle_through(edit self, link: Link) -> List<Petal> {
   spec second_path = up
   petals.push(Petal { child: first, link })
   petals.append(up)
-  proof was.paths_make_cycle(link, base, down, second_path, petals)
+  proof was.paths_make_cycle(link, apex, down, second_path, petals)
   petals
 }
 
@@ -121,7 +121,7 @@ fn Search.expand(edit self, blossom: Node) {
   claim @is_sound() and @alarms.is_no_later_than(old @alarms) and not @blossoms.is_used(blossom)
   claim @keeps_even(old self) and @has_fewer_blossoms(old self)
 
-  proof { unfold was.is_paired(blossom) }
+  proof { unfold was.has_sound_base(blossom) }
 
   root = @nodes[blossom].root
   parent = @nodes[blossom].parent else panic("an odd node has a parent")
@@ -192,10 +192,10 @@ fn Search.augment(edit self, link: Link) {
 
   spec before = @forest()
   var newly_idle = List<Vertex>()
-  @take_down(link, edit newly_idle)
+  @take_down(:matched(link), edit newly_idle)
   spec between = @forest()
   proof other_tree_stays(before, between, link)
-  @take_down(link.reversed(), edit newly_idle)
+  @take_down(:matched(link.reversed()), edit newly_idle)
   proof augmenting_keeps_forest(before, between, @forest(), link)
   @watch_all(newly_idle)
 }
@@ -206,16 +206,10 @@ fn Search.retire(edit self, vertex: Vertex) {
   claim @is_sound() and @alarms.is_no_later_than(old @alarms) and @rung is none
   claim count_of(@roots) < count_of(old @roots)
 
-  // This stands in for a mate while the path to the root is flipped.
-  to_itself = Link { from: vertex, to: vertex, edge: 0 }
   spec before = @forest()
   var newly_idle = List<Vertex>()
-  @take_down(to_itself, edit newly_idle)
-  spec down = @forest()
-  node = @blossoms.top(vertex)
-  @nodes[node].mate = none
-  @nodes[node].root = vertex
-  proof retiring_keeps_forest(before, down, @forest(), to_itself)
+  @take_down(:unmatched(vertex), edit newly_idle)
+  proof retiring_keeps_forest(before, @forest(), vertex)
   prove @labels_agree() and @lists_every_node()
   @watch_all(newly_idle)
   @watch_again(vertex)
@@ -225,36 +219,36 @@ fn Search.retire(edit self, vertex: Vertex) {
 fn Search.recall(edit self, link: Link) {
   proved require @is_sound(), @forest().is_tight(link), @rung == link.from
   proved require @label_of(link.from) == :idle, @label_of(link.to) == :even
-  proved require @forest().node_of(link.from).mate is none
+  proved require @forest().node_of(link.from).base is :unmatched(_)
   claim @is_sound() and @alarms.is_no_later_than(old @alarms) and @rung is none
   claim count_of(@roots) < count_of(old @roots)
 
   spec before = @forest()
   var newly_idle = List<Vertex>()
-  @take_down(link.reversed(), edit newly_idle)
+  @take_down(:matched(link.reversed()), edit newly_idle)
   spec down = @forest()
-  @nodes[@blossoms.top(link.from)].mate = link
+  @nodes[@blossoms.top(link.from)].base = :matched(link)
   proof recalling_keeps_forest(before, down, @forest(), link)
   prove @labels_agree() and @lists_every_node()
   @watch_all(newly_idle)
   @watch_again(link.from)
 }
 
-// Matches an even node by a link, makes its whole tree idle, and lists the tree's vertices.
-fn Search.take_down(edit self, link: Link, edit newly_idle: List<Vertex>) {
+// Gives an even node a new base, makes its whole tree idle, and lists the tree's vertices.
+fn Search.take_down(edit self, base: Base, edit newly_idle: List<Vertex>) {
   spec was = (old self).forest()
-  spec tree = was.node_of(link.from).root
-  proved require link.from < @vertices.size,
+  spec tree = was.node_of(base.vertex()).root
+  proved require base.vertex() < @vertices.size,
     was.has_tree(tree),
-    was.node_of(link.from).label == :even
+    was.node_of(base.vertex()).label == :even
   proved require @is_alert(), @labels_agree(), @lists_every_node(), was.has_only_top_labels()
   proved require @awaits_watching(newly_idle)
-  claim @forest().has_taken_down(was, link) and count_of(@roots) < count_of(old @roots)
+  claim @forest().has_taken_down(was, base) and count_of(@roots) < count_of(old @roots)
   claim @is_alert() and @labels_agree() and @lists_every_node() and @awaits_watching(newly_idle)
 
-  root = @nodes[@blossoms.top(link.from)].root
-  proof was.describe_in(root, was.top(link.from))
-  @flip_path(link)
+  root = @nodes[@blossoms.top(base.vertex())].root
+  proof was.describe_in(root, was.top(base.vertex()))
+  @flip_path(base)
   spec flipped = @forest()
   members = replace(edit @trees[root], [])
   for done, node in members {
@@ -268,41 +262,41 @@ fn Search.take_down(edit self, link: Link, edit newly_idle: List<Vertex>) {
   }
 
   @roots = proof_only(@roots.with_item_at(root, false))
-  proof taking_down_pairs_all(was, flipped, @forest(), link)
+  proof taking_down_pairs_all(was, flipped, @forest(), base)
 }
 
-// Matches an even node by a link, and swaps the matched and unmatched edges from there to its root.
-fn Search.flip_path(edit self, first: Link) {
+// Gives an even node a new base, and swaps the matched and unmatched edges from there to its root.
+fn Search.flip_path(edit self, first: Base) {
   spec was = (old self).forest()
-  spec root = was.node_of(first.from).root
-  proved require first.from < @vertices.size,
+  spec root = was.node_of(first.vertex()).root
+  proved require first.vertex() < @vertices.size,
     was.has_tree(root),
-    was.node_of(first.from).label == :even
-  claim @forest().has_other_mates(was, root) and @forest().is_flipped(was, first, none)
+    was.node_of(first.vertex()).label == :even
+  claim @forest().has_other_bases(was, root) and @forest().is_flipped(was, first, none)
 
-  var link = first
+  var next = first
   proof flipping_starts(was, first)
   loop {
-    invariant @forest().is_flipping(was, first, link)
-    decreases was.ranks.of(was.top(link.from))
+    invariant @forest().is_flipping(was, first, next)
+    decreases was.ranks.of(was.top(next.vertex()))
 
     spec before = @forest()
-    proof flipping_is_at(was, before, first, link)
-    old_mate = replace(edit @nodes[@blossoms.top(link.from)].mate, link) else {
-      proof flipping_ends(was, before, @forest(), first, link)
+    proof flipping_is_at(was, before, first, next)
+    :matched(old_mate) = replace(edit @nodes[@blossoms.top(next.vertex())].base, next) else {
+      proof flipping_ends(was, before, @forest(), first, next)
       return
     }
 
     edit odd = @nodes[@blossoms.top(old_mate.to)]
     parent = odd.parent else panic("an odd node has a parent")
-    odd.mate = parent
-    proof flipping_goes_on(was, before, @forest(), first, link)
-    link = parent.reversed()
+    odd.base = :matched(parent)
+    proof flipping_goes_on(was, before, @forest(), first, next)
+    next = :matched(parent.reversed())
   }
 }
 
 // Replaces a blossom with its children, and matches them. The first of them gets the blossom's
-// mate, or holds the root if it has none.
+// base.
 fn Search.open(edit self, blossom: Node) -> List<Petal> {
   spec was = (old self).forest()
   proved require @blossoms.is_top(blossom),
@@ -312,17 +306,16 @@ fn Search.open(edit self, blossom: Node) -> List<Petal> {
   claim child_or(result, 0, -1) == @blossoms.top_of(was.base_of(blossom))
   claim has_matched_children(old @nodes, @nodes, blossom, result)
 
-  (mate, root) = (@nodes[blossom].mate, @nodes[blossom].root)
-  petals = @blossoms.expand(blossom, mate?.from else root)
+  base = @nodes[blossom].base
+  petals = @blossoms.expand(blossom, base.vertex())
   proof turning_keeps_children(old @blossoms, blossom, petals)
-  @nodes[petals[0].child].mate = mate
-  @nodes[petals[0].child].root = root
+  @nodes[petals[0].child].base = base
   for place in 1..petals.size by 2 {
     invariant place < petals.size and place % 2 == 1
     invariant has_matched_children(old @nodes, @nodes, blossom, petals[..place])
 
-    @nodes[petals[place].child].mate = petals[place].link
-    @nodes[petals[place + 1].child].mate = petals[place].link.reversed()
+    @nodes[petals[place].child].base = :matched(petals[place].link)
+    @nodes[petals[place + 1].child].base = :matched(petals[place].link.reversed())
   }
 
   petals
@@ -452,7 +445,8 @@ fn Search.path_up(self, start: Node, ancestor: Node, sides: ProofOnly<Numbers>) 
 fn Search.link_up(self, node: Node) -> Link? {
   proved require node < @nodes.size
 
-  if @nodes[node].label == :odd { @nodes[node].parent } else { @nodes[node].mate }
+  if @nodes[node].label == :odd { return @nodes[node].parent }
+  if @nodes[node].base is :matched(mate) { mate } else { none }
 }
 
 fn Search.join_as_even(edit self, node: Node, root: Vertex) {

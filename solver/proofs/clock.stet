@@ -18,10 +18,10 @@ spec fn Search.is_starting(self, count: Int) -> Bool {
     and (every is_root in @roots { is_root })
     and every node, state in @nodes {
       @blossoms.is_used(node) == (node < @vertices.size)
-        and state.mate is none
+        and state.base is :unmatched(_)
         and not state.is_marked
         and if node < count {
-          state.label == :even and state.root == node
+          state.label == :even and state.root == node and state.base == :unmatched(node)
         } else {
           state.label == :idle
         }
@@ -126,12 +126,12 @@ proof fn waiting_keeps_search(was: Search, now: Search) {
 
   prove every node in 0..was.nodes.size {
     if was.blossoms.is_top(node) {
-      now.forest().is_paired(node) and now.forest().is_placed(node)
+      now.forest().has_sound_base(node) and now.forest().is_placed(node)
     }
   } by {
-    unfold was.forest().is_paired(node)
+    unfold was.forest().has_sound_base(node)
     unfold was.forest().is_placed(node)
-    unfold now.forest().is_paired(node)
+    unfold now.forest().has_sound_base(node)
     unfold now.forest().is_placed(node)
   }
 

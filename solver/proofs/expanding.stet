@@ -1,8 +1,7 @@
 // Why opening a blossom leaves a matching, and why its children can take its place in the tree.
 part of search
 
-// The vertex by which a node is matched, or else the root that it holds.
-spec fn Forest.base_of(self, node: Int) -> Int { @node(node).mate?.from else @node(node).root }
+spec fn Forest.base_of(self, node: Int) -> Int { @node(node).base.vertex() }
 
 spec fn is_turn_of(petals: [Petal], cycle: [Petal]) -> Bool {
   opaque
@@ -68,7 +67,7 @@ spec fn has_matched_children(
     and blossom < was.size
     and (every node, state in now {
       if has_child(petals, node) {
-        state == NodeState { ..was[node], mate: state.mate, root: state.root }
+        state == NodeState { ..was[node], base: state.base }
       } else {
         state == was[node]
       }
@@ -76,10 +75,10 @@ spec fn has_matched_children(
     and every i, petal in petals {
       petal.child < now.size
         and if i == 0 {
-          now[petal.child].mate == was[blossom].mate and now[petal.child].root == was[blossom].root
+          now[petal.child].base == was[blossom].base
         } else {
-          now[petal.child].mate
-            == if i % 2 == 1 { petal.link } else { petals[i - 1].link.reversed() }
+          now[petal.child].base
+            == :matched(if i % 2 == 1 { petal.link } else { petals[i - 1].link.reversed() })
         }
     }
 }
@@ -164,17 +163,17 @@ proof fn opening_keeps_matching(was: Forest, now: Forest, blossom: Node, petals:
   claim now.is_matching()
 
   turning_keeps_children(was.blossoms, blossom, petals)
-  unfold was.is_paired(blossom)
-  prove every i, petal in petals { now.is_paired(petal.child) } by {
+  unfold was.has_sound_base(blossom)
+  prove every i, petal in petals { now.has_sound_base(petal.child) } by {
     cases i == 0, i % 2 == 1
-    unfold now.is_paired(petal.child)
+    unfold now.has_sound_base(petal.child)
   }
 
   prove every node in 0..was.nodes.size {
-    if was.blossoms.is_top(node) and node != blossom { now.is_paired(node) }
+    if was.blossoms.is_top(node) and node != blossom { now.has_sound_base(node) }
   } by {
-    unfold was.is_paired(node)
-    unfold now.is_paired(node)
+    unfold was.has_sound_base(node)
+    unfold now.has_sound_base(node)
   }
 }
 
@@ -239,7 +238,7 @@ proof fn opening_keeps_forest(
     now.duals == was.duals,
     now.ranks == was.ranks_with_room(blossom, petals.size)
   require now.node(blossom).label == :idle, not now.node(blossom).is_marked
-  require now.node(petals[0].child).mate == was.node(blossom).mate
+  require now.node(petals[0].child).base == was.node(blossom).base
   require every i in 1..petals.size {
     now.partner(petals[i].child) == child_or(petals, if i % 2 == 1 { i + 1 } else { i - 1 }, -2)
   }
@@ -258,10 +257,10 @@ proof fn opening_keeps_forest(
   first = petals[0].child
   below = was.partner(blossom)
   turning_keeps_children(was.blossoms, blossom, petals)
-  unfold was.is_paired(blossom)
+  unfold was.has_sound_base(blossom)
   unfold was.is_placed(blossom)
   unfold was.is_placed(below)
-  unfold now.is_paired(first)
+  unfold now.has_sound_base(first)
   prove now.partner(first) == below
     and now.node(below) == was.node(below)
     and now.partner(below) == first
@@ -272,7 +271,7 @@ proof fn opening_keeps_forest(
   prove every node in 0..was.nodes.size {
     if was.blossoms.is_top(node) and node != blossom and node != below { now.is_placed(node) }
   } by {
-    unfold was.is_paired(node)
+    unfold was.has_sound_base(node)
     unfold was.is_placed(node)
     unfold now.is_placed(node)
   }
@@ -335,9 +334,9 @@ proof fn opening_keeps_search(
   opening_keeps_cycles(was.cycles(), now.cycles(), blossom, petals)
   unlabeled = Forest { ..was.forest(), nodes: closed }
   prove every node in 0..was.nodes.size {
-    if was.blossoms.is_top(node) { unlabeled.is_paired(node) }
+    if was.blossoms.is_top(node) { unlabeled.has_sound_base(node) }
   } by {
-    unfold was.forest().is_paired(node)
+    unfold was.forest().has_sound_base(node)
   }
 
   opening_keeps_matching(unlabeled, now.forest(), blossom, petals)
@@ -469,7 +468,7 @@ proof fn passing_ends(
 ) {
   require was.is_passing(petals, root, parent, 0, is_forward),
     petals.size > 0,
-    now.has_same_mates(was)
+    now.has_same_bases(was)
 
   spec first = petals[0].child
 
@@ -484,7 +483,7 @@ proof fn passing_ends(
   below = was.partner(first)
   prove was.node(first).label == :idle and was.blossoms.is_top(first)
   prove every node in 0..was.nodes.size {
-    if was.blossoms.is_top(node) { now.is_paired(node) }
+    if was.blossoms.is_top(node) { now.has_sound_base(node) }
   }
 
   prove every node in 0..was.nodes.size {

@@ -46,7 +46,7 @@ spec fn Search.has_joined(self, was: Search, node: Node, label: Label, root: Ver
     and @nodes == was.nodes.with_item_at(node, @nodes[node])
     and @nodes[node].label == label
     and @nodes[node].root == root
-    and @nodes[node].mate == was.nodes[node].mate
+    and @nodes[node].base == was.nodes[node].base
     and @nodes[node].is_marked == was.nodes[node].is_marked
     and @trees == was.trees.with_item_at(root, was.trees[root] + [node])
 }
@@ -78,7 +78,7 @@ spec fn Forest.node_of(self, vertex: Int) -> NodeState { @node(@top(vertex)) }
 
 // The node that this one is matched to, or else -1.
 spec fn Forest.partner(self, node: Int) -> Int {
-  if @node(node).mate is some(mate) { @top(mate.to) } else { -1 }
+  if @node(node).base is :matched(mate) { @top(mate.to) } else { -1 }
 }
 
 // A node's parent in its tree, or else -1.
@@ -97,20 +97,18 @@ spec fn is_tight(graph: Graph, duals: Numbers, link: Link) -> Bool {
   graph.has(link) and duals.of(link.from) + duals.of(link.to) == 2 * graph.edges[link.edge].score
 }
 
-// A node and its mate are matched to each other by a tight edge. One with no mate holds its root,
-// whose dual will be 0 when the clock stops.
-spec fn Forest.is_paired(self, node: Int) -> Bool {
+// A matched node and its mate are matched to each other by a tight edge. An unmatched one holds its
+// base, whose dual will be 0 when the clock stops.
+spec fn Forest.has_sound_base(self, node: Int) -> Bool {
   opaque
-  state = @node(node)
-  mate = state.mate
-    else return state.root < @graph.vertex_count
-      and @top(state.root) == node
-      and 0 <= @duals.of(state.root) <= @time_left
-
-  @is_tight(mate)
-    and @top(mate.from) == node
-    and @top(mate.to) != node
-    and @node_of(mate.to).mate == mate.reversed()
+  match @node(node).base {
+    :matched(mate) => @is_tight(mate)
+      and @top(mate.from) == node
+      and @top(mate.to) != node
+      and @node_of(mate.to).base == :matched(mate.reversed())
+    :unmatched(vertex) =>
+      vertex < @graph.vertex_count and @top(vertex) == node and 0 <= @duals.of(vertex) <= @time_left
+  }
 }
 
 // Idle nodes are matched to each other, or retired. In a tree, odd and even nodes alternate up to
@@ -118,8 +116,10 @@ spec fn Forest.is_paired(self, node: Int) -> Bool {
 spec fn Forest.is_placed(self, node: Int) -> Bool {
   opaque
   state = @node(node)
-  mate = state.mate
-    else return state.label == :even or (state.label == :idle and @duals.of(state.root) == 0)
+  :matched(mate) = state.base
+    else return (state.label == :even and state.root == state.base.vertex())
+      or (state.label == :idle and @duals.of(state.base.vertex()) == 0)
+
   partner = @node_of(mate.to)
   match state.label {
     :idle => partner.label == :idle
@@ -152,7 +152,7 @@ spec fn Forest.has_only_top_labels(self) -> Bool {
 
 spec fn Forest.is_matching(self) -> Bool {
   every node in 0..@nodes.size {
-    if @blossoms.is_top(node) { @is_paired(node) }
+    if @blossoms.is_top(node) { @has_sound_base(node) }
   }
 }
 
@@ -170,12 +170,12 @@ spec fn Forest.is_sound(self) -> Bool { @is_sound_except(none) }
 // Spells out what's known of a node and its mate.
 proof fn Forest.describe(self, node: Int) {
   require @is_sound(), @blossoms.is_top(node)
-  claim @is_paired(node) and @is_placed(node)
-  claim if @node(node).mate is some(mate) {
+  claim @has_sound_base(node) and @is_placed(node)
+  claim if @node(node).base is :matched(mate) {
     @is_tight(mate)
       and @top(mate.from) == node
       and @top(mate.to) != node
-      and @node_of(mate.to).mate == mate.reversed()
+      and @node_of(mate.to).base == :matched(mate.reversed())
       and (@node(node).label == :idle) == (@node_of(mate.to).label == :idle)
   } else {
     @node(node).label != :odd
@@ -191,9 +191,9 @@ spec fn Forest.has_same_ground(self, was: Forest) -> Bool {
 }
 
 // Only labels, parents and roots have changed.
-spec fn Forest.has_same_mates(self, was: Forest) -> Bool {
+spec fn Forest.has_same_bases(self, was: Forest) -> Bool {
   @has_same_ground(was) and every node, state in @nodes {
-    state.mate == was.nodes[node].mate and state.is_marked == was.nodes[node].is_marked
+    state.base == was.nodes[node].base and state.is_marked == was.nodes[node].is_marked
   }
 }
 
@@ -207,7 +207,7 @@ spec fn Forest.can_grow(self, link: Link, gap: Node?) -> Bool {
   @is_sound_except(gap)
     and @is_tight(link)
     and @node_of(link.from).label == :idle
-    and @node_of(link.from).mate is not none
+    and @node_of(link.from).base is :matched(_)
     and @node_of(link.to).label == :even
     and if gap is some(first) {
       @top(link.from) != first and @top(link.from) != @partner(first)
@@ -218,7 +218,7 @@ spec fn Forest.has_grown(self, was: Forest, link: Link) -> Bool {
   odd = was.top(link.from)
   even = was.partner(odd)
   root = was.node_of(link.to).root
-  @has_same_mates(was)
+  @has_same_bases(was)
     and @ranks == was.ranks_after_growing(link)
     and @node(odd).label == :odd
     and @node(odd).root == root
@@ -236,14 +236,14 @@ proof fn growing_keeps_forest(was: Forest, now: Forest, link: Link, gap: Node?) 
 
   odd = was.top(link.from)
   even = was.partner(odd)
-  unfold was.is_paired(odd)
+  unfold was.has_sound_base(odd)
   unfold was.is_placed(odd)
   prove was.blossoms.is_top(even) and was.node(even).label == :idle and was.partner(even) == odd
   prove every node in 0..was.nodes.size {
-    if was.blossoms.is_top(node) { now.is_paired(node) }
+    if was.blossoms.is_top(node) { now.has_sound_base(node) }
   } by {
-    unfold was.is_paired(node)
-    unfold now.is_paired(node)
+    unfold was.has_sound_base(node)
+    unfold now.has_sound_base(node)
   }
 
   prove now.is_placed(odd) by { unfold now.is_placed(odd) }
@@ -253,7 +253,7 @@ proof fn growing_keeps_forest(was: Forest, now: Forest, link: Link, gap: Node?) 
       now.is_placed(node)
     }
   } by {
-    unfold was.is_paired(node)
+    unfold was.has_sound_base(node)
     unfold was.is_placed(node)
     unfold now.is_placed(node)
   }

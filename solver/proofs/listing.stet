@@ -154,10 +154,10 @@ proof fn Search.listing_starts(self, optimum: Optimum) {
   claim listing.is_sound() and every v in 0..@vertices.size { not listing.is_begun(v) }
 
   prove every node in 0..@nodes.size {
-    if @blossoms.is_top(node) { listing.forest.is_paired(node) }
+    if @blossoms.is_top(node) { listing.forest.has_sound_base(node) }
   } by {
-    unfold @forest().is_paired(node)
-    unfold listing.forest.is_paired(node)
+    unfold @forest().has_sound_base(node)
+    unfold listing.forest.has_sound_base(node)
   }
 
   prove listing.is_balanced()
@@ -208,7 +208,7 @@ proof fn Listing.describe_next(self, node: Node) {
   claim @start(node) == @entries.size and @entries.size < @end(node) <= @limit()
   claim 0 < @forest.blossoms.count_in(node) <= @count()
 
-  unfold @forest.is_paired(node)
+  unfold @forest.has_sound_base(node)
   @forest.blossoms.describe(node)
 }
 
@@ -573,11 +573,11 @@ proof fn Listing.ends_with_duals(self) {
 spec fn Forest.pairs_vertices(self) -> Bool {
   @time_left == 0
     and @duals.list.size == @graph.vertex_count
-    and every v in 0..@graph.vertex_count { @top(v) == v and @is_paired(v) }
+    and every v in 0..@graph.vertex_count { @top(v) == v and @has_sound_base(v) }
 }
 
 spec fn Forest.is_counted(self, vertex: Int, count: Int) -> Bool {
-  vertex < count or (@node(vertex).mate is some(mate) and mate.to < count)
+  vertex < count or (@node(vertex).base is :matched(mate) and mate.to < count)
 }
 
 // The chosen edges are those of the first `count` vertices, and have used up their ends' credits.
@@ -596,7 +596,7 @@ spec fn Forest.has_chosen(self, count: Int, chosen: [Edge], left: [Int]) -> Bool
 }
 
 spec fn Forest.left_after(self, vertex: Int, left: [Int]) -> [Int] {
-  if @node(vertex).mate is some(mate) and 0 <= vertex < mate.to < left.size {
+  if @node(vertex).base is :matched(mate) and 0 <= vertex < mate.to < left.size {
     left.with_item_at(vertex, 0).with_item_at(mate.to, 0)
   } else {
     left
@@ -605,15 +605,15 @@ spec fn Forest.left_after(self, vertex: Int, left: [Int]) -> [Int] {
 
 proof fn Forest.choosing_goes_on(self, vertex: Vertex, chosen: [Edge], left: [Int]) {
   require @pairs_vertices(), vertex < @graph.vertex_count, @has_chosen(vertex, chosen, left)
-  claim if @node(vertex).mate is some(mate) and vertex < mate.to {
+  claim if @node(vertex).base is :matched(mate) and vertex < mate.to {
     @graph.has(mate)
       and @has_chosen(vertex + 1, chosen + [@graph.edges[mate.edge]], @left_after(vertex, left))
   } else {
     @has_chosen(vertex + 1, chosen, left)
   }
 
-  unfold @is_paired(vertex)
+  unfold @has_sound_base(vertex)
   prove every v in 0..@graph.vertex_count {
-    if @node(v).mate is some(mate) and mate.to == vertex { @partner(vertex) == v }
+    if @node(v).base is :matched(mate) and mate.to == vertex { @partner(vertex) == v }
   }
 }

@@ -8,29 +8,28 @@ spec fn Forest.has_changed_only(self, down: Forest, changed: Int) -> Bool {
     and every node in 0..@nodes.size { node == changed or @nodes[node] == down.nodes[node] }
 }
 
-proof fn retiring_keeps_forest(was: Forest, down: Forest, now: Forest, first: Link) {
-  spec top = was.top(first.from)
+proof fn retiring_keeps_forest(was: Forest, now: Forest, vertex: Vertex) {
+  spec top = was.top(vertex)
   spec root = was.node(top).root
 
-  require was.is_sound(), first.from < was.graph.vertex_count, was.node(top).label == :even
-  require was.duals.of(first.from) == 0, was.time_left >= 0
-  require down.has_taken_down(was, first), now.has_changed_only(down, top)
-  require now.node(top) == NodeState { ..down.node(top), mate: none, root: first.from }
+  require was.is_sound(), vertex < was.graph.vertex_count, was.node(top).label == :even
+  require was.duals.of(vertex) == 0, was.time_left >= 0
+  require now.has_taken_down(was, :unmatched(vertex))
 
   claim now.is_sound()
 
-  prove now.is_paired(top)
+  prove now.has_sound_base(top)
   prove now.is_placed(top)
   prove every node in 0..was.nodes.size {
-    if was.is_in(root, node) and node != top { now.is_paired(node) and now.is_placed(node) }
+    if was.is_in(root, node) and node != top { now.has_sound_base(node) and now.is_placed(node) }
   }
 
   prove every node in 0..was.nodes.size {
     if was.blossoms.is_top(node) and not was.is_in(root, node) {
-      now.is_paired(node) and now.is_placed(node)
+      now.has_sound_base(node) and now.is_placed(node)
     }
   } by {
-    unfold was.is_paired(node)
+    unfold was.has_sound_base(node)
   }
 }
 
@@ -39,30 +38,30 @@ proof fn recalling_keeps_forest(was: Forest, down: Forest, now: Forest, link: Li
   spec root = was.node_of(link.to).root
 
   require was.is_sound(), was.is_tight(link), was.node_of(link.to).label == :even
-  require was.node(retired).label == :idle, was.node(retired).mate is none
-  require down.has_taken_down(was, link.reversed()), now.has_changed_only(down, retired)
-  require now.node(retired) == NodeState { ..down.node(retired), mate: link }
+  require was.node(retired).label == :idle, was.node(retired).base is :unmatched(_)
+  require down.has_taken_down(was, :matched(link.reversed())), now.has_changed_only(down, retired)
+  require now.node(retired) == NodeState { ..down.node(retired), base: :matched(link) }
 
   claim now.is_sound()
 
-  prove now.is_paired(retired) by { unfold now.is_paired(retired) }
+  prove now.has_sound_base(retired) by { unfold now.has_sound_base(retired) }
   prove now.is_placed(retired) by { unfold now.is_placed(retired) }
   prove every node in 0..was.nodes.size {
-    if was.is_in(root, node) { now.is_paired(node) and now.is_placed(node) }
+    if was.is_in(root, node) { now.has_sound_base(node) and now.is_placed(node) }
   } by {
-    unfold down.has_new_mate(was, link.reversed(), none, node)
-    unfold now.is_paired(node)
+    unfold down.has_new_base(was, :matched(link.reversed()), none, node)
+    unfold now.has_sound_base(node)
     unfold now.is_placed(node)
   }
 
   prove every node in 0..was.nodes.size {
     if was.blossoms.is_top(node) and not was.is_in(root, node) and node != retired {
-      now.is_paired(node) and now.is_placed(node)
+      now.has_sound_base(node) and now.is_placed(node)
     }
   } by {
-    unfold was.is_paired(node)
+    unfold was.has_sound_base(node)
     unfold was.is_placed(node)
-    unfold now.is_paired(node)
+    unfold now.has_sound_base(node)
     unfold now.is_placed(node)
   }
 }

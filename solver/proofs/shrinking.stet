@@ -85,18 +85,18 @@ proof fn Forest.trail_stays(
   claim @is_trail(root, more, side, start, next)
 }
 
-spec fn Forest.is_on_way(self, sides: Numbers, start: Node, base: Node, node: Int) -> Bool {
+spec fn Forest.is_on_way(self, sides: Numbers, start: Node, apex: Node, node: Int) -> Bool {
   @is_in(@node(start).root, node)
     and sides.of(node) == sides.of(start)
-    and @ranks.of(node) > @ranks.of(base)
+    and @ranks.of(node) > @ranks.of(apex)
 }
 
-// Climbing from `start` reaches `base`, and stays on one side until then.
-spec fn Forest.leads_to(self, sides: Numbers, start: Node, base: Node) -> Bool {
-  start == base
-    or (@is_on_way(sides, start, base, start) and every node in 0..@nodes.size {
-      if @is_on_way(sides, start, base, node) {
-        @above(node) == base or @is_on_way(sides, start, base, @above(node))
+// Climbing from `start` reaches `apex`, and stays on one side until then.
+spec fn Forest.leads_to(self, sides: Numbers, start: Node, apex: Node) -> Bool {
+  start == apex
+    or (@is_on_way(sides, start, apex, start) and every node in 0..@nodes.size {
+      if @is_on_way(sides, start, apex, node) {
+        @above(node) == apex or @is_on_way(sides, start, apex, @above(node))
       }
     })
 }
@@ -108,15 +108,15 @@ proof fn Forest.trails_meet(
   side: Int,
   start: Node,
   other: Node,
-  base: Node,
+  apex: Node,
   next: Node?,
 ) {
   require @has_tree(root),
-    @is_trail(root, sides, side, start, base),
+    @is_trail(root, sides, side, start, apex),
     @is_trail(root, sides, 3 - side, other, next)
-  require sides.of(base) == side or sides.of(base) == 3 - side
-  claim @leads_to(sides, start, base) and @leads_to(sides, other, base)
-  claim start == base or other == base or sides.of(start) != sides.of(other)
+  require sides.of(apex) == side or sides.of(apex) == 3 - side
+  claim @leads_to(sides, start, apex) and @leads_to(sides, other, apex)
+  claim start == apex or other == apex or sides.of(start) != sides.of(other)
 }
 
 // The path's nodes alternate between even and odd, from `start` up to just below `end`.
@@ -147,20 +147,20 @@ spec fn Forest.turned(self, petal: Petal) -> Petal {
 
 // An odd cycle of tight edges in one tree, whose nodes are matched to each other but for the first.
 spec fn Forest.is_cycle(self, petals: [Petal]) -> Bool {
-  base = child_or(petals, 0, 0)
+  apex = child_or(petals, 0, 0)
   petals.size >= 3
     and petals.size % 2 == 1
     and are_distinct(petals)
-    and @node(base).label == :even
+    and @node(apex).label == :even
     and (any petal in petals { @node(petal.child).label == :odd })
     and every i, petal in petals {
       @blossoms.is_top(petal.child)
-        and @is_in(@node(base).root, petal.child)
+        and @is_in(@node(apex).root, petal.child)
         and @is_tight(petal.link)
         and @top(petal.link.from) == petal.child
-        and @top(petal.link.to) == child_or(petals, i + 1, base)
+        and @top(petal.link.to) == child_or(petals, i + 1, apex)
         and (i == 0
-          or (@ranks.of(petal.child) > @ranks.of(base)
+          or (@ranks.of(petal.child) > @ranks.of(apex)
             and @partner(petal.child)
               == child_or(petals, if i % 2 == 1 { i + 1 } else { i - 1 }, -2)))
     }
@@ -169,7 +169,7 @@ spec fn Forest.is_cycle(self, petals: [Petal]) -> Bool {
 proof fn Forest.paths_make_cycle(
   self,
   link: Link,
-  base: Node,
+  apex: Node,
   down: [Petal],
   up: [Petal],
   petals: [Petal],
@@ -178,7 +178,7 @@ proof fn Forest.paths_make_cycle(
   spec root = @node(first).root
 
   require @has_tree(root), @closes_cycle(link)
-  require @is_path(down, first, base), @is_path(up, @top(link.to), base)
+  require @is_path(down, first, apex), @is_path(up, @top(link.to), apex)
   require every a in down {
     every b in up { a.child != b.child }
   }
@@ -195,18 +195,18 @@ proof fn Forest.paths_make_cycle(
     @describe_in(root, up[up.size - 1].child)
   }
 
-  prove @node(base).label == :even
-  prove every i in 0..down.size + 1 { petals[i].child == child_or(down, down.size - i, base) }
+  prove @node(apex).label == :even
+  prove every i in 0..down.size + 1 { petals[i].child == child_or(down, down.size - i, apex) }
   prove every i in down.size + 1..petals.size { petals[i] == up[i - down.size - 1] }
   prove are_distinct(petals)
   prove @node(petals[if down.size > 0 { 1 } else { 2 }].child).label == :odd
-  @path_is_matched(down, first, base)
-  @path_is_matched(up, @top(link.to), base)
+  @path_is_matched(down, first, apex)
+  @path_is_matched(up, @top(link.to), apex)
   prove every i in 1..petals.size {
     @partner(petals[i].child) == child_or(petals, if i % 2 == 1 { i + 1 } else { i - 1 }, -2)
   }
 
-  prove every i, petal in petals { @top(petal.link.to) == child_or(petals, i + 1, base) }
+  prove every i, petal in petals { @top(petal.link.to) == child_or(petals, i + 1, apex) }
   prove petals[if up.size == 0 { 0 } else { down.size + 1 }].child == @top(link.to)
 }
 
@@ -255,7 +255,7 @@ spec fn is_shrunk(was: Blossoms, now: Blossoms, blossom: Node, petals: [Petal]) 
 }
 
 proof fn shrinking_keeps_forest(was: Forest, now: Forest, blossom: Node, petals: [Petal]) {
-  spec base = child_or(petals, 0, 0)
+  spec apex = child_or(petals, 0, 0)
 
   require was.is_sound(),
     was.is_cycle(petals),
@@ -264,10 +264,10 @@ proof fn shrinking_keeps_forest(was: Forest, now: Forest, blossom: Node, petals:
     now.time_left == was.time_left,
     now.nodes.size == was.nodes.size
   require now.duals == was.duals.set(blossom, 0),
-    now.ranks == was.ranks.set(blossom, was.ranks.of(base))
+    now.ranks == was.ranks.set(blossom, was.ranks.of(apex))
   require now.node(blossom).label == :even, not now.node(blossom).is_marked
-  require now.node(blossom).mate == was.node(base).mate,
-    now.node(blossom).root == was.node(base).root
+  require now.node(blossom).base == was.node(apex).base,
+    now.node(blossom).root == was.node(apex).root
   require every node in 0..was.nodes.size {
     node == blossom
       or if has_child(petals, node) {
@@ -279,30 +279,30 @@ proof fn shrinking_keeps_forest(was: Forest, now: Forest, blossom: Node, petals:
 
   claim now.is_sound()
 
-  // Only the base is matched to a node outside the cycle.
+  // Only the apex is matched to a node outside the cycle.
   prove every node in 0..was.nodes.size {
     if has_child(petals, node) {
-      was.is_in(was.node(base).root, node)
-        and was.ranks.of(node) >= was.ranks.of(base)
-        and (node == base or has_child(petals, was.partner(node)))
+      was.is_in(was.node(apex).root, node)
+        and was.ranks.of(node) >= was.ranks.of(apex)
+        and (node == apex or has_child(petals, was.partner(node)))
     }
   }
 
-  unfold was.is_paired(base)
-  unfold was.is_placed(base)
-  prove was.blossoms.is_top(base)
-    and has_child(petals, base)
-    and not has_child(petals, was.partner(base))
-  prove now.is_paired(blossom) by { unfold now.is_paired(blossom) }
+  unfold was.has_sound_base(apex)
+  unfold was.is_placed(apex)
+  prove was.blossoms.is_top(apex)
+    and has_child(petals, apex)
+    and not has_child(petals, was.partner(apex))
+  prove now.has_sound_base(blossom) by { unfold now.has_sound_base(blossom) }
   prove now.is_placed(blossom) by { unfold now.is_placed(blossom) }
   prove every node in 0..was.nodes.size {
     if was.blossoms.is_top(node) and not has_child(petals, node) {
-      now.is_paired(node) and now.is_placed(node)
+      now.has_sound_base(node) and now.is_placed(node)
     }
   } by {
-    unfold was.is_paired(node)
+    unfold was.has_sound_base(node)
     unfold was.is_placed(node)
-    unfold now.is_paired(node)
+    unfold now.has_sound_base(node)
     unfold now.is_placed(node)
   }
 }
@@ -315,8 +315,8 @@ proof fn shrinking_keeps_search(
   petals: [Petal],
   newly_even: [Vertex],
 ) {
-  spec base = child_or(petals, 0, 0)
-  spec root = was.forest().node(base).root
+  spec apex = child_or(petals, 0, 0)
+  spec root = was.forest().node(apex).root
 
   require was.is_sound(), was.forest().is_cycle(petals), left.has_left_tree(was, petals, newly_even)
   require identical(left.blossoms, was.blossoms),
@@ -324,7 +324,7 @@ proof fn shrinking_keeps_search(
   require identical(now.graph, was.graph), identical(now.alarms, was.alarms), now.rung == was.rung
   require now.vertices == left.vertices, now.pending == left.pending, now.is_alert()
   require now.duals == was.duals.set(blossom, 0),
-    now.ranks == was.ranks.set(blossom, was.ranks.of(base))
+    now.ranks == was.ranks.set(blossom, was.ranks.of(apex))
   require now.roots == was.roots, now.births == was.births.with_item_at(blossom, was.duals)
   require root < was.trees.size,
     now.trees == was.trees.with_item_at(root, was.trees[root] + [blossom])
@@ -334,7 +334,7 @@ proof fn shrinking_keeps_search(
   require now.nodes == left.nodes.with_item_at(blossom, state),
     state.label == :even,
     state.root == root
-  require state.mate == was.forest().node(base).mate, not state.is_marked
+  require state.base == was.forest().node(apex).base, not state.is_marked
 
   claim now.is_sound_but_for_scans() and now.has_more_even(was)
   claim every v in newly_even { now.is_whole_node(v, :even) }
