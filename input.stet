@@ -57,7 +57,8 @@ pub fn weight_limit(item_count: Size) -> Int {
 
 // The same for weights and costs, when there are terms. A pair's gain can be 3 times this, and with
 // the bonuses for a pair and two required items, its score can be `5 * (item_count + 1)` times
-// that.
+// that. So scores take up to 15/16 of `max_score`, and the rest is for `max_cost` in
+// solver/start.stet.
 pub fn limit_with_terms(item_count: Size) -> Int {
   claim every number: Int {
     (-result <= number <= result) == is_safe(number, item_count, true)

@@ -13,6 +13,10 @@ pub spec fn is_start_for(graph: Graph, start: Start) -> Bool {
   }
 }
 
+// The search tests this at run time, though `Problem.new` is proved to make a start that passes.
+// The search's entry points are `pub`, and a `proved require` on one would make every program that
+// imports the package prove the solver again, which test/importer.sh forbids. That's also why
+// `for_costs` has a plain `require`. Each costs one pass over the edges.
 pub fn Start.covers(self, graph: Graph) -> Bool {
   claim result == is_start_for(graph, self)
 
@@ -30,7 +34,11 @@ pub fn Start.level(graph: Graph) -> Start {
   Start { duals: List.filled(graph.vertex_count, highest), highest }
 }
 
-// The largest cost that `for_costs` takes, ignoring its sign.
+// The largest cost that `for_costs` takes, ignoring its sign. No input has a larger one: with
+// terms, a cost times (n + 1) is under a 16th of `max_score`, and n is at least 1. That limit also
+// keeps every score within 15/16 of `max_score`, as `input.limit_with_terms` explains. So the last
+// 16th is room for two of the largest cost, which is how far a vertex's dual may start above the
+// scores.
 pub const max_cost = max_score / 32
 
 // Whether an edge's score, leaving aside any negative costs, has room for two of the largest cost.
@@ -52,32 +60,39 @@ pub fn Start.for_costs(graph: Graph, costs: [Int], weights: [Int]) -> Start {
   )
   claim is_start_for(graph, result)
 
-  // The weights count as taking back at least none of a cost, and at most all of it.
-  share = share_offset(graph, costs, weights)
-  raises = costs.map(cost => cost - (share * F64(cost)).to_int_clamped(min(cost, 0), max(cost, 0)))
-  prove every vertex, cost in costs { min(cost, 0) <= raises[vertex] <= max(cost, 0) }
+  // A vertex's own part is what's left of its cost once the weights have taken back their share.
+  // They count as taking back at least none of it, and at most all of it.
+  share = share_taken_back(graph, costs, weights)
+  own_parts =
+    costs.map(cost => cost - (share * F64(cost)).to_int_clamped(min(cost, 0), max(cost, 0)))
+  prove every vertex, cost in costs { min(cost, 0) <= own_parts[vertex] <= max(cost, 0) }
 
-  var base = -2 * max_cost
+  // The common part is the most that any edge scores beyond its ends' own parts. It starts below
+  // what any edge could need.
+  var common_part = -2 * max_cost
   for done, edge in graph.edges {
-    invariant -2 * max_cost <= base <= max_score - 2 * max_cost
+    invariant -2 * max_cost <= common_part <= max_score - 2 * max_cost
     invariant every i in 0..done {
-      graph.edges[i].score <= base + raises[graph.edges[i].low] + raises[graph.edges[i].high]
+      graph.edges[i].score
+        <= common_part + own_parts[graph.edges[i].low] + own_parts[graph.edges[i].high]
     }
 
-    base = max(base, edge.score - raises[edge.low] - raises[edge.high])
+    common_part = max(common_part, edge.score - own_parts[edge.low] - own_parts[edge.high])
   }
 
-  least = base.floor_mod(2)
-  duals = raises.map(raise => max(base + 2 * raise, least))
+  // A vertex covers its own part and half of the common one, and its dual is twice that. No dual
+  // may be negative, so the lowest is 0 or 1, whichever keeps them all even or all odd.
+  lowest = common_part.floor_mod(2)
+  duals = own_parts.map(own_part => max(common_part + 2 * own_part, lowest))
   highest = duals.max() else 0
   Start { duals, highest }
 }
 
 // How much of each cost the weights take back, as they do when a weight is minus the price of a
 // shared trip, and a cost is the price of going alone. Any two neighbors of a vertex suggest a
-// share. Unless the middle half of those roughly agree, the weights have nothing to do with the
-// costs. This is only an estimate, and it can't affect how good the matching is.
-fn share_offset(graph: Graph, costs: [Int], weights: [Int]) -> F64 {
+// share. Unless the middle half of those are within a factor of 2, the weights have nothing to do
+// with the costs. This is only an estimate, and it can't affect how good the matching is.
+fn share_taken_back(graph: Graph, costs: [Int], weights: [Int]) -> F64 {
   proved require costs.size == graph.vertex_count, weights.size == graph.edges.size
 
   var shares = List<F64>()
@@ -94,6 +109,9 @@ fn share_offset(graph: Graph, costs: [Int], weights: [Int]) -> F64 {
 
   if shares.is_empty() { return 0.0 }
   shares.sort_by(share => share)
-  do_agree = shares[shares.size * 3 / 4] < 2.0 * shares[shares.size / 4]
-  if do_agree { shares[shares.size / 2] } else { 0.0 }
+  (low, high) = (shares[shares.size / 4], shares[shares.size * 3 / 4])
+
+  // A negative share would mean that the weights rise with the costs, so they take nothing back.
+  if low <= 0.0 { return 0.0 }
+  if high < 2.0 * low { shares[shares.size / 2] } else { 0.0 }
 }
