@@ -1,9 +1,12 @@
 // Times one large input. Its arguments are a shape, a number of items, a spread of weights and
 // perhaps a demand or a history.
-import pairings { Goal, Pair }
-import ./demands { Demand }
-import ./redraws { History }
-import ./shapes { Shape }
+import pairings { Goal }
+import ./redraws { History, redraw_after }
+import ./shapes { Sample, Shape }
+import ./terms { Demand, demanding }
+import ./timing { timed }
+
+type Job = plain | under(Demand) | after(History)
 
 fn main() -> u8 {
   args = Env.args()
@@ -11,45 +14,52 @@ fn main() -> u8 {
   shape = Shape.from_name(name.utf8_lossy()) else return usage()
   count = count_text.to_int() else return usage()
   spread = spread_text.to_int() else return usage()
+  job = if args.get(3) is some(word) {
+    job_named(word.utf8_lossy()) else return usage()
+  } else {
+    Job.plain
+  }
+
   if count < 2 or spread < 1 { return usage() }
 
-  items = List.filled_by(count, item => item)
-  allowed = shapes.allowed_pairs(shape, count, spread)
+  sample = Sample(shape, count, spread)
   for goal in Goal.all {
-    if args.get(3) is some(word) and History.from_name(word.utf8_lossy()) is some(history) {
-      time_redraw(history, count, allowed, goal)
-      continue
+    report = match job {
+      :plain => time_plain(sample, goal)
+      :under(demand) => time_demand(sample, demand, goal)
+      :after(history) => time_redraw(sample, history, goal)
     }
 
-    start = Clock.monotonic()
-    if args.get(3) is some(word) {
-      demand = Demand.from_name(word.utf8_lossy()) else return usage()
-      outcome = demands.solve_under(demand, count, allowed, goal, spread)
-      Console.print("{goal}: {outcome} in {Clock.monotonic() - start}")
-      continue
-    }
-
-    solution = pairings.solve(items, allowed, goal)
-    solved = Clock.monotonic()
-    pairings.verify(allowed, goal, solution.pairs, solution.certificate)
-    Console.print(
-      "{goal}: {solution.pairs.size} pairs of {allowed.size}, {solution.certificate.odd_sets.size} odd sets, solved in {solved - start}, verified in {Clock.monotonic() - solved}"
-    )
+    Console.print("{goal}: {report}")
   }
 
   0
 }
 
-fn time_redraw(history: History, count: Size, allowed: [Pair<Int>], goal: Goal) {
-  redraw = redraws.redraw_after(history, count, allowed, goal)
-  start = Clock.monotonic()
-  afresh = pairings.solve(redraw.items, redraw.allowed, goal).pairs
-  solved = Clock.monotonic()
-  pairs = redraw.solve(goal)
-  elapsed = Clock.monotonic() - solved
-  Console.print(
-    "{goal}: {redraw.count_new(pairs)} new pairs in {elapsed}, or {redraw.count_new(afresh)} in {solved - start} by solve"
-  )
+fn job_named(name: Str) -> Job? {
+  if Demand.from_name(name) is some(demand) { return :under(demand) }
+  :after(try History.from_name(name))
+}
+
+fn time_plain(sample: Sample, goal: Goal) -> Text {
+  (items, allowed) = (sample.items(), sample.allowed[..])
+  (solution, solving) = timed(() => pairings.solve(items, allowed, goal))
+  (_, verifying) = timed(() => pairings.verify(allowed, goal, solution.pairs, solution.certificate))
+  "{solution.pairs.size} pairs of {allowed.size}, {solution.certificate.odd_sets.size} odd sets, "
+    + "solved in {solving}, verified in {verifying}"
+}
+
+fn time_demand(sample: Sample, demand: Demand, goal: Goal) -> Text {
+  case = demanding(sample, demand)
+  (outcome, elapsed) = timed(() => case.solve(goal))
+  "{outcome} in {elapsed}"
+}
+
+fn time_redraw(sample: Sample, history: History, goal: Goal) -> Text {
+  redraw = redraw_after(sample, history, goal)
+  (afresh, solving) = timed(() => pairings.solve(redraw.items, redraw.allowed, goal).pairs)
+  (pairs, keeping) = timed(() => redraw.solve(goal))
+  "{redraw.count_new(pairs)} new pairs in {keeping}, or {redraw.count_new(afresh)} in {solving} by solve"
 }
 
 fn usage() -> u8 {

@@ -1,7 +1,7 @@
 // Earlier pairs for the large inputs of shapes.stet.
 import pairings { Goal, Pair }
 import random
-import ./shapes { Shape }
+import ./shapes { Sample }
 
 pub type History =
   | withdrawal  // They're the answer from before the first item withdrew.
@@ -10,9 +10,9 @@ pub type History =
 // The items from 1 up are to be paired again.
 pub data Redraw { items: List<Int>, allowed: List<Pair<Int>>, earlier: List<Pair<Int>> }
 
-pub fn redraw_after(history: History, count: Size, allowed: [Pair<Int>], goal: Goal) -> Redraw {
+pub fn redraw_after(sample: Sample, history: History, goal: Goal) -> Redraw {
   var rng = random.new(3)
-  items = List.filled_by(count, item => item)
+  (items, allowed) = (sample.items(), sample.allowed[..])
   Redraw {
     items: items[1..],
     allowed: allowed.filter(pair => pair.first != 0 and pair.second != 0),
@@ -30,10 +30,4 @@ pub fn Redraw.solve(self, goal: Goal) -> List<Pair<Int>> {
 pub fn Redraw.count_new(self, pairs: [Pair<Int>]) -> Int {
   known = Set.of(@earlier.map(pair => (pair.first, pair.second)))
   pairs.count(pair => not known.has((pair.first, pair.second)))
-}
-
-// This is for test/growth.stet.
-pub fn redraw_shape(shape: Shape, spread: Int, count: Size) -> Size {
-  allowed = shapes.allowed_pairs(shape, count, spread)
-  redraw_after(:scattered, count, allowed, :most_pairs).solve(:most_pairs).size
 }

@@ -17,6 +17,15 @@ pub type Shape =
 
 pub fn Shape.is_dense(self) -> Bool { self is :complete | :ranked | :product | :onion }
 
+// A shape at one size, with weights that vary by one spread.
+pub data Sample { count: Size, spread: Int, allowed: List<Pair<Int>> }
+
+pub fn Sample.new(shape: Shape, count: Size, spread: Int) -> Sample {
+  Sample { count, spread, allowed: allowed_pairs(shape, count, spread) }
+}
+
+pub fn Sample.items(self) -> List<Int> { List.filled_by(@count, item => item) }
+
 // Each weight has a part that varies from 1 to `spread`. It's random, except in a jittered mesh.
 pub fn allowed_pairs(shape: Shape, count: Size, spread: Int) -> List<Pair<Int>> {
   var rng = random.new(1)

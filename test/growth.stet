@@ -21,13 +21,14 @@ fn main() -> u8 {
         if not grows_slowly("bench/shapes.stet", line) { is_ok = false }
       }
 
-      redraw = "redraw_shape(:{shape}, {spread}, each({counts}))"
+      redraw = "redraw_after(Sample(:{shape}, each({counts}), {spread}), :scattered, :most_pairs)"
+        + ".solve(:most_pairs).size"
       if not grows_slowly("bench/redraws.stet", redraw) { is_ok = false }
     }
 
     // This solves with required items and costs, and then searches again for a reason.
-    line = "solve_shape(:{shape}, :impossible, each({counts}))"
-    if not grows_slowly("bench/demands.stet", line) { is_ok = false }
+    line = "demanding(Sample(:{shape}, each({counts}), 1000), :impossible).solve(:most_pairs)"
+    if not grows_slowly("bench/terms.stet", line) { is_ok = false }
   }
 
   for nesting in Nesting.all {

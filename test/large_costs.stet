@@ -2,6 +2,7 @@
 // known answer in the time that the owner allows, with either goal, and again with earlier pairs.
 import pairings { Cost, Goal, NetSolution, Pair, Terms }
 import ../bench/shapes
+import ../bench/timing { timed }
 
 // The slowest call takes about a second.
 const time_limit = 10s
@@ -63,11 +64,9 @@ fn cases() -> List<Case> {
 
 fn Case.passes(self, title: Str, goal: Goal) -> Bool {
   terms = Terms<Int> { costs: @items.map(item => Cost<Int> { item, amount: @cost_of(item) }) }
-  start = Clock.monotonic()
-  solution = pairings.solve_with(@items, @allowed, goal, terms)
-  solved = Clock.monotonic()
-  redrawn = pairings.solve_keeping_with(@items, @allowed, goal, terms, solution.pairs)
-  (first, second) = (solved - start, Clock.monotonic() - solved)
+  (solution, first) = timed(() => pairings.solve_with(@items, @allowed, goal, terms))
+  (redrawn, second) =
+    timed(() => pairings.solve_keeping_with(@items, @allowed, goal, terms, solution.pairs))
   pairings.verify_with(@allowed, goal, terms, solution.pairs, solution.certificate)
 
   Console.print("{title}: {summary(solution)} in {first}, and again in {second}")
