@@ -93,6 +93,7 @@ spec fn Forest.is_flipping(self, was: Forest, first: Base, next: Base) -> Bool {
     and was.node_of(first.vertex()).label == :even
     and @has_other_bases(was, root)
     and @is_flipped(was, first, next)
+    and (next == first or next is :matched(_))
     and next.vertex() < was.graph.vertex_count
     and was.is_in(root, at)
     and was.node(at).label == :even

@@ -272,8 +272,15 @@ proof fn opening_keeps_forest(
     if was.blossoms.is_top(node) and node != blossom and node != below { now.is_placed(node) }
   } by {
     unfold was.has_sound_base(node)
+    cases was.node(node).label
     unfold was.is_placed(node)
     unfold now.is_placed(node)
+    prove now.node(node) == was.node(node)
+    if was.node(node).parent is some(up) and was.node(node).label == :odd {
+      prove was.blossoms.is_top(was.top(up.to)) and now.top(up.to) == was.top(up.to)
+      prove now.node_of(up.to) == was.node_of(up.to)
+      prove now.ranks.of(was.top(up.to)) < now.ranks.of(node)
+    }
   }
 
   prove now.is_sound_except(first)
