@@ -85,7 +85,7 @@ proof fn certificate_lists_items<Item: Key>(
     items.has(item) == any entry in certificate.items { entry.item == item }
   }
 
-  prove every vertex, item in items {
+  prove every item in items {
     any entry in certificate.items { entry.item == item }
   }
 }
