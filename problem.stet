@@ -82,6 +82,7 @@ fn edges_for<Item: Key>(
   claim every edge in result { not has_terms or leaves_room(numbered.costs, edge) }
 
   var edges = List<Edge>()
+  edges.reserve(allowed.size)
   for source, (a, b) in numbered.ends {
     invariant are_edges_for(items, allowed[..source], scoring, edges)
     invariant every edge in edges { not has_terms or leaves_room(numbered.costs, edge) }
