@@ -1,8 +1,8 @@
 // Checks a caller's items, pairs and terms, and numbers the items for the solver. Every refusal
 // comes from here.
-part refusals, numbering, proofs/costs
+part refusals, numbering
 
-import ./pairs { Cost, Pair, Terms, cost_of, has_no_repeated_cost, is_among, is_repeated_cost }
+import ./pairs { Cost, Pair, Terms, cost_of, is_among, is_repeated_cost }
 import ./solver/graph { Vertex, max_score }
 import ./solver/ties { Earlier }
 
@@ -98,9 +98,7 @@ pub fn read_input<Item: Key + Copy>(
   weight = largest_weight(allowed, items.size, has_terms)
   ends = read_pairs(items, vertex_of, allowed)
   cost = largest_cost(terms.costs, items.size)
-  prove every item: Item { -cost <= cost_of(terms.costs, item) <= cost } by {
-    cost_is_bounded(terms.costs, item, cost)
-  }
+  prove every item: Item { -cost <= cost_of(terms.costs, item) <= cost }
 
   Numbered {
     is_required,
@@ -165,7 +163,6 @@ fn read_costs<Item: Key>(
   var amounts = List.filled(items.size, 0), has_cost = List.filled(items.size, false)
   for index, cost in costs {
     invariant every i in 0..index { is_good_cost(items, costs, i) }
-    invariant are_amounts_of(amounts, items, costs[..index]) and has_cost.size == items.size
     invariant every vertex, item in items {
       has_cost[vertex] == any done in costs[..index] { done.item == item }
     }
@@ -193,9 +190,6 @@ fn read_pairs<Item: Key>(
   var ends = List<(Vertex, Vertex)>()
   ends.reserve(allowed.size)
   for index, pair in allowed {
-    invariant every i in 0..index { joins_two_of(items, allowed[i]) }
-    invariant are_vertices_of(ends, items, allowed[..index])
-
     a = vertex_of.get(pair.first) else fail :unknown_item(index)
     b = vertex_of.get(pair.second) else fail :unknown_item(index)
     if a == b { fail :paired_with_itself(index) }

@@ -16,12 +16,12 @@ import ./conditions {
   reaches_bound, value_of_sets_with,
 }
 import ./input
-import ./problem as problems { Problem, Scoring, bonus_of, score_of, scoring_of }
 import ./pairs as words {
   are_ordered_by, are_same_pairs, cost_paid, could_be_given, count_kept, gain_of,
   has_no_repeated_cost, is_among, is_best, is_paired, is_pairing, is_worth_choosing, keeps_most,
   pairs_all, uses_no_item_twice, weight_of,
 }
+import ./problem as problems { Problem, Scoring, bonus_of, score_of, scoring_of }
 import ./proofs/duality { value_around }
 import ./reasons
 import ./solver/graph { Edge }

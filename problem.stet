@@ -3,7 +3,7 @@ part scores
 
 import ./input { Numbered, Refusal, TermsRefusal }
 import ./pairs { Cost, Goal, Pair, Terms, gain_of }
-import ./solver/graph { Edge, Graph, Vertex, max_score }
+import ./solver/graph { Edge, Graph, max_score }
 import ./solver/start as starts { Start, is_start_for, leaves_room, max_cost }
 import ./solver/ties { Earlier }
 
@@ -39,7 +39,6 @@ pub fn Problem.new<Item: Key + Copy>(
     <= if input.has_any(terms) { 3 * ((1 << 56) - 1) } else { max_score - 1 }
   bonuses = bonuses_for(goal, items.size, largest_gain)
   graph = Graph.new(items.size, edges_for(items, allowed, terms, numbered, bonuses))
-  prove items.size == 0 or numbered.largest_cost <= max_cost
   start = if terms.costs.is_empty() {
     Start.level(graph)
   } else {
@@ -84,13 +83,12 @@ fn edges_for<Item: Key>(
   var edges = List<Edge>()
   edges.reserve(allowed.size)
   for source, (a, b) in numbered.ends {
+    // The edges stand for the pairs so far.
     invariant are_edges_for(items, allowed[..source], scoring, edges)
-    invariant every edge in edges { not has_terms or leaves_room(numbered.costs, edge) }
 
     gain = allowed[source].weight + numbered.costs[a] + numbered.costs[b]
     required_ends = Int(numbered.is_required[a]) + Int(numbered.is_required[b])
     score = gain + bonuses.pair + required_ends * bonuses.required
-    prove score == score_of(scoring, allowed[source])
 
     // A pair that adds nothing to the score is never needed, and any certificate covers it.
     if score > 0 {

@@ -84,10 +84,6 @@ proof fn certificate_lists_items<Item: Key>(
   claim every item: Item {
     items.has(item) == any entry in certificate.items { entry.item == item }
   }
-
-  prove every item in items {
-    any entry in certificate.items { entry.item == item }
-  }
 }
 
 proof fn answer_meets_conditions<Item: Key>(
@@ -108,11 +104,6 @@ proof fn answer_meets_conditions<Item: Key>(
   require is_pairing(allowed, pairs), pairs_all(pairs, terms.required)
 
   claim meets_conditions(allowed, reading.goal, terms, pairs, certificate)
-
-  prove every index in 0..terms.costs.size {
-    input.is_good_cost(reading.items, terms.costs, index)
-      and not words.is_repeated_cost(terms.costs, index)
-  }
 
   prove is_right_bonus(allowed, reading.goal, terms.costs, certificate)
   prove every pair in allowed { has_enough_for(certificate, terms.costs, pair) } by {

@@ -65,7 +65,6 @@ pub fn Start.for_costs(graph: Graph, costs: [Int], weights: [Int]) -> Start {
   share = share_taken_back(graph, costs, weights)
   own_parts =
     costs.map(cost => cost - (share * F64(cost)).to_int_clamped(min(cost, 0), max(cost, 0)))
-  prove every vertex, cost in costs { min(cost, 0) <= own_parts[vertex] <= max(cost, 0) }
 
   // The common part is the most that any edge scores beyond its ends' own parts. It starts below
   // what any edge could need.

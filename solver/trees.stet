@@ -24,10 +24,7 @@ fn Search.attach(edit self, link: Link, gap: ProofOnly<Node?>) {
   claim @is_in_order() and @alarms.is_no_later_than(old @alarms)
   claim @has_relabeled(old self, was.partner(was.top(link.from)), :even)
 
-  proof {
-    unfold was.has_sound_base(was.top(link.from))
-    unfold was.is_placed(was.top(link.from))
-  }
+  proof { unfold was.has_sound_base(was.top(link.from)) }
 
   node = @blossoms.top(link.from)
   root = @nodes[@blossoms.top(link.to)].root
@@ -210,7 +207,6 @@ fn Search.retire(edit self, vertex: Vertex) {
   var newly_idle = List<Vertex>()
   @take_down(:unmatched(vertex), edit newly_idle)
   proof retiring_keeps_forest(before, @forest(), vertex)
-  prove @labels_agree() and @lists_every_node()
   @watch_all(newly_idle)
   @watch_again(vertex)
 }

@@ -18,8 +18,6 @@ proof fn retiring_keeps_forest(was: Forest, now: Forest, vertex: Vertex) {
 
   claim now.is_sound()
 
-  prove now.has_sound_base(top)
-  prove now.is_placed(top)
   prove every node in 0..was.nodes.size {
     if was.is_in(root, node) and node != top { now.has_sound_base(node) and now.is_placed(node) }
   }
@@ -44,14 +42,10 @@ proof fn recalling_keeps_forest(was: Forest, down: Forest, now: Forest, link: Li
 
   claim now.is_sound()
 
-  prove now.has_sound_base(retired) by { unfold now.has_sound_base(retired) }
-  prove now.is_placed(retired) by { unfold now.is_placed(retired) }
+  prove now.has_sound_base(retired)
+  prove now.is_placed(retired)
   prove every node in 0..was.nodes.size {
     if was.is_in(root, node) { now.has_sound_base(node) and now.is_placed(node) }
-  } by {
-    unfold down.has_new_base(was, :matched(link.reversed()), none, node)
-    unfold now.has_sound_base(node)
-    unfold now.is_placed(node)
   }
 
   prove every node in 0..was.nodes.size {
@@ -61,7 +55,5 @@ proof fn recalling_keeps_forest(was: Forest, down: Forest, now: Forest, link: Li
   } by {
     unfold was.has_sound_base(node)
     unfold was.is_placed(node)
-    unfold now.has_sound_base(node)
-    unfold now.is_placed(node)
   }
 }
